@@ -1,0 +1,22 @@
+import ./samples { adapter, shackle }
+
+test "like fittings use a connector if one is listed, and otherwise join directly" {
+  expect Joint.between("eye", "eye", [adapter, shackle]) == :through(shackle)
+  expect Joint.between("eye", "eye", [adapter]) == :direct
+}
+
+test "an adapter works either way up" {
+  expect Joint.between("eye", "pin", [shackle, adapter]) == :through(adapter)
+  expect Joint.between("pin", "eye", [shackle, adapter]) == :through(adapter)
+}
+
+test "unlike fittings stay open unless one adapter fits them both" {
+  expect Joint.between("eye", each("hook", "Eye"), [shackle, adapter]) == :open
+  expect Joint.between("eye", "pin", []) == :open
+}
+
+test "the strongest connector is used, or the first of equals" {
+  stronger = Connector { ..shackle, strength: 3000 }
+  twin = Connector { ..stronger, name: "Twin" }
+  expect Joint.between("eye", "eye", [shackle, stronger, twin]) == :through(stronger)
+}
