@@ -1,5 +1,6 @@
 // Hardware that several modules' tests share.
-import ./parts { Connector }
+import ./design { Design }
+import ./parts { Connector, Kind, Length, Part, Weight }
 
 pub const shackle = Connector {
   name: "Shackle",
@@ -11,3 +12,24 @@ pub const shackle = Connector {
 }
 
 pub const adapter = Connector { ..shackle, name: "Adapter", other_end: "pin" }
+
+pub fn sample_part(kind: Kind, name: Str, length: Length, weight: Weight) -> Part {
+  Part { kind, name, length, strength: 2000, weight, top: "eye", bottom: "eye" }
+}
+
+pub const buoy = sample_part(:float, "Buoy", 1.2, -300)
+pub const meter = sample_part(:instrument, "Meter", 0.75, 20)
+pub const wire = sample_part(:rope, "Wire", 500, 60)
+pub const spheres = sample_part(:float, "Spheres", 4, -120)
+pub const release = sample_part(:release, "Release", 0.9, 30)
+
+// Puts these parts above a new design's anchor, which is 1 m long and weighs 1000 kg.
+pub fn design_of(above_anchor: [Part], connectors: [Connector] = []) -> Design {
+  var design = Design.new()
+  design.connectors.extend(connectors)
+  for at, part in above_anchor {
+    design.insert_above(at, part) catch _ { panic("a sample has a second anchor") }
+  }
+
+  design
+}

@@ -1,0 +1,83 @@
+// What the technician enters: the water's depth, the parts in order, and the connectors on hand.
+import ./parts { Connector, Length, Part }
+
+pub type Design {
+  pub water_depth: Length,
+  pub readonly parts: List<Part>,  // From top to bottom.
+  pub connectors: List<Connector>,
+}
+  // The line ends in its only anchor.
+  claim @parts.size > 0
+  claim every at in 0..@parts.size { (@parts[at].kind is :anchor) == (at == @parts.size - 1) }
+
+pub table Refusal | message: Str {
+  anchor_stays    | "The line has one anchor, which stays at the bottom."
+  already_at_top  | "That part is already at the top."
+}
+
+// A bare anchor, whose figures are there to be edited.
+pub fn Design.new() -> Design {
+  anchor = Part {
+    kind: :anchor,
+    name: "Anchor",
+    length: 1,
+    strength: 5000,
+    weight: 1000,
+    top: "eye",
+    bottom: "seabed",
+  }
+
+  Design { water_depth: 1000, parts: [anchor], connectors: [] }
+}
+
+pub fn Design.insert_above(edit self, at: Size, take part: Part) {
+  require at < @parts.size
+  claim fails == (part.kind is :anchor)
+  claim if succeeds { @parts == (old @parts)[..at] + [part] + (old @parts)[at..] }
+
+  if part.kind is :anchor { fail Refusal.anchor_stays }
+  @parts.insert(at, part)
+}
+
+pub fn Design.replace_part(edit self, at: Size, take part: Part) {
+  require at < @parts.size
+
+  if (part.kind is :anchor) != (@parts[at].kind is :anchor) { fail Refusal.anchor_stays }
+  @parts[at] = part
+}
+
+pub fn Design.remove_part(edit self, at: Size) {
+  require at < @parts.size
+  claim fails == (at == (old @parts).size - 1)
+  claim if succeeds { @parts == (old @parts)[..at] + (old @parts)[at + 1..] }
+
+  if @parts[at].kind is :anchor { fail Refusal.anchor_stays }
+  @parts.remove(at)
+}
+
+// Swaps a part with the one above it.
+pub fn Design.move_up(edit self, at: Size) {
+  require at < @parts.size
+  claim succeeds == (0 < at < (old @parts).size - 1)
+  claim is_permutation(@parts, old @parts)
+  claim if succeeds {
+    @parts[at - 1] == (old @parts)[at] and @parts[at] == (old @parts)[at - 1]
+  }
+
+  if @parts[at].kind is :anchor { fail Refusal.anchor_stays }
+  if at == 0 { fail Refusal.already_at_top }
+  @parts.swap(at - 1, at)
+}
+
+// Swaps a part with the one below it.
+pub fn Design.move_down(edit self, at: Size) {
+  require at < @parts.size
+  claim succeeds == (at < (old @parts).size - 2)
+  claim is_permutation(@parts, old @parts)
+  claim if succeeds {
+    @parts[at + 1] == (old @parts)[at] and @parts[at] == (old @parts)[at + 1]
+  }
+
+  if @parts[at].kind is :anchor { fail Refusal.anchor_stays }
+  @move_up(at + 1)
+}

@@ -1,0 +1,33 @@
+import ./samples { buoy, design_of, meter, release, wire }
+
+fn Design.names(self) -> Text { @parts.map(part => part.name).join(" ") }
+
+test "parts can be added, moved, replaced and removed" {
+  var design = design_of([buoy, release])
+  design.insert_above(1, meter)
+  expect design.names() == "Buoy Meter Release Anchor"
+  design.move_up(1)
+  expect design.names() == "Meter Buoy Release Anchor"
+  design.move_down(1)
+  expect design.names() == "Meter Release Buoy Anchor"
+  design.replace_part(2, wire)
+  design.remove_part(0)
+  expect design.names() == "Release Wire Anchor"
+}
+
+test "an edit that would displace the anchor is refused, and changes nothing" {
+  var design = design_of([buoy, release])
+  anchor = design.parts[2]
+  expect design.move_up(2) fails :anchor_stays
+  expect design.move_down(each(1, 2)) fails :anchor_stays
+  expect design.remove_part(2) fails :anchor_stays
+  expect design.replace_part(2, wire) fails :anchor_stays
+  expect design.replace_part(0, anchor) fails :anchor_stays
+  expect design.insert_above(0, anchor) fails :anchor_stays
+  expect design == design_of([buoy, release])
+}
+
+test "the top part can't go higher" {
+  var design = design_of([buoy, release])
+  expect design.move_up(0) fails :already_at_top
+}
