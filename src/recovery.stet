@@ -1,0 +1,128 @@
+// What would come back up if one joint broke and the release was then opened.
+//
+// Joint n is the one above part n. So a cut at joint 0 separates nothing, and stands for no cut.
+import ./line { Line, Section, weight_of }
+import ./parts { Kilograms }
+
+pub const no_cut = 0
+
+pub table Fate | is_lost: Bool | text: Str {
+  recovered    | false         | "rises"
+  adrift       | false         | "adrift"  // It floats off at the break, with no ship waiting.
+  sunk         | true          | "sinks"
+  anchored     | true          | "anchored"
+}
+
+// The parts from `first` up to `end`, which are still joined to each other.
+pub data Piece { first: Size, end: Size, lift: Kilograms, fate: Fate }
+
+// The joint below the lowest release.
+pub fn released_joint(line: Line) -> Size {
+  claim result < line.sections.size
+  claim result == no_cut or line.sections[result - 1].part.kind is :release
+  claim every at in result..line.sections.size { line.sections[at].part.kind is not :release }
+
+  lowest = line.sections.find_last_where(section => section.part.kind is :release)
+  if lowest is some(at) { at + 1 } else { no_cut }
+}
+
+// The rule: a part stays sunk if it's still joined to the anchor, or its piece has no lift. Nobody
+// can say which side keeps a broken joint's connector, so it weighs on both. The release lets go of
+// the connector below it.
+pub spec fn stays_sunk(sections: [Section], at: Int, broken: Int, released: Int) -> Bool {
+  require 0 <= at < sections.size, 0 <= broken < sections.size, 0 <= released < sections.size
+
+  (upper, lower) = (min(broken, released), max(broken, released))
+  if at >= lower { return true }
+  (first, end) = if at < upper { (0, upper) } else { (upper, lower) }
+  dangling: Kilograms = match sections[end].joint {
+    :through(connector) if end != released => connector.weight
+    else => 0
+  }
+
+  weight_of(sections[first..end]) + dangling >= 0
+}
+
+pub spec fn survives_every_break(line: Line, at: Int) -> Bool {
+  require 0 <= at < line.sections.size
+
+  every broken in 0..line.sections.size {
+    not stays_sunk(line.sections, at, broken, released_joint(line))
+  }
+}
+
+// The piece that a part ends up in.
+fn piece_with(line: Line, at: Size, broken: Size, released: Size) -> Piece {
+  require at < line.sections.size, broken < line.sections.size, released < line.sections.size
+  claim result.first <= at < result.end <= line.sections.size
+  claim result.fate.is_lost == stays_sunk(line.sections, at, broken, released)
+
+  // Nobody is told to expect a piece that has the anchor in it, or is too heavy to rise.
+  claim if not result.fate.is_lost {
+    weight_of(line.sections[result.first..result.end]) < 0
+      and every each in result.first..result.end { line.sections[each].part.kind is not :anchor }
+  }
+
+  var first: Size = 0, end = line.sections.size
+  for cut in [broken, released] {
+    if cut <= at { first = max(first, cut) } else { end = min(end, cut) }
+  }
+
+  var lift = lift_between(line, first, end)
+  if end == broken and end != released { lift -= line.sections[broken].joint.weight() }
+
+  fate: Fate = if end == line.sections.size {
+    :anchored
+  } else if lift <= 0 {
+    :sunk
+  } else if at < broken and line.top_tension(broken) > 0 {
+    :adrift
+  } else {
+    :recovered
+  }
+
+  Piece { first, end, lift, fate }
+}
+
+fn lift_between(line: Line, first: Size, end: Size) -> Kilograms {
+  require first <= end <= line.sections.size
+  claim result == -weight_of(line.sections[first..end])
+
+  line.lift_above(end) - line.lift_above(first)
+}
+
+// All the pieces after this break and the release, from top to bottom.
+pub fn pieces(line: Line, broken: Size) -> List<Piece> {
+  require broken < line.sections.size
+
+  released = released_joint(line)
+  var found = List<Piece>(), at: Size = 0
+  while at < line.sections.size {
+    piece = piece_with(line, at, broken, released)
+    found.push(piece)
+    at = piece.end
+  }
+
+  found
+}
+
+// The piece just below a break, once the release has opened.
+pub fn remainder(line: Line, broken: Size) -> Piece {
+  piece_with(line, broken, broken, released_joint(line))
+}
+
+// The highest break that would leave a part sunk, which is `no_cut` if it's lost even without one.
+pub fn sinking_break(line: Line, at: Size) -> Size? {
+  require at < line.sections.size
+  claim (result is none) == survives_every_break(line, at)
+  claim if result is some(broken) {
+    broken < line.sections.size and stays_sunk(line.sections, at, broken, released_joint(line))
+  }
+
+  released = released_joint(line)
+  for broken in 0..line.sections.size {
+    if piece_with(line, at, broken, released).fate.is_lost { return broken }
+  }
+
+  none
+}
