@@ -1,0 +1,92 @@
+// Checks a line, and says what's wrong with each of its parts and joints.
+import ./design { Design }
+import ./line { Line }
+import ./recovery { no_cut, released_joint, sinking_break, survives_every_break }
+
+// A joint's hazards are listed with the part below it.
+pub table Hazard  | is_on_joint: Bool | tag: Str {
+  open_joint      | true              | "OPEN"
+  weak_connector  | true              | "WEAK"
+  could_stay_sunk | false             | "SUNK"
+  weak_part       | false             | "WEAK"
+  slack           | false             | "SLACK"
+  above_surface   | false             | "DRY"
+  light_anchor    | false             | "LIFTS"
+  no_release      | false             | "STUCK"
+}
+
+// Trying every break for every instrument is the slow step, so it's done once for each design.
+pub type Survey { pub readonly line: Line, pub readonly hazards: List<List<Hazard>> }
+  claim @hazards.size == @line.sections.size
+
+  // Any instrument that would stay sunk after one break and the release is marked, and no other.
+  claim every at in 0..@hazards.size { is_rightly_marked(@hazards[at], @line, at) }
+
+spec fn is_rightly_marked(hazards: [Hazard], line: Line, at: Int) -> Bool {
+  require 0 <= at < line.sections.size
+
+  hazards.has(:could_stay_sunk)
+    == (line.sections[at].part.kind is :instrument and not survives_every_break(line, at))
+}
+
+pub fn Survey.new(take design: Design) -> Survey {
+  claim result.line.design == old design
+
+  line = Line(design)
+  Survey { hazards: List.filled_by(line.sections.size, at => hazards_at(line, at)), line }
+}
+
+fn hazards_at(line: Line, at: Size) -> List<Hazard> {
+  require at < line.sections.size
+  claim is_rightly_marked(result, line, at)
+
+  Hazard.all.filter(hazard => hazard.applies(line, at))
+}
+
+fn Hazard.applies(self, line: Line, at: Size) -> Bool {
+  (joint, part) = (line.sections[at].joint, line.sections[at].part)
+  match self {
+    :open_joint => joint is :open
+    :weak_connector => joint is :through(connector) and line.lift_above(at) > connector.strength
+    :could_stay_sunk => part.kind is :instrument and sinking_break(line, at) is not none
+    :weak_part => line.peak_tension(at) > part.strength
+    :slack => part.kind is not :anchor and line.top_tension(at + 1) <= 0
+    :above_surface => line.top_depth(at) < 0
+    :light_anchor => part.kind is :anchor and line.weight_on_seabed() <= 0
+    :no_release => part.kind is :anchor and released_joint(line) == no_cut
+  }
+}
+
+// Parts are numbered from the top, since several may have one name.
+pub fn part_label(line: Line, at: Size) -> Text { "#{at + 1} {line.sections[at].part.name}" }
+
+pub fn Hazard.explain(self, line: Line, at: Size) -> Text {
+  (part, label) = (line.sections[at].part, part_label(line, at))
+  match self {
+    :open_joint => {
+      upper = line.sections[at - 1].part.bottom
+      "No adapter is listed from {upper} to {part.top}, above {label}."
+    }
+    :weak_connector => "The connector above {label} is too weak for {line.lift_above(at)} kg."
+    :could_stay_sunk => match sinking_break(line, at) else panic("a marked part has a break") {
+      recovery.no_cut => "{label} stays sunk even if nothing breaks."
+      broken => "{label} stays sunk after a break between #{broken} and #{broken + 1}."
+    }
+    :weak_part => "{label} bears {line.peak_tension(at)} kg, but is rated {part.strength} kg."
+    :slack => "The line goes slack below {label}, for lack of lift."
+    :above_surface => "{label} reaches {-line.top_depth(at)} m above the surface."
+    :light_anchor => "{label} weighs {part.weight} kg, and can't hold {line.top_tension(at)} kg."
+    :no_release => "There's no release to free the line from {label}."
+  }
+}
+
+pub fn Survey.warnings_at(self, at: Size) -> List<Text> {
+  @hazards[at].map(hazard => hazard.explain(@line, at))
+}
+
+// Every warning, from the top of the line down.
+pub fn Survey.warnings(self) -> List<Text> {
+  var warnings = List<Text>()
+  for at in 0..@hazards.size { warnings.append(@warnings_at(at)) }
+  warnings
+}
