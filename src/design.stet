@@ -1,4 +1,5 @@
 // What the technician enters: the water's depth, the parts in order, and the connectors on hand.
+import json { Json }
 import ./parts { Connector, Length, Part }
 
 pub type Design {
@@ -9,6 +10,8 @@ pub type Design {
   // The line ends in its only anchor.
   claim @parts.size > 0
   claim every at in 0..@parts.size { (@parts[at].kind is :anchor) == (at == @parts.size - 1) }
+
+pub Design is Json { is_saved = true }
 
 pub table Refusal | message: Str {
   anchor_stays    | "The line has one anchor, which stays at the bottom."
@@ -29,6 +32,11 @@ pub fn Design.new() -> Design {
 
   Design { water_depth: 1000, parts: [anchor], connectors: [] }
 }
+
+pub fn Design.to_json(self) -> Text { json.pretty(json.encode(self)) + "\n" }
+
+// An unknown field is refused, because the next save would drop it.
+pub fn Design.from_json(contents: [u8]) -> Design { json.decode_saved<Design>(contents) }
 
 pub fn Design.insert_above(edit self, at: Size, take part: Part) {
   require at < @parts.size

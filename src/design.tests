@@ -1,4 +1,4 @@
-import ./samples { buoy, design_of, meter, release, wire }
+import ./samples { buoy, design_of, meter, release, shackle, slope, wire }
 
 fn Design.names(self) -> Text { @parts.map(part => part.name).join(" ") }
 
@@ -30,4 +30,26 @@ test "an edit that would displace the anchor is refused, and changes nothing" {
 test "the top part can't go higher" {
   var design = design_of([buoy, release])
   expect design.move_up(0) fails :already_at_top
+}
+
+test "a design reads back as it was written" (drawn: List<Part>, connectors: List<Connector>) {
+  design = design_of(drawn.filter(part => part.kind is not :anchor), connectors)
+  expect Design.from_json(design.to_json()) == design
+}
+
+test "the example can be read" { expect slope().parts.size == 10 }
+
+test "a file that breaks a rule is refused" {
+  (good, bad) = each(
+    (`"anchor"`, `"rope"`),
+    (`"float"`, `"anchor"`),
+    ("1.200", "-1.2"),
+    ("1.200", "1.2004"),
+    ("1.200", "100001"),
+    (`"weight": 1.00`, `"weight": -1`),
+    ("Buoy", `\u001b[2J`),
+    (`"parts"`, `"ship": "Dana", "parts"`),
+  )
+  damaged = design_of([buoy, release], [shackle]).to_json().replace(good, bad)
+  expect Design.from_json(damaged) fails json.Error { .. }
 }

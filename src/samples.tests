@@ -33,3 +33,10 @@ pub fn design_of(above_anchor: [Part], connectors: [Connector] = []) -> Design {
 
   design
 }
+
+pub const slope_json: [u8] = embed "../examples/slope/design.json"
+
+// The example's sediment trap hangs below its backup floats.
+pub fn slope() -> Design {
+  Design.from_json(slope_json) catch _ { panic("the example is valid") }
+}
