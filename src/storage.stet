@@ -1,0 +1,50 @@
+// A mooring's folder, which holds its design and its deck list.
+import io
+import json
+import ./deck_list { deck_list }
+import ./design { Design }
+import ./survey { Survey }
+
+pub const design_file = "design.json"
+pub const deck_list_file = "deck-list.txt"
+
+// Someone else has changed the design's file since it was read.
+pub data ChangedElsewhere {}
+
+// Returns none if nothing has been saved there yet.
+pub fn load(folder: Path) -> Design? {
+  contents = io.read("{folder}/{design_file}") catch io.Error { reason: :missing, .. } {
+    return none
+  }
+
+  Design.from_json(contents)
+}
+
+// `expected` is the design that this run last read or saved.
+pub fn save(folder: Path, survey: Survey, expected: Design?) {
+  design = survey.line.design
+  io.make_folders(folder)
+  _lock = io.lock("{folder}/", wait: 5s)
+  found = load(folder) catch json.Error(_) { fail ChangedElsewhere {} }
+  if found is some(theirs) and found != expected and theirs != design { fail ChangedElsewhere {} }
+
+  // The old list goes first. A crash may then leave no list, but never one for another design.
+  io.remove("{folder}/{deck_list_file}")
+  io.save("{folder}/{design_file}", design.to_json())
+  io.save("{folder}/{deck_list_file}", deck_list(survey))
+}
+
+// Keeps a design without replacing any file, and returns the name that it was given.
+pub fn set_aside(folder: Path, design: Design) -> Text {
+  io.make_folders(folder)
+  var number = 0
+  loop {
+    number += 1
+    name = "unsaved-{number}.json"
+    io.save_new("{folder}/{name}", design.to_json()) catch io.Error { reason: :exists, .. } {
+      continue
+    }
+
+    return name
+  }
+}

@@ -1,0 +1,67 @@
+import sim
+import system { FakeDisk }
+import tasks
+import ./samples { buoy, design_of, meter, release, spheres }
+
+with Fs, Disk, FileInfo, FileControl = FakeDisk.new()
+
+const first = design_of([buoy, release])
+const second = design_of([buoy, meter, release])
+const third = design_of([spheres, release])
+
+fn has_list_for(design: Design) -> Bool {
+  Fs.files.get("m/deck-list.txt") is some(list) and list == deck_list(Survey(design))
+}
+
+test "a save makes the folder, the design and the deck list" {
+  expect load("m") is none
+  save("m", Survey(first), none)
+  expect load("m") == first and has_list_for(first)
+  save("m", Survey(second), first)
+  expect load("m") == second and has_list_for(second)
+}
+
+test "a design that someone else changed is left alone" {
+  save("m", Survey(second), none)
+  expect save("m", Survey(third), first) fails ChangedElsewhere {}
+  expect load("m") == second and has_list_for(second)
+
+  io.save("m/design.json", "half edited")
+  expect save("m", Survey(third), second) fails ChangedElsewhere {}
+}
+
+fn is_saved_over_first(design: Design) -> Bool {
+  save("m", Survey(design), first) catch _ { return false }
+  true
+}
+
+test "of two saves at once, one at most is accepted, and that one is kept" {
+  save("m", Survey(first), none)
+  rivals: List<Design> = [second, third]
+  accepted = simulate(() => tasks.map(rivals, design => is_saved_over_first(design)))
+  for at, design in rivals {
+    if accepted[at] { expect load("m") == design and has_list_for(design) }
+  }
+}
+
+fn is_consistent() -> Bool {
+  [first, second].any(design => {
+    Fs.files["m/design.json"] == design.to_json()
+      and (has_list_for(design) or not Fs.files.has("m/deck-list.txt"))
+  })
+}
+
+test "whatever fails, the design is whole, and any deck list is its own" {
+  save("m", Survey(first), none)
+  always(is_consistent, () => {
+    is_saved = simulate(() => sim.with_crashes(() => is_saved_over_first(second)))
+    Disk.restart(Sim.below(9))
+    if is_saved { expect has_list_for(second) }
+  })
+}
+
+test "each design that's set aside gets a name of its own" {
+  expect set_aside("m", first) == "unsaved-1.json"
+  expect set_aside("m", second) == "unsaved-2.json"
+  expect Design.from_json(Fs.files["m/unsaved-1.json"]) == first
+}
