@@ -1,0 +1,28 @@
+// Types into the whole interface, with no terminal.
+import extra/term_ui as ui
+import ./app { App }
+import ./design { Design }
+import ./view
+
+pub const up = "\x1b[A"
+pub const down = "\x1b[B"
+pub const end = "\x1b[F"
+
+pub data Driver { app: App, session: ui.Session, screen: Text = "" }
+
+pub fn Driver.new(saved: Design?, size: (Int, Int) = (80, 24)) -> Driver {
+  var driver = Driver { app: App(saved), session: ui.Session.new(size) }
+  driver.press("")
+  driver
+}
+
+pub fn Driver.press(edit self, keys: Str) {
+  @session.send_keys(keys)
+  frame = @session.render((edit provider) => with ui.View = edit provider { view.show(edit @app) })
+  @screen = frame.text()
+}
+
+// Whether a row of the screen has these words, however they're spaced.
+pub fn Driver.shows(self, words: Str) -> Bool {
+  @screen.lines().any(row => row.words().list().join(" ").contains(words))
+}

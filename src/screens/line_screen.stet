@@ -1,0 +1,99 @@
+// The line from top to bottom, with the details of the selected part.
+import extra/term_ui as ui
+import extra/tui { Color, Style }
+import ../app { App }
+import ../parts { Kind }
+import ../recovery { remainder }
+import ../survey { Survey, part_label }
+import ./styles { columns, danger, fate_style, good, heading, muted, plain }
+
+const picture_width = 8
+const notes_width = 14
+
+table picture(kind: Kind) -> (Str, Color) {
+  :float      => ("(O)", :yellow)
+  :rope       => (" ┃ ", :usual)
+  :instrument => ("[≡]", :cyan)
+  :release    => ("╘╦╛", :magenta)
+  :anchor     => ("▟█▙", :usual)
+}
+
+pub fn show(edit app: App) {
+  survey = app.survey
+  header("Part", ["Length", "Depth", "Height", "Tension"], "If it breaks,", heading)
+  header("at its lower end", ["m", "m", "m", "peak kg"], "or a warning", muted)
+  app.selected_part = ui.list("parts", survey.line.sections.size, app.selected_part, at => {
+    if at > 0 { joint_row(survey, at) }
+    part_row(survey, at)
+  })
+
+  ui.separator()
+  details(survey, app.selected_part)
+}
+
+fn header(name: Str, figures: [Text], notes: Str, style: Style) {
+  ui.row(gap: 1, style: style, () => {
+    ui.label("", width: :fixed(picture_width))
+    ui.label(name, width: :fill)
+    ui.label(columns(figures))
+    ui.label(notes, width: :fixed(notes_width))
+  })
+}
+
+fn joint_row(survey: Survey, at: Size) {
+  joint = survey.line.sections[at].joint
+  tags = hazard_tags(survey, at, is_on_joint: true)
+  style = if tags.is_empty() { muted } else { danger }
+  (link, name): (Str, Str) = match joint {
+    :direct => ("│", "joined directly")
+    :through(connector) => ("o", connector.name)
+    :open => ("?", "no adapter listed")
+  }
+
+  ui.row(gap: 1, () => {
+    ui.label("{link} ".pad_start(picture_width), style: style)
+    ui.label(name, style: style, width: :fill)
+    ui.label(columns(["{joint.length()}", "", "", "{survey.line.lift_above(at)}"]), style: style)
+    if tags.is_empty() {
+      fate = remainder(survey.line, at).fate
+      ui.label("rest {fate.text}", style: fate_style(fate), width: :fixed(notes_width))
+    } else {
+      ui.label(tags, style: danger, width: :fixed(notes_width))
+    }
+  })
+}
+
+fn part_row(survey: Survey, at: Size) {
+  line = survey.line
+  part = line.sections[at].part
+  tags = hazard_tags(survey, at, is_on_joint: false)
+  (shape, color) = picture(part.kind)
+  figures = ["{part.length}", "{line.depth(at)}", "{line.height(at)}", "{line.peak_tension(at)}"]
+  ui.row(gap: 1, () => {
+    ui.label("{at + 1} {shape}".pad_start(picture_width), style: Style { color })
+    ui.label(part.name, style: if tags.is_empty() { plain } else { danger }, width: :fill)
+    ui.label(columns(figures))
+    ui.label(tags, style: danger, width: :fixed(notes_width))
+  })
+}
+
+fn hazard_tags(survey: Survey, at: Size, is_on_joint: Bool) -> Text {
+  hazards = survey.hazards[at].filter(hazard => hazard.is_on_joint == is_on_joint)
+  hazards.map(hazard => "!{hazard.tag}").join(" ")
+}
+
+fn details(survey: Survey, at: Size) {
+  line = survey.line
+  part = line.sections[at].part
+  ui.label("{part_label(line, at)}: {part.top} on top, {part.bottom} below", style: heading)
+  ui.label(
+    "This {part.kind.name} weighs {part.weight} kg in water, and is rated {part.strength} kg."
+  )
+  depths = "{line.top_depth(at)} to {line.depth(at)} m"
+  to_bottom = if part.kind is :anchor { "" } else { " to {line.bottom_tension(at)}" }
+  ui.label("Depth {depths}, tension {line.top_tension(at)}{to_bottom} kg.")
+
+  warnings = survey.warnings_at(at)
+  if warnings.is_empty() { ui.label("No warnings for this part.", style: good) }
+  for warning in warnings { ui.text(warning, style: danger) }
+}

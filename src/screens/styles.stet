@@ -1,0 +1,20 @@
+// The look that the screens share. Color is never the only sign of anything.
+import extra/tui { Style }
+import ../recovery { Fate }
+
+pub const plain = Style {}
+pub const heading = Style { bold: true }
+pub const muted = Style { dim: true }
+pub const good = Style { color: :green }
+pub const caution = Style { color: :yellow }
+pub const danger = Style { color: :red, bold: true }
+
+pub table fate_style(fate: Fate) -> Style {
+  :recovered => good
+  :adrift    => caution
+  :sunk      => Style { color: :red }
+  :anchored  => muted
+}
+
+// Lines figures up in columns. One that's too wide pushes the others along, and is never cut short.
+pub fn columns(figures: [Text]) -> Text { figures.map(figure => " {figure.pad_start(8)}").join("") }
