@@ -1,8 +1,84 @@
 // The state of the interface, and what the user can do to it. It knows nothing about the screen.
-import ./design { Design }
+import ./design { Design, Refusal }
 import ./survey { Survey }
 
-pub type App { pub readonly survey: Frozen<Survey>, pub selected_part: Size = 0 }
+pub type App {
+  pub readonly survey: Frozen<Survey>,
+  pub selected_part: Size = 0,
+  pub notice: Text = "",  // Shown until the next key.
+  past: List<Version> = [],
+  undone: List<Version> = [],
+}
+
+type Version { design: Frozen<Design>, selected_part: Size }
 
 // `saved` is what the mooring's folder holds, if anything.
 pub fn App.new(saved: Design?) -> App { App { survey: Frozen.of(Survey(saved else Design.new())) } }
+
+pub fn App.design(self) -> read Design { @survey.line.design }
+
+fn App.version(self) -> Version {
+  Version { design: Frozen.of(@design()), selected_part: @selected_part }
+}
+
+// Every edit goes through here, so that it can be undone. Returns false if it's refused.
+fn App.change(edit self, apply: fn(edit Design) fails Refusal) -> Bool {
+  var changed: Design = @design()
+  apply(edit changed) catch refusal {
+    @notice = refusal.message
+    return false
+  }
+
+  if changed != @design() {
+    @past.push(@version())
+    @undone.clear()
+    @survey = Frozen.of(Survey(changed))
+  }
+
+  true
+}
+
+pub fn App.undo(edit self) {
+  earlier = @past.pop() else {
+    @notice = "There's nothing to undo."
+    return
+  }
+
+  @undone.push(@version())
+  @restore(earlier)
+}
+
+pub fn App.redo(edit self) {
+  later = @undone.pop() else {
+    @notice = "There's nothing to redo."
+    return
+  }
+
+  @past.push(@version())
+  @restore(later)
+}
+
+fn App.restore(edit self, version: Version) {
+  @survey = Frozen.of(Survey(version.design.value))
+  @selected_part = version.selected_part
+}
+
+pub fn App.move_part_up(edit self) {
+  at = @selected_part
+  if @change((edit design) => design.move_up(at)) { @selected_part -= 1 }
+}
+
+pub fn App.move_part_down(edit self) {
+  at = @selected_part
+  if @change((edit design) => design.move_down(at)) { @selected_part += 1 }
+}
+
+pub fn App.copy_part(edit self) {
+  at = @selected_part
+  _ = @change((edit design) => design.insert_above(at, design.parts[at]))
+}
+
+pub fn App.remove_part(edit self) {
+  at = @selected_part
+  _ = @change((edit design) => design.remove_part(at))
+}

@@ -26,3 +26,5 @@ pub fn Driver.press(edit self, keys: Str) {
 pub fn Driver.shows(self, words: Str) -> Bool {
   @screen.lines().any(row => row.words().list().join(" ").contains(words))
 }
+
+pub fn Driver.part_names(self) -> Text { @app.design().parts.map(part => part.name).join(" ") }

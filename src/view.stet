@@ -2,14 +2,27 @@
 import extra/term_ui as ui
 import ./app { App }
 import ./screens/line_screen
-import ./screens/styles { danger, good }
+import ./screens/styles { caution, danger, good, muted }
 
 // This runs again after every key, so the state is only changed inside a handler.
 pub fn show(edit app: App) {
   summary(app)
   line_screen.show(edit app)
-  if ui.is_pressed(:char('q'), help: "quit") { ui.quit() }
-  ui.key_help()
+  if not app.notice.is_empty() { ui.text(app.notice, style: caution) }
+  ui.label(line_screen.keys, style: muted)
+  ui.label("u/U undo/redo  q quit", style: muted)
+  handle_keys(edit app)
+}
+
+fn handle_keys(edit app: App) {
+  ui.intercept_keys(_ => {
+    app.notice.clear()
+    false
+  })
+
+  if ui.is_pressed(:char('u')) { app.undo() }
+  if ui.is_pressed(:char('U')) { app.redo() }
+  if ui.is_pressed(:char('q')) { ui.quit() }
 }
 
 fn summary(app: App) {

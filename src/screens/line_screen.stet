@@ -7,6 +7,8 @@ import ../recovery { remainder }
 import ../survey { Survey, part_label }
 import ./styles { columns, danger, fate_style, good, heading, muted, plain }
 
+pub const keys = "↑↓ select  K/J move up/down  c copy  x remove"
+
 const picture_width = 8
 const notes_width = 14
 
@@ -29,6 +31,14 @@ pub fn show(edit app: App) {
 
   ui.separator()
   details(survey, app.selected_part)
+  handle_keys(edit app)
+}
+
+fn handle_keys(edit app: App) {
+  if ui.is_pressed(:char('K')) or ui.is_pressed(:up, mods: :shift) { app.move_part_up() }
+  if ui.is_pressed(:char('J')) or ui.is_pressed(:down, mods: :shift) { app.move_part_down() }
+  if ui.is_pressed(:char('c')) { app.copy_part() }
+  if ui.is_pressed(:char('x')) or ui.is_pressed(:delete) { app.remove_part() }
 }
 
 fn header(name: Str, figures: [Text], notes: Str, style: Style) {

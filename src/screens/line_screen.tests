@@ -31,3 +31,26 @@ test "a very wide figure is shown whole" {
     Driver(design_of([Part { ..buoy, weight: -10_000_000 }, Part { ..wire, length: 100_000 }]))
   expect driver.shows("-99001.000 100001.000 10000000.00")
 }
+
+test "moving the trap above the backup floats clears its mark, and moving it back restores it" {
+  var driver = Driver(slope())
+  driver.press(down.repeat(6) + each("K", "\x1b[1;2A"))
+  expect driver.shows("6 [≡] Sediment trap 1.640 1084.824 15.176 208.25")
+  expect driver.shows("0 warnings") and not driver.shows("!SUNK")
+  driver.press(each("J", "\x1b[1;2B"))
+  expect driver.app.design() == slope() and driver.shows("!SUNK")
+}
+
+test "a part can be copied or removed" {
+  var driver = Driver(design_of([buoy, meter, release]))
+  driver.press("c{down}{down}x")
+  expect driver.part_names() == "Buoy Buoy Release Anchor"
+}
+
+test "a refusal is explained until the next key" {
+  var driver = Driver(slope())
+  driver.press(end + each("K", "J", "c", "x"))
+  expect driver.shows("stays at the bottom") and driver.app.design() == slope()
+  driver.press(up)
+  expect not driver.shows("stays at the bottom")
+}
