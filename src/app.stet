@@ -6,16 +6,28 @@ pub type App {
   pub readonly survey: Frozen<Survey>,
   pub selected_part: Size = 0,
   pub notice: Text = "",  // Shown until the next key.
+  pub dialog: Dialog? = none,
+  // The design as it was last read or saved, and any whose save has failed since, perhaps halfway.
+  pub readonly maybe_saved: List<Design>,
   past: List<Version> = [],
   undone: List<Version> = [],
 }
 
+pub type Dialog = | confirm_quit
+
 type Version { design: Frozen<Design>, selected_part: Size }
 
-// `saved` is what the mooring's folder holds, if anything.
-pub fn App.new(saved: Design?) -> App { App { survey: Frozen.of(Survey(saved else Design.new())) } }
+pub fn App.new(saved: Design?) -> App {
+  design = saved else Design.new()
+  App { survey: Frozen.of(Survey(design)), maybe_saved: [design] }
+}
 
 pub fn App.design(self) -> read Design { @survey.line.design }
+
+pub fn App.has_unsaved_work(self) -> Bool { @maybe_saved.size != 1 or @maybe_saved[0] != @design() }
+
+pub fn App.begin_save(edit self) { @maybe_saved.push(@design()) }
+pub fn App.finish_save(edit self) { @maybe_saved = [@design()] }
 
 fn App.version(self) -> Version {
   Version { design: Frozen.of(@design()), selected_part: @selected_part }

@@ -6,6 +6,7 @@ import ./view
 
 pub const up = "\x1b[A"
 pub const down = "\x1b[B"
+pub const escape = "\x1b"
 pub const end = "\x1b[F"
 
 pub data Driver { app: App, session: ui.Session, screen: Text = "" }
@@ -16,9 +17,17 @@ pub fn Driver.new(saved: Design?, size: (Int, Int) = (80, 24)) -> Driver {
   driver
 }
 
+fn pretend_to_save(edit app: App) -> Bool {
+  app.finish_save()
+  true
+}
+
 pub fn Driver.press(edit self, keys: Str) {
   @session.send_keys(keys)
-  frame = @session.render((edit provider) => with ui.View = edit provider { view.show(edit @app) })
+  frame = @session.render((edit provider) => with ui.View = edit provider {
+    view.show(edit @app, pretend_to_save)
+  })
+
   @screen = frame.text()
 }
 

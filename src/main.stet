@@ -7,7 +7,8 @@ import screen_io { ScreenIo }
 import terminal
 import extra/term_ui as ui
 import ./app { App }
-import ./storage
+import ./deck_list { can_assemble }
+import ./storage { ChangedElsewhere, deck_list_file, design_file }
 import ./view
 
 // Designs a mooring line. FOLDER holds its design.json and its deck-list.txt.
@@ -18,11 +19,39 @@ Options is cli.Cli { folder as "FOLDER" }
 // How long the program has to finish after a signal such as SIGTERM.
 const time_to_stop = 5s
 
+// Tells the user how it went, and returns true if both files were saved.
+fn save(folder: Path, edit app: App) -> Bool {
+  app.begin_save()
+  storage.save(folder, app.survey, app.maybe_saved) catch e {
+    app.notice = match e {
+      ChangedElsewhere(_) => "Someone else has changed {design_file}. {set_aside(folder, app)}"
+      io.Error(problem) => "Not saved: {problem}"
+    }
+
+    return false
+  }
+
+  app.finish_save()
+  app.notice = if can_assemble(app.survey.line) {
+    "Saved {design_file} and {deck_list_file}."
+  } else {
+    "Saved {design_file}. A joint is open, so {deck_list_file} says not to assemble it."
+  }
+
+  true
+}
+
+// Keeps work that mustn't replace the saved design, and returns a sentence that says where it is.
+fn set_aside(folder: Path, app: App) -> Text {
+  name = storage.set_aside(folder, app.design()) catch e { return "Your work wasn't saved: {e}" }
+  "Your work is in {name}."
+}
+
 // Takes over the terminal, runs the view until it ends, and then puts the terminal back.
-fn run_on_screen(edit app: App) -> ui.Ending {
+fn run_on_screen(folder: Path, edit app: App) -> ui.Ending {
   (ending, received) = terminal.full_screen(time_to_stop, screen => with ScreenIo = screen.io() {
     ui.run(edit app, (edit draft, edit provider) => with ui.View = edit provider {
-      view.show(edit draft)
+      view.show(edit draft, (edit current) => save(folder, edit current))
     })
   })
 
@@ -39,13 +68,14 @@ fn main() -> u8 {
   }
 
   var app = App(saved)
-  ending = run_on_screen(edit app) catch e {
+  ending = run_on_screen(folder, edit app) catch e {
     return io.report(1, "mooring: can't use the terminal: {e}")
   }
 
-  // Save the user's work however it ended, but act on what they chose only after a quit.
-  match ending {
-    :quit => 0
-    :interrupted => 130  // as a shell reports Ctrl-C
+  if ending is :quit { return 0 }
+  if app.has_unsaved_work() {
+    io.print_error("mooring: interrupted. {set_aside(folder, app)}")
   }
+
+  130  // This is how a shell reports Ctrl-C.
 }

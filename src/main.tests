@@ -2,7 +2,8 @@
 import sockets { FakeSignals }
 import system { FakeDisk, FakeEnv, FakeLog, FakeStdin, FakeStdout }
 import unix { FakeTerminal }
-import ./samples { slope_json }
+import ./design { Design }
+import ./samples { slope, slope_json }
 
 fn disk_with_example() -> FakeDisk {
   var disk = FakeDisk.new()
@@ -48,4 +49,61 @@ test "a file that isn't a design is reported and left alone" {
   io.save("m/design.json", "shopping list")
   expect main() == 1 and Log.lines.any(line => line.contains("can't read the design"))
   expect Fs.files["m/design.json"] == "shopping list"
+}
+
+// Runs the program with these keys, and returns its exit code.
+fn run_with(keys: Str) -> u8 {
+  run_as_written()  // If a key were lost, the program would rightly keep running.
+  Stdin.after(1s, keys)
+  main()
+}
+
+test "saving writes the design and its deck list" {
+  expect run_with(each("csq", "cqy")) == 0
+  expect storage.load("m")?.parts.size == 11
+  expect io.read_text("m/deck-list.txt").count("Top float") == 2
+}
+
+test "work that's discarded isn't written" {
+  expect run_with("cqn") == 0
+  expect storage.load("m") == slope() and Fs.files.size == 1
+}
+
+test "Ctrl-C sets unsaved work aside, and leaves the design alone" {
+  expect run_with("c\x03") == 130
+  expect storage.load("m") == slope()
+  expect Design.from_json(Fs.files["m/unsaved-1.json"]).parts.size == 11
+}
+
+test "a save that fails says so, and doesn't quit" {
+  Fs.free_bytes = 0
+  Stdin.after(2s, "\x03")
+  expect run_with("cqy") == 130
+  expect Stdout.out.contains("Not saved") and storage.load("m") == slope()
+}
+
+test "if someone else has saved meanwhile, both designs are kept" {
+  var app = App(none)
+  expect not save("m", edit app)
+  expect app.notice == "Someone else has changed design.json. Your work is in unsaved-1.json."
+  expect storage.load("m") == slope()
+}
+
+test "an open joint replaces the deck list with a warning" {
+  var app = App(slope())
+  expect save("m", edit app)
+
+  // Nothing joins the release's hook to the aramid rope.
+  app.selected_part = 4
+  for _ in 0..3 { app.move_part_down() }
+  expect save("m", edit app) and app.notice.contains("A joint is open")
+  expect io.read_text("m/deck-list.txt").starts_with("NOT READY")
+}
+
+test "wherever a save fails, a later save works" {
+  var app = App(slope())
+  app.copy_part()
+  simulate(() => { _ = save("m", edit app) })
+  app.copy_part()
+  expect save("m", edit app) and storage.load("m") == app.design()
 }

@@ -20,17 +20,16 @@ pub fn load(folder: Path) -> Design? {
   Design.from_json(contents)
 }
 
-// `expected` is the design that this run last read or saved.
-pub fn save(folder: Path, survey: Survey, expected: Design?) {
-  design = survey.line.design
+// Only replaces a design that's among the `expected` ones.
+pub fn save(folder: Path, survey: Survey, expected: [Design]) {
   io.make_folders(folder)
   _lock = io.lock("{folder}/", wait: 5s)
   found = load(folder) catch json.Error(_) { fail ChangedElsewhere {} }
-  if found is some(theirs) and found != expected and theirs != design { fail ChangedElsewhere {} }
+  if found is some(theirs) and not expected.has(theirs) { fail ChangedElsewhere {} }
 
   // The old list goes first. A crash may then leave no list, but never one for another design.
   io.remove("{folder}/{deck_list_file}")
-  io.save("{folder}/{design_file}", design.to_json())
+  io.save("{folder}/{design_file}", survey.line.design.to_json())
   io.save("{folder}/{deck_list_file}", deck_list(survey))
 }
 

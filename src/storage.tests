@@ -15,28 +15,28 @@ fn has_list_for(design: Design) -> Bool {
 
 test "a save makes the folder, the design and the deck list" {
   expect load("m") is none
-  save("m", Survey(first), none)
+  save("m", Survey(first), [])
   expect load("m") == first and has_list_for(first)
-  save("m", Survey(second), first)
+  save("m", Survey(second), [first])
   expect load("m") == second and has_list_for(second)
 }
 
 test "a design that someone else changed is left alone" {
-  save("m", Survey(second), none)
-  expect save("m", Survey(third), first) fails ChangedElsewhere {}
+  save("m", Survey(second), [])
+  expect save("m", Survey(third), [first]) fails ChangedElsewhere {}
   expect load("m") == second and has_list_for(second)
 
   io.save("m/design.json", "half edited")
-  expect save("m", Survey(third), second) fails ChangedElsewhere {}
+  expect save("m", Survey(third), [second]) fails ChangedElsewhere {}
 }
 
 fn is_saved_over_first(design: Design) -> Bool {
-  save("m", Survey(design), first) catch _ { return false }
+  save("m", Survey(design), [first, design]) catch _ { return false }
   true
 }
 
 test "of two saves at once, one at most is accepted, and that one is kept" {
-  save("m", Survey(first), none)
+  save("m", Survey(first), [])
   rivals: List<Design> = [second, third]
   accepted = simulate(() => tasks.map(rivals, design => is_saved_over_first(design)))
   for at, design in rivals {
@@ -52,7 +52,7 @@ fn is_consistent() -> Bool {
 }
 
 test "whatever fails, the design is whole, and any deck list is its own" {
-  save("m", Survey(first), none)
+  save("m", Survey(first), [])
   always(is_consistent, () => {
     is_saved = simulate(() => sim.with_crashes(() => is_saved_over_first(second)))
     Disk.restart(Sim.below(9))

@@ -5,16 +5,21 @@ import ./screens/line_screen
 import ./screens/styles { caution, danger, good, muted }
 
 // This runs again after every key, so the state is only changed inside a handler.
-pub fn show(edit app: App) {
+pub fn show(edit app: App, save: fn(edit App) -> Bool) {
   summary(app)
   line_screen.show(edit app)
   if not app.notice.is_empty() { ui.text(app.notice, style: caution) }
   ui.label(line_screen.keys, style: muted)
-  ui.label("u/U undo/redo  q quit", style: muted)
-  handle_keys(edit app)
+  ui.row(() => {
+    ui.label("u/U undo/redo  s save  q quit", style: muted, width: :fill)
+    if app.has_unsaved_work() { ui.label("unsaved", style: caution) }
+  })
+
+  handle_keys(edit app, save)
+  if app.dialog is :confirm_quit { quit_dialog(edit app, save) }
 }
 
-fn handle_keys(edit app: App) {
+fn handle_keys(edit app: App, save: fn(edit App) -> Bool) {
   ui.intercept_keys(_ => {
     app.notice.clear()
     false
@@ -22,7 +27,22 @@ fn handle_keys(edit app: App) {
 
   if ui.is_pressed(:char('u')) { app.undo() }
   if ui.is_pressed(:char('U')) { app.redo() }
-  if ui.is_pressed(:char('q')) { ui.quit() }
+  if ui.is_pressed(:char('s')) { _ = save(edit app) }
+  if ui.is_pressed(:char('q')) {
+    if app.has_unsaved_work() { app.dialog = :confirm_quit } else { ui.quit() }
+  }
+}
+
+fn quit_dialog(edit app: App, save: fn(edit App) -> Bool) {
+  ui.dialog("quit", "Save before quitting?", () => {
+    if ui.is_pressed(:char('y'), help: "save") {
+      if save(edit app) { ui.quit() } else { app.dialog = none }
+    }
+
+    if ui.is_pressed(:char('n'), help: "discard") { ui.quit() }
+    if ui.is_pressed(:escape, help: "go back") { app.dialog = none }
+    ui.key_help()
+  })
 }
 
 fn summary(app: App) {
