@@ -1,11 +1,13 @@
 // The state of the interface, and what the user can do to it. It knows nothing about the screen.
 import ./design { Design, Refusal }
+import ./form { Form }
 import ./survey { Survey }
 
 pub type App {
   pub readonly survey: Frozen<Survey>,
   pub selected_part: Size = 0,
   pub notice: Text = "",  // Shown until the next key.
+  pub form: Form? = none,
   pub dialog: Dialog? = none,
   // The design as it was last read or saved, and any whose save has failed since, perhaps halfway.
   pub readonly maybe_saved: List<Design>,
@@ -93,4 +95,27 @@ pub fn App.copy_part(edit self) {
 pub fn App.remove_part(edit self) {
   at = @selected_part
   _ = @change((edit design) => design.remove_part(at))
+}
+
+// Applies the open form and closes it, unless one of its fields can't be read.
+pub fn App.submit_form(edit self) {
+  form = @form.take() else panic("a form is open")
+  @apply_form(form) catch invalid { @form = Form { ..form, invalid: invalid.field } }
+}
+
+fn App.apply_form(edit self, form: Form) {
+  match form.subject {
+    :new_part(kind, above) => {
+      part = form.read_part(kind)
+      _ = @change((edit design) => design.insert_above(above, part))
+    }
+    :part(kind, at) => {
+      part = form.read_part(kind)
+      _ = @change((edit design) => design.replace_part(at, part))
+    }
+    :water => {
+      depth = form.read_length(:water_depth)
+      _ = @change((edit design) => design.water_depth = depth)
+    }
+  }
 }

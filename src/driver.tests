@@ -7,6 +7,7 @@ import ./view
 pub const up = "\x1b[A"
 pub const down = "\x1b[B"
 pub const escape = "\x1b"
+pub const clear_field = "\x15"
 pub const end = "\x1b[F"
 
 pub data Driver { app: App, session: ui.Session, screen: Text = "" }

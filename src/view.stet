@@ -1,6 +1,7 @@
 // The frame around the screens, and the keys that work on all of them.
 import extra/term_ui as ui
 import ./app { App }
+import ./screens/form_dialog
 import ./screens/line_screen
 import ./screens/styles { caution, danger, good, muted }
 
@@ -9,13 +10,14 @@ pub fn show(edit app: App, save: fn(edit App) -> Bool) {
   summary(app)
   line_screen.show(edit app)
   if not app.notice.is_empty() { ui.text(app.notice, style: caution) }
-  ui.label(line_screen.keys, style: muted)
+  ui.text(line_screen.keys, style: muted)
   ui.row(() => {
     ui.label("u/U undo/redo  s save  q quit", style: muted, width: :fill)
     if app.has_unsaved_work() { ui.label("unsaved", style: caution) }
   })
 
   handle_keys(edit app, save)
+  form_dialog.show(edit app)
   if app.dialog is :confirm_quit { quit_dialog(edit app, save) }
 }
 

@@ -2,12 +2,23 @@
 import extra/term_ui as ui
 import extra/tui { Color, Style }
 import ../app { App }
+import ../form { Form }
 import ../parts { Kind }
 import ../recovery { remainder }
 import ../survey { Survey, part_label }
 import ./styles { columns, danger, fate_style, good, heading, muted, plain }
 
-pub const keys = "↑↓ select  K/J move up/down  c copy  x remove"
+pub const keys = """
+  ↑↓ select  K/J move up/down  e edit  c copy  x remove  w water depth
+  Add a part: f float  r rope  i instrument  l release
+  """
+
+const adding_keys: [(Char, Kind); 4] = [
+  ('f', :float),
+  ('r', :rope),
+  ('i', :instrument),
+  ('l', :release),
+]
 
 const picture_width = 8
 const notes_width = 14
@@ -39,6 +50,18 @@ fn handle_keys(edit app: App) {
   if ui.is_pressed(:char('J')) or ui.is_pressed(:down, mods: :shift) { app.move_part_down() }
   if ui.is_pressed(:char('c')) { app.copy_part() }
   if ui.is_pressed(:char('x')) or ui.is_pressed(:delete) { app.remove_part() }
+
+  at = app.selected_part
+  if ui.is_pressed(:char('w')) { app.form = Form.for_water(app.design().water_depth) }
+  if ui.is_pressed(:char('e')) or ui.is_pressed(:enter) {
+    app.form = Form.for_part(app.design().parts[at], at)
+  }
+
+  for (key, kind) in adding_keys {
+    if ui.is_pressed(:char(key)) {
+      app.form = Form.for_new_part(kind, at, app.design().parts[at].top)
+    }
+  }
 }
 
 fn header(name: Str, figures: [Text], notes: Str, style: Style) {

@@ -1,0 +1,82 @@
+// The text fields in which hardware is entered, and how they're read.
+import unicode
+import ./parts { Kilograms, Kind, Length, Meters, Name, Part, Strength, Weight }
+
+// What a form is for. A position is that of the row that was selected.
+pub type Subject = new_part(Kind, above: Size) | part(Kind, at: Size) | water
+
+pub table Field | label: Str            | hint: Str {
+  name          | "Name"                | "one line of text"
+  length        | "Length, m"           | "0 to 100000, to 3 decimals at most"
+  strength      | "Strength, kg"        | "0.01 to 10000000, to 2 decimals at most"
+  weight        | "Weight in water, kg" | "of the whole part, and negative if it floats; up to 10000000, to 2 decimals at most"
+  top           | "Top fitting"         | "a kind and size, such as eye 16"
+  bottom        | "Bottom fitting"      | "a kind and size, such as eye 16"
+  water_depth   | "Water depth, m"      | "0 to 100000, to 3 decimals at most"
+}
+
+pub data Form { subject: Subject, texts: Map<Field, Text>, invalid: Field? = none }
+
+pub data Invalid { field: Field }
+
+pub fn Form.title(self) -> Text {
+  match @subject {
+    :new_part(kind, above) => "Add {kind.name} above #{above + 1}"
+    :part(kind, at) => "Edit {kind.name} #{at + 1}"
+    :water => "Set the water depth"
+  }
+}
+
+// The figures start blank, so that a made-up one can't get into a design unnoticed.
+pub fn Form.for_new_part(kind: Kind, above: Size, fitting: Str) -> Form {
+  var texts = Map<Field, Text>()
+  for field in [Field.name, :length, :strength, :weight] { texts[field] = "" }
+  for field in [Field.top, :bottom] { texts[field] = fitting }
+  Form { subject: :new_part(kind, above), texts }
+}
+
+pub fn Form.for_part(part: Part, at: Size) -> Form {
+  var texts = Map<Field, Text>()
+  texts[:name] = part.name
+  texts[:length] = part.length.text().without_trailing_zeros()
+  texts[:strength] = part.strength.text().without_trailing_zeros()
+  texts[:weight] = part.weight.text().without_trailing_zeros()
+  texts[:top] = part.top
+  texts[:bottom] = part.bottom
+  Form { subject: :part(part.kind, at), texts }
+}
+
+pub fn Form.for_water(depth: Length) -> Form {
+  var texts = Map<Field, Text>()
+  texts[:water_depth] = depth.text().without_trailing_zeros()
+  Form { subject: :water, texts }
+}
+
+pub fn Form.read_part(self, kind: Kind) -> Part {
+  Part {
+    kind,
+    name: @read_name(:name),
+    length: @read_length(:length),
+    strength: @read_strength(),
+    weight: Weight.of(@read_kilograms(:weight)) else fail Invalid { field: :weight },
+    top: @read_name(:top),
+    bottom: @read_name(:bottom),
+  }
+}
+
+pub fn Form.read_length(self, field: Field) -> Length {
+  meters = Meters.read(unicode.trim(@texts[field])) else fail Invalid { field }
+  Length.of(meters) else fail Invalid { field }
+}
+
+fn Form.read_name(self, field: Field) -> Name {
+  Name.of(unicode.trim(@texts[field])) else fail Invalid { field }
+}
+
+fn Form.read_strength(self) -> Strength {
+  Strength.of(@read_kilograms(:strength)) else fail Invalid { field: :strength }
+}
+
+fn Form.read_kilograms(self, field: Field) -> Kilograms {
+  Kilograms.read(unicode.trim(@texts[field])) else fail Invalid { field }
+}
