@@ -5,7 +5,9 @@ import ./survey { Survey }
 
 pub type App {
   pub readonly survey: Frozen<Survey>,
+  pub screen: Screen = :line,
   pub selected_part: Size = 0,
+  pub selected_connector: Size = 0,
   pub notice: Text = "",  // Shown until the next key.
   pub form: Form? = none,
   pub dialog: Dialog? = none,
@@ -13,6 +15,11 @@ pub type App {
   pub readonly maybe_saved: List<Design>,
   past: List<Version> = [],
   undone: List<Version> = [],
+}
+
+pub table Screen | key: Char | title: Str {
+  line           | '1'       | "Line"
+  connectors     | '2'       | "Connectors"
 }
 
 pub type Dialog = | confirm_quit
@@ -97,6 +104,11 @@ pub fn App.remove_part(edit self) {
   _ = @change((edit design) => design.remove_part(at))
 }
 
+pub fn App.remove_connector(edit self) {
+  at = @selected_connector
+  _ = @change((edit design) => { design.connectors.remove(at) })
+}
+
 // Applies the open form and closes it, unless one of its fields can't be read.
 pub fn App.submit_form(edit self) {
   form = @form.take() else panic("a form is open")
@@ -112,6 +124,15 @@ fn App.apply_form(edit self, form: Form) {
     :part(kind, at) => {
       part = form.read_part(kind)
       _ = @change((edit design) => design.replace_part(at, part))
+    }
+    :new_connector => {
+      connector = form.read_connector()
+      @selected_connector = @design().connectors.size
+      _ = @change((edit design) => design.connectors.push(connector))
+    }
+    :connector(at) => {
+      connector = form.read_connector()
+      _ = @change((edit design) => design.connectors[at] = connector)
     }
     :water => {
       depth = form.read_length(:water_depth)

@@ -1,19 +1,32 @@
 // The text fields in which hardware is entered, and how they're read.
 import unicode
-import ./parts { Kilograms, Kind, Length, Meters, Name, Part, Strength, Weight }
+import ./parts {
+  Connector, ConnectorWeight, Kilograms, Kind, Length, Meters, Name, Part, Strength, Weight,
+}
 
 // What a form is for. A position is that of the row that was selected.
-pub type Subject = new_part(Kind, above: Size) | part(Kind, at: Size) | water
+pub type Subject =
+  | new_part(Kind, above: Size)
+  | part(Kind, at: Size)
+  | new_connector
+  | connector(at: Size)
+  | water
 
-pub table Field | label: Str            | hint: Str {
-  name          | "Name"                | "one line of text"
-  length        | "Length, m"           | "0 to 100000, to 3 decimals at most"
-  strength      | "Strength, kg"        | "0.01 to 10000000, to 2 decimals at most"
-  weight        | "Weight in water, kg" | "of the whole part, and negative if it floats; up to 10000000, to 2 decimals at most"
-  top           | "Top fitting"         | "a kind and size, such as eye 16"
-  bottom        | "Bottom fitting"      | "a kind and size, such as eye 16"
-  water_depth   | "Water depth, m"      | "0 to 100000, to 3 decimals at most"
+pub table Field    | label: Str            | hint: Str {
+  name             | "Name"                | "one line of text"
+  length           | "Length, m"           | "0 to 100000, to 3 decimals"
+  strength         | "Strength, kg"        | "0.01 to 10000000, to 2 decimals"
+  weight           | "Weight in water, kg" | weight_hint
+  top              | "Top fitting"         | fitting_hint
+  bottom           | "Bottom fitting"      | fitting_hint
+  connector_weight | "Weight in water, kg" | "0 to 10000000, to 2 decimals"
+  one_end          | "One end fits"        | fitting_hint
+  other_end        | "Other end fits"      | fitting_hint
+  water_depth      | "Water depth, m"      | "0 to 100000, to 3 decimals"
 }
+
+const weight_hint = "the whole part's, and negative if it floats; ±10000000, to 2 decimals"
+const fitting_hint = "a kind and size, such as eye 16"
 
 pub data Form { subject: Subject, texts: Map<Field, Text>, invalid: Field? = none }
 
@@ -23,6 +36,8 @@ pub fn Form.title(self) -> Text {
   match @subject {
     :new_part(kind, above) => "Add {kind.name} above #{above + 1}"
     :part(kind, at) => "Edit {kind.name} #{at + 1}"
+    :new_connector => "List a connector"
+    :connector(_) => "Edit a connector"
     :water => "Set the water depth"
   }
 }
@@ -46,6 +61,25 @@ pub fn Form.for_part(part: Part, at: Size) -> Form {
   Form { subject: :part(part.kind, at), texts }
 }
 
+pub fn Form.for_new_connector(one_end: Str, other_end: Str) -> Form {
+  var texts = Map<Field, Text>()
+  for field in [Field.name, :length, :strength, :connector_weight] { texts[field] = "" }
+  texts[:one_end] = one_end
+  texts[:other_end] = other_end
+  Form { subject: :new_connector, texts }
+}
+
+pub fn Form.for_connector(connector: Connector, at: Size) -> Form {
+  var texts = Map<Field, Text>()
+  texts[:name] = connector.name
+  texts[:length] = connector.length.text().without_trailing_zeros()
+  texts[:strength] = connector.strength.text().without_trailing_zeros()
+  texts[:connector_weight] = connector.weight.text().without_trailing_zeros()
+  texts[:one_end] = connector.one_end
+  texts[:other_end] = connector.other_end
+  Form { subject: :connector(at), texts }
+}
+
 pub fn Form.for_water(depth: Length) -> Form {
   var texts = Map<Field, Text>()
   texts[:water_depth] = depth.text().without_trailing_zeros()
@@ -61,6 +95,18 @@ pub fn Form.read_part(self, kind: Kind) -> Part {
     weight: Weight.of(@read_kilograms(:weight)) else fail Invalid { field: :weight },
     top: @read_name(:top),
     bottom: @read_name(:bottom),
+  }
+}
+
+pub fn Form.read_connector(self) -> Connector {
+  Connector {
+    name: @read_name(:name),
+    length: @read_length(:length),
+    strength: @read_strength(),
+    weight: ConnectorWeight.of(@read_kilograms(:connector_weight))
+      else fail Invalid { field: :connector_weight },
+    one_end: @read_name(:one_end),
+    other_end: @read_name(:other_end),
   }
 }
 

@@ -1,16 +1,22 @@
 // The frame around the screens, and the keys that work on all of them.
 import extra/term_ui as ui
-import ./app { App }
+import ./app { App, Screen }
+import ./screens/connectors_screen
 import ./screens/form_dialog
 import ./screens/line_screen
-import ./screens/styles { caution, danger, good, muted }
+import ./screens/styles { caution, danger, good, muted, plain, reversed }
 
 // This runs again after every key, so the state is only changed inside a handler.
 pub fn show(edit app: App, save: fn(edit App) -> Bool) {
+  tabs(edit app)
   summary(app)
-  line_screen.show(edit app)
+  match app.screen {
+    :line => line_screen.show(edit app)
+    :connectors => connectors_screen.show(edit app)
+  }
+
   if not app.notice.is_empty() { ui.text(app.notice, style: caution) }
-  ui.text(line_screen.keys, style: muted)
+  ui.text(keys_of(app.screen), style: muted)
   ui.row(() => {
     ui.label("u/U undo/redo  s save  q quit", style: muted, width: :fill)
     if app.has_unsaved_work() { ui.label("unsaved", style: caution) }
@@ -44,6 +50,23 @@ fn quit_dialog(edit app: App, save: fn(edit App) -> Bool) {
     if ui.is_pressed(:char('n'), help: "discard") { ui.quit() }
     if ui.is_pressed(:escape, help: "go back") { app.dialog = none }
     ui.key_help()
+  })
+}
+
+table keys_of(screen: Screen) -> Str {
+  :line       => line_screen.keys
+  :connectors => connectors_screen.keys
+}
+
+fn tabs(edit app: App) {
+  ui.row(gap: 1, () => {
+    for screen in Screen.all {
+      ui.label(
+        " {screen.key} {screen.title} ",
+        style: if screen == app.screen { reversed } else { plain },
+      )
+      if ui.is_pressed(:char(screen.key)) { app.screen = screen }
+    }
   })
 }
 

@@ -10,7 +10,7 @@ import ./styles { columns, danger, fate_style, good, heading, muted, plain }
 
 pub const keys = """
   ↑↓ select  K/J move up/down  e edit  c copy  x remove  w water depth
-  Add a part: f float  r rope  i instrument  l release
+  Add above: f float  r rope  i instrument  l release  a adapter or connector
   """
 
 const adding_keys: [(Char, Kind); 4] = [
@@ -55,6 +55,11 @@ fn handle_keys(edit app: App) {
   if ui.is_pressed(:char('w')) { app.form = Form.for_water(app.design().water_depth) }
   if ui.is_pressed(:char('e')) or ui.is_pressed(:enter) {
     app.form = Form.for_part(app.design().parts[at], at)
+  }
+
+  if ui.is_pressed(:char('a')) {
+    upper: Str = if at > 0 { app.design().parts[at - 1].bottom } else { "" }
+    app.form = Form.for_new_connector(upper, app.design().parts[at].top)
   }
 
   for (key, kind) in adding_keys {

@@ -4,6 +4,7 @@ import ../recovery { Fate }
 
 pub const plain = Style {}
 pub const heading = Style { bold: true }
+pub const reversed = Style { reverse: true }
 pub const muted = Style { dim: true }
 pub const good = Style { color: :green }
 pub const caution = Style { color: :yellow }

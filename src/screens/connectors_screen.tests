@@ -1,0 +1,36 @@
+import ../driver { Driver, clear_field, down, end }
+import ../parts { Connector, Part }
+import ../samples { adapter, buoy, design_of, release, shackle, slope }
+
+test "each connector shows how often it's used" {
+  var driver = Driver(slope())
+  driver.press("2")
+  expect driver.shows("Shackle 16 eye 16 to eye 16 0.060 3250.00 0.55 4")
+  expect driver.shows("Drop link hook to eye 16 0.250 5000.00 1.80 1")
+}
+
+test "an adapter can be listed from the open joint that needs it" {
+  var driver = Driver(design_of([buoy, Part { ..release, top: "pin" }]))
+  driver.press("{down}aAdapter\t0.1\t2000\t1\r")
+  expect driver.app.design().connectors == [adapter] and not driver.shows("!OPEN")
+}
+
+test "removing an adapter opens its joint" {
+  var driver = Driver(slope())
+  driver.press("2{end}x1{end}")
+  expect driver.screen.count("!OPEN") == 1
+}
+
+test "a connector can be added and edited, but can't float" {
+  var driver = Driver(design_of([], [shackle]))
+  driver.press("2aAdapter\t0.1\t2000\t-1\teye\tpin\r")
+  expect driver.shows(`Check "Weight in water, kg"`)
+  driver.press("{down.repeat(4)}{clear_field}1\re II\r")
+  expect driver.app.design().connectors == [shackle, Connector { ..adapter, name: "Adapter II" }]
+}
+
+test "with no connectors, there's nothing to edit or remove" {
+  var driver = Driver(none)
+  driver.press("2ex")
+  expect driver.shows("None is listed") and driver.app.form is none
+}
