@@ -8,6 +8,7 @@ pub type App {
   pub screen: Screen = :line,
   pub selected_part: Size = 0,
   pub selected_connector: Size = 0,
+  pub selected_break: Size = 0,
   pub notice: Text = "",  // Shown until the next key.
   pub form: Form? = none,
   pub dialog: Dialog? = none,
@@ -20,6 +21,7 @@ pub type App {
 pub table Screen | key: Char | title: Str {
   line           | '1'       | "Line"
   connectors     | '2'       | "Connectors"
+  breaks         | '3'       | "Breaks"
 }
 
 pub type Dialog = | confirm_quit

@@ -1,6 +1,7 @@
 // The frame around the screens, and the keys that work on all of them.
 import extra/term_ui as ui
 import ./app { App, Screen }
+import ./screens/breaks_screen
 import ./screens/connectors_screen
 import ./screens/form_dialog
 import ./screens/line_screen
@@ -13,6 +14,7 @@ pub fn show(edit app: App, save: fn(edit App) -> Bool) {
   match app.screen {
     :line => line_screen.show(edit app)
     :connectors => connectors_screen.show(edit app)
+    :breaks => breaks_screen.show(edit app)
   }
 
   if not app.notice.is_empty() { ui.text(app.notice, style: caution) }
@@ -56,6 +58,7 @@ fn quit_dialog(edit app: App, save: fn(edit App) -> Bool) {
 table keys_of(screen: Screen) -> Str {
   :line       => line_screen.keys
   :connectors => connectors_screen.keys
+  :breaks     => breaks_screen.keys
 }
 
 fn tabs(edit app: App) {
