@@ -22,6 +22,7 @@ pub table Screen | key: Char | title: Str {
   line           | '1'       | "Line"
   connectors     | '2'       | "Connectors"
   breaks         | '3'       | "Breaks"
+  deck_list      | '4'       | "Deck list"
 }
 
 pub type Dialog = | confirm_quit

@@ -3,6 +3,7 @@ import extra/term_ui as ui
 import ./app { App, Screen }
 import ./screens/breaks_screen
 import ./screens/connectors_screen
+import ./screens/deck_screen
 import ./screens/form_dialog
 import ./screens/line_screen
 import ./screens/styles { caution, danger, good, muted, plain, reversed }
@@ -15,6 +16,7 @@ pub fn show(edit app: App, save: fn(edit App) -> Bool) {
     :line => line_screen.show(edit app)
     :connectors => connectors_screen.show(edit app)
     :breaks => breaks_screen.show(edit app)
+    :deck_list => deck_screen.show(app.survey)
   }
 
   if not app.notice.is_empty() { ui.text(app.notice, style: caution) }
@@ -59,6 +61,7 @@ table keys_of(screen: Screen) -> Str {
   :line       => line_screen.keys
   :connectors => connectors_screen.keys
   :breaks     => breaks_screen.keys
+  :deck_list  => deck_screen.keys
 }
 
 fn tabs(edit app: App) {
