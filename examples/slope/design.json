@@ -48,7 +48,7 @@
     },
     {
       "kind": "float",
-      "name": "8 glass spheres",
+      "name": "Backup floats",
       "length": 8,
       "strength": 4500,
       "weight": -190,

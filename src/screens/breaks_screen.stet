@@ -5,7 +5,7 @@ import ../app { App }
 import ../line { Line }
 import ../recovery { Piece, no_cut, pieces, remainder }
 import ../survey { part_label }
-import ./styles { columns, danger, fate_style, good, heading, muted, plain }
+import ./styles { aligned_with_list, columns, danger, fate_style, good, heading, muted, plain }
 
 pub const keys = "↑↓ choose a break"
 
@@ -15,8 +15,11 @@ const max_pieces = 3
 pub fn show(edit app: App) {
   survey = app.survey
   line = survey.line
-  row("Break, and then release", ["The rest", "Its lift", "Sunk"], heading)
-  row("", ["", "kg", "instr."], muted)
+  aligned_with_list(() => {
+    row("Break, and then release", ["The rest", "Its lift", "Sunk"], heading)
+    row("", ["", "kg", "instr."], muted)
+  })
+
   app.selected_break = ui.list("breaks", line.sections.size, app.selected_break, broken => {
     place = if broken == no_cut { "No break" } else { "Above {part_label(line, broken)}" }
     rest = remainder(line, broken)
@@ -25,7 +28,7 @@ pub fn show(edit app: App) {
   })
 
   ui.separator()
-  outcome(line, app.selected_break)
+  aligned_with_list(() => outcome(line, app.selected_break))
 }
 
 fn row(place: Str, figures: [Text], style: Style) {

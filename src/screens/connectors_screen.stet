@@ -3,7 +3,7 @@ import extra/term_ui as ui
 import ../app { App }
 import ../deck_list { connectors_needed }
 import ../form { Form }
-import ./styles { columns, heading, muted }
+import ./styles { aligned_with_list, columns, heading, muted }
 
 pub const keys = "↑↓ select  a add  e edit  x remove"
 
@@ -11,10 +11,13 @@ pub fn show(edit app: App) {
   survey = app.survey
   listed = survey.line.design.connectors
   needed = connectors_needed(survey.line)
-  ui.column(style: heading, () => row("Connector", "Joins", [
-    "Length", "Strength", "Weight", "Used",
-  ]))
-  ui.column(style: muted, () => row("", "", ["m", "kg", "kg", "times"]))
+  aligned_with_list(() => {
+    ui.column(style: heading, () => row("Connector", "Joins", [
+      "Length", "Strength", "Weight", "Used",
+    ]))
+    ui.column(style: muted, () => row("", "", ["m", "kg", "kg", "times"]))
+  })
+
   if listed.is_empty() {
     ui.text("None is listed, so only like fittings can be joined.")
   }

@@ -6,7 +6,7 @@ import ../form { Form }
 import ../parts { Kind }
 import ../recovery { remainder }
 import ../survey { Survey, part_label }
-import ./styles { columns, danger, fate_style, good, heading, muted, plain }
+import ./styles { aligned_with_list, columns, danger, fate_style, good, heading, muted, plain }
 
 pub const keys = """
   ↑↓ select  K/J move up/down  e edit  c copy  x remove  w water depth
@@ -33,8 +33,11 @@ table picture(kind: Kind) -> (Str, Color) {
 
 pub fn show(edit app: App) {
   survey = app.survey
-  header("Part", ["Length", "Depth", "Height", "Tension"], "If it breaks,", heading)
-  header("at its lower end", ["m", "m", "m", "peak kg"], "or a warning", muted)
+  aligned_with_list(() => {
+    header("Part", ["Length", "Depth", "Height", "Tension"], "If it breaks,", heading)
+    header("at its lower end", ["m", "m", "m", "peak kg"], "or a warning", muted)
+  })
+
   app.selected_part = ui.list("parts", survey.line.sections.size, app.selected_part, at => {
     if at > 0 { joint_row(survey, at) }
     part_row(survey, at)

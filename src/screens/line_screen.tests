@@ -54,3 +54,8 @@ test "a refusal is explained until the next key" {
   driver.press(up)
   expect not driver.shows("stays at the bottom")
 }
+
+test "figures end in the same column as their heading" {
+  rows = Driver(slope()).screen.lines().map(row => Text(row))
+  expect rows[2].cut_text("Length").0.size == rows[4].cut_text(" 1.200").0.size
+}
