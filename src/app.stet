@@ -11,7 +11,7 @@ pub type App {
   pub selected_break: Size = 0,
   pub notice: Text = "",  // Shown until the next key.
   pub form: Form? = none,
-  pub dialog: Dialog? = none,
+  pub is_confirming_quit: Bool = false,
   // The design as it was last read or saved, and any whose save has failed since, perhaps halfway.
   pub readonly maybe_saved: List<Design>,
   past: List<Version> = [],
@@ -24,8 +24,6 @@ pub table Screen | key: Char | title: Str {
   breaks         | '3'       | "Breaks"
   deck_list      | '4'       | "Deck list"
 }
-
-pub type Dialog = | confirm_quit
 
 type Version { design: Frozen<Design>, selected_part: Size }
 

@@ -28,7 +28,7 @@ pub fn show(edit app: App, save: fn(edit App) -> Bool) {
 
   handle_keys(edit app, save)
   form_dialog.show(edit app)
-  if app.dialog is :confirm_quit { quit_dialog(edit app, save) }
+  if app.is_confirming_quit { quit_dialog(edit app, save) }
 }
 
 fn handle_keys(edit app: App, save: fn(edit App) -> Bool) {
@@ -41,18 +41,18 @@ fn handle_keys(edit app: App, save: fn(edit App) -> Bool) {
   if ui.is_pressed(:char('U')) { app.redo() }
   if ui.is_pressed(:char('s')) { _ = save(edit app) }
   if ui.is_pressed(:char('q')) {
-    if app.has_unsaved_work() { app.dialog = :confirm_quit } else { ui.quit() }
+    if app.has_unsaved_work() { app.is_confirming_quit = true } else { ui.quit() }
   }
 }
 
 fn quit_dialog(edit app: App, save: fn(edit App) -> Bool) {
   ui.dialog("quit", "Save before quitting?", () => {
     if ui.is_pressed(:char('y'), help: "save") {
-      if save(edit app) { ui.quit() } else { app.dialog = none }
+      if save(edit app) { ui.quit() } else { app.is_confirming_quit = false }
     }
 
     if ui.is_pressed(:char('n'), help: "discard") { ui.quit() }
-    if ui.is_pressed(:escape, help: "go back") { app.dialog = none }
+    if ui.is_pressed(:escape, help: "go back") { app.is_confirming_quit = false }
     ui.key_help()
   })
 }
