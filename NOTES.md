@@ -14,3 +14,17 @@
 4. Unlike fittings are never joined without a listed adapter.
 5. Reordering the line never loses, repeats or alters a part.
 6. My saved design is never damaged, and a save never leaves a deck list for some other line beside it.
+
+## Other rules
+- A broken joint's connector weighs on both pieces, since either may keep it. The release drops the connector below it.
+- A piece that's exactly neutral stays sunk.
+- "The rest", beside a joint, is the piece just below that break once the release has opened.
+- Fittings are alike only if they're spelled exactly alike, capitals included.
+- A joint takes one connector, either way up: the strongest that fits, or the first listed of equals. Adapters aren't chained, and there's no limit to how often one is used.
+- A connector can't float. Enter one that does as a part.
+- An edit that opens a joint is allowed, so that a part can be moved past others. The figures count that joint as having no length or weight.
+- A slack line, or one that passes the surface, is still worked out as straight and wholly under water. Such warnings head the deck list, but only an open joint withholds its steps.
+- Lengths go up to 100,000 m, with 3 decimals, and weights and strengths to 10,000,000 kg, with 2. Anything else is refused, and never rounded.
+- Changing a rope's length doesn't change its weight.
+- A save that fails partway may leave no deck list. Saving again writes it.
+- A design file that's invalid, or has an unknown field, is refused and left as it is.

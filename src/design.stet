@@ -7,9 +7,9 @@ pub type Design {
   pub readonly parts: List<Part>,  // From top to bottom.
   pub connectors: List<Connector>,
 }
-  // The line ends in its only anchor.
-  claim @parts.size > 0
-  claim every at in 0..@parts.size { (@parts[at].kind is :anchor) == (at == @parts.size - 1) }
+  claim @parts.size > 0, "the parts must end in an anchor"
+  claim every at in 0..@parts.size { (@parts[at].kind is :anchor) == (at == @parts.size - 1) },
+    "the parts must end in an anchor, and have no other"
 
 pub Design is Json { is_saved = true }
 

@@ -107,3 +107,8 @@ test "wherever a save fails, a later save works" {
   app.copy_part()
   expect save("m", edit app) and storage.load("m") == app.design()
 }
+
+test "a design with no anchor is refused, with the reason" {
+  io.save("m/design.json", slope_json.replace(`"anchor"`, `"rope"`))
+  expect main() == 1 and Log.lines.any(line => line.contains("must end in an anchor"))
+}

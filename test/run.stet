@@ -1,7 +1,7 @@
-// Types into the built program, PROGRAM, on a terminal of its own, and checks what it draws.
-//
-// Keep this to starting, a key or two and quitting. Test whole screens with a ui.Session.
+// Types into the built program, PROGRAM, on a terminal of its own, and checks what it draws and
+// saves.
 import exec
+import io
 import net
 import settings
 import tasks
@@ -10,12 +10,14 @@ import extra/tui
 // Plays the program's output on `screen`, which is a terminal emulator, until that shows `text`.
 fn wait_for(terminal: net.Conn, edit screen: tui.Pane, text: Str) {
   while not screen.frame(0).text().contains(text) {
-    output = tasks.limit_waits(10s, () => terminal.next()) catch _ { none }
+    output = tasks.limit_waits(30s, () => terminal.next()) catch _ { none }
     _ = screen.push(output else panic("it didn't show {text}, but {screen.frame(0).text()}"))
   }
 }
 
-fn main() {
+// Runs the program on the folder "mooring". Each step has keys, and the text that they should
+// bring.
+fn run(steps: [(Str, Str)]) {
   program = settings.program("PROGRAM") else panic("PROGRAM isn't set")
   options = exec.Start {
     input: :terminal,
@@ -28,10 +30,56 @@ fn main() {
   :started(child) = exec.start("{program} mooring", options) else panic("it didn't start")
   terminal = Exec.stream(child, :input) else panic("it has no terminal")
   var screen = tui.Pane.new(80, 24, 0)
-  wait_for(terminal, edit screen, "Anchor")
+  wait_for(terminal, edit screen, "q quit")
+  for (keys, expected) in steps {
+    terminal.add(keys.bytes)
+    wait_for(terminal, edit screen, expected)
+  }
+
   terminal.add("q".bytes)
 
   // Read to the end, since it can't end while the terminal's buffer is full.
-  while tasks.limit_waits(10s, () => terminal.next()) is not none {}
+  while tasks.limit_waits(30s, () => terminal.next()) is not none {}
   if not exec.wait_for_end(child) is :exited(0) { panic("it didn't end cleanly") }
+}
+
+fn check_deck_list(text: Str) {
+  if not io.read_text("mooring/deck-list.txt").contains(text) { panic("the list lacks {text}") }
+}
+
+fn build_and_reopen() {
+  run([
+    ("lRelease\t0.9\t2000\t30\r", "!SLACK"),
+    ("iMeter\t0.75\t2000\t20\r", "!SUNK"),
+    ("fBuoy\t1.2\t2000\t-300\r", "Top at 996.150 m"),
+    ("2aShackle\t0.1\t2000\t1\teye\teye\r", "Top at 995.850 m"),
+    ("s", "Saved"),
+  ])
+  check_deck_list("3 x  Shackle")
+  check_deck_list("MAY STAY SUNK")
+
+  run([("cJJ", "0 warnings"), ("s", "Saved")])
+  check_deck_list("No warnings.")
+}
+
+fn part_json(kind: Str, weight: Int) -> Text {
+  figures = `"length":0.05,"strength":50000,"top":"eye","bottom":"eye"`
+  "\{\"kind\":\"{kind}\",\"name\":\"{kind}\",\"weight\":{weight},{figures}}"
+}
+
+// This is the slowest kind of line: no instrument is marked, so every break is tried for each.
+fn ten_thousand_instruments() {
+  parts = List.filled(10_000, part_json("instrument", -2))
+    + [part_json("release", 1), part_json("anchor", 30_000)]
+  io.save(
+    "mooring/design.json",
+    `{"water_depth":1000,"connectors":[],"parts":[` + parts.join(",") + "]}",
+  )
+  run([("c", "Top at 499.850 m"), ("3", "No break"), ("4", "No warnings."), ("s", "Saved")])
+  check_deck_list("10003  anchor")
+}
+
+fn main() {
+  build_and_reopen()
+  ten_thousand_instruments()
 }
