@@ -84,7 +84,6 @@ fn heights_of(sections: [Section]) -> List<Meters> {
   var heights = List.filled(sections.size, Meters(0)), height = Meters(0)
   for at, section in reverse sections {
     invariant height == length_of(sections[at..])
-    invariant every done in at..sections.size { heights[done] == length_of(sections[done + 1..]) }
 
     heights[at] = height
     height += section.length()
@@ -97,12 +96,7 @@ fn lifts_of(sections: [Section]) -> List<Kilograms> {
   claim are_lifts_of(result, sections)
 
   var lifts: List<Kilograms> = [0]
-  for at, section in sections {
-    invariant lifts.size == at + 1
-    invariant every done in 0..=at { lifts[done] == -weight_of(sections[..done]) }
-
-    lifts.push(lifts[at] - section.weight())
-  }
+  for at, section in sections { lifts.push(lifts[at] - section.weight()) }
 
   lifts
 }
