@@ -38,10 +38,28 @@ pub fn Design.to_json(self) -> Text { json.pretty(json.encode(self)) + "\n" }
 // An unknown field is refused, because the next save would drop it.
 pub fn Design.from_json(contents: [u8]) -> Design { json.decode_saved<Design>(contents) }
 
+// The water and the connectors are as they were.
+spec fn differs_only_in_parts(after: Design, before: Design) -> Bool {
+  after.water_depth == before.water_depth and after.connectors == before.connectors
+}
+
+// The part at `upper` has changed places with the one below it, and nothing else has changed.
+pub spec fn is_swapped(after: Design, before: Design, upper: Int) -> Bool {
+  0 <= upper < before.parts.size - 1
+    and after.parts.size == before.parts.size
+    and after.parts[upper] == before.parts[upper + 1]
+    and after.parts[upper + 1] == before.parts[upper]
+    and differs_only_in_parts(after, before)
+    and every at in 0..after.parts.size {
+      at == upper or at == upper + 1 or after.parts[at] == before.parts[at]
+    }
+}
+
 pub fn Design.insert_above(edit self, at: Size, take part: Part) {
   require at < @parts.size
   claim fails == (part.kind is :anchor)
   claim if succeeds { @parts == (old @parts)[..at] + [part] + (old @parts)[at..] }
+  claim if fails { self == old self } else { differs_only_in_parts(self, old self) }
 
   if part.kind is :anchor { fail Refusal.anchor_stays }
   @parts.insert(at, part)
@@ -49,6 +67,12 @@ pub fn Design.insert_above(edit self, at: Size, take part: Part) {
 
 pub fn Design.replace_part(edit self, at: Size, take part: Part) {
   require at < @parts.size
+  claim succeeds == ((part.kind is :anchor) == (at == (old @parts).size - 1))
+  claim if succeeds {
+    @parts == (old @parts)[..at] + [part] + (old @parts)[at + 1..]
+  }
+
+  claim if fails { self == old self } else { differs_only_in_parts(self, old self) }
 
   if (part.kind is :anchor) != (@parts[at].kind is :anchor) { fail Refusal.anchor_stays }
   @parts[at] = part
@@ -58,6 +82,7 @@ pub fn Design.remove_part(edit self, at: Size) {
   require at < @parts.size
   claim fails == (at == (old @parts).size - 1)
   claim if succeeds { @parts == (old @parts)[..at] + (old @parts)[at + 1..] }
+  claim if fails { self == old self } else { differs_only_in_parts(self, old self) }
 
   if @parts[at].kind is :anchor { fail Refusal.anchor_stays }
   @parts.remove(at)
@@ -68,9 +93,7 @@ pub fn Design.move_up(edit self, at: Size) {
   require at < @parts.size
   claim succeeds == (0 < at < (old @parts).size - 1)
   claim is_permutation(@parts, old @parts)
-  claim if succeeds {
-    @parts[at - 1] == (old @parts)[at] and @parts[at] == (old @parts)[at - 1]
-  }
+  claim if fails { self == old self } else { is_swapped(self, old self, at - 1) }
 
   if @parts[at].kind is :anchor { fail Refusal.anchor_stays }
   if at == 0 { fail Refusal.already_at_top }
@@ -82,9 +105,7 @@ pub fn Design.move_down(edit self, at: Size) {
   require at < @parts.size
   claim succeeds == (at < (old @parts).size - 2)
   claim is_permutation(@parts, old @parts)
-  claim if succeeds {
-    @parts[at + 1] == (old @parts)[at] and @parts[at] == (old @parts)[at + 1]
-  }
+  claim if fails { self == old self } else { is_swapped(self, old self, at) }
 
   if @parts[at].kind is :anchor { fail Refusal.anchor_stays }
   @move_up(at + 1)
