@@ -9,11 +9,11 @@ pub type Joint =
 // Uses the strongest of the listed connectors that fit.
 pub fn Joint.between(upper: Str, lower: Str, listed: [Connector]) -> Joint {
   claim is_right_joint(result, upper, lower, listed)
-  claim if result is :through(chosen) {
-    every other in listed {
-      not has_ends(other, upper, lower) or other.strength <= chosen.strength
-    }
-  }
+
+  // Unlike fittings are never joined, except by a listed adapter that has both of those ends.
+  claim upper == lower
+    or result is :open
+    or (result is :through(adapter) and listed.has(adapter) and has_ends(adapter, upper, lower))
 
   candidates = listed.filter(connector => fits(connector, upper, lower))
   if candidates.max_by(connector => connector.strength) is some(strongest) {
@@ -28,12 +28,36 @@ fn fits(connector: Connector, upper: Str, lower: Str) -> Bool {
   connector.one_end == lower and connector.other_end == upper
 }
 
+// A connector is used whenever one fits, even between like fittings.
 pub spec fn is_right_joint(joint: Joint, upper: Str, lower: Str, listed: [Connector]) -> Bool {
+  none_fits = every connector in listed { not has_ends(connector, upper, lower) }
   match joint {
-    :direct => upper == lower
-    :through(connector) => listed.has(connector) and has_ends(connector, upper, lower)
-    :open => upper != lower and every connector in listed { not has_ends(connector, upper, lower) }
+    :direct => none_fits and upper == lower
+    :open => none_fits and upper != lower
+    :through(connector) => listed.find(connector) is some(at) and is_best(listed, at, upper, lower)
   }
+}
+
+// This connector fits. Any other that does is weaker, or is as strong and listed later.
+spec fn is_best(listed: [Connector], at: Int, upper: Str, lower: Str) -> Bool {
+  require 0 <= at < listed.size
+
+  has_ends(listed[at], upper, lower) and every other in 0..listed.size {
+    not has_ends(listed[other], upper, lower)
+      or listed[other].strength < listed[at].strength
+      or (listed[other].strength == listed[at].strength and other >= at)
+  }
+}
+
+pub proof fn only_one_joint_is_right(
+  a: Joint,
+  b: Joint,
+  upper: Str,
+  lower: Str,
+  listed: [Connector],
+) {
+  require is_right_joint(a, upper, lower, listed), is_right_joint(b, upper, lower, listed)
+  claim a == b
 }
 
 pub spec fn has_ends(connector: Connector, first: Str, second: Str) -> Bool {
