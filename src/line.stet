@@ -117,7 +117,13 @@ pub fn Line.depth(self, at: Size) -> Meters {
   @design.water_depth - @height(at)
 }
 
-pub fn Line.top_depth(self, at: Size) -> Meters { @depth(at) - @sections[at].part.length }
+// How far a part's upper end is below the surface.
+pub fn Line.top_depth(self, at: Size) -> Meters {
+  require at < @sections.size
+  claim result + @sections[at].part.length + length_of(@sections[at + 1..]) == @design.water_depth
+
+  @depth(at) - @sections[at].part.length
+}
 
 // The net lift of the sections above this one, which is the tension on its joint.
 pub fn Line.lift_above(self, at: Size) -> Kilograms {
@@ -142,8 +148,33 @@ pub fn Line.bottom_tension(self, at: Size) -> Kilograms {
   @lift_above(at + 1)
 }
 
-// The most that a part has to bear.
-pub fn Line.peak_tension(self, at: Size) -> Kilograms { max(@top_tension(at), @bottom_tension(at)) }
+// The most that a part has to bear. That's at its lower end if it floats, or else at its upper end.
+pub fn Line.peak_tension(self, at: Size) -> Kilograms {
+  require at < @sections.size
+  claim result == -weight_of(@sections[..at + 1]) + max(@sections[at].part.weight, 0)
+
+  max(@top_tension(at), @bottom_tension(at))
+}
 
 // What's left of the anchor's weight once the line has pulled on it.
-pub fn Line.weight_on_seabed(self) -> Kilograms { -@lift_above(@sections.size) }
+pub fn Line.weight_on_seabed(self) -> Kilograms {
+  claim result == weight_of(@sections)
+
+  -@lift_above(@sections.size)
+}
+
+// The anchor is on the seabed, and nothing pulls on the top of the line.
+pub proof fn ends_are_in_place(line: Line) {
+  claim line.height(line.sections.size - 1) == 0
+  claim line.depth(line.sections.size - 1) == line.design.water_depth
+  claim line.top_tension(0) == 0
+}
+
+// Two neighbors never overlap, and only their connector is between them.
+pub proof fn neighbors_meet(line: Line, lower: Size) {
+  require 0 < lower < line.sections.size
+
+  spec joint = line.sections[lower].joint
+  claim line.top_depth(lower) - line.depth(lower - 1) == joint.length()
+  claim line.bottom_tension(lower - 1) - line.top_tension(lower) == joint.weight()
+}
