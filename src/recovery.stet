@@ -6,6 +6,9 @@ import ./parts { Kilograms }
 
 pub const no_cut = 0
 
+// One break and one release make three pieces at most.
+pub const max_pieces = 3
+
 pub table Fate | is_lost: Bool | text: Str {
   recovered    | false         | "rises"
   adrift       | false         | "adrift"  // It floats off at the break, with no ship waiting.
@@ -51,10 +54,45 @@ pub spec fn survives_every_break(line: Line, at: Int) -> Bool {
   }
 }
 
+// What's shown of a piece: where it ends, its lift and what becomes of it.
+spec fn is_right_piece(piece: Piece, sections: [Section], broken: Int, released: Int) -> Bool {
+  require 0 <= broken < sections.size, 0 <= released < sections.size
+
+  (first, end) = (piece.first, piece.end)
+  if not first < end <= sections.size { return false }
+  is_between_cuts = [0, broken, released].has(first) and [sections.size, broken, released].has(end)
+  is_whole = not first < broken < end and not first < released < end
+  dangling: Kilograms = if end == broken and end != released {
+    connector_weight(sections[end])
+  } else {
+    0
+  }
+
+  // Until the release opens, all that's above the break is in one piece.
+  floats_off =
+    end <= broken and weight_of(sections[..broken]) + connector_weight(sections[broken]) < 0
+  is_right_fate = match piece.fate {
+    :anchored => end == sections.size
+    :sunk => end < sections.size and piece.lift <= 0
+    :adrift => end < sections.size and piece.lift > 0 and floats_off
+    :recovered => end < sections.size and piece.lift > 0 and not floats_off
+  }
+
+  is_between_cuts
+    and is_whole
+    and is_right_fate
+    and piece.lift == -(weight_of(sections[first..end]) + dangling)
+}
+
+spec fn connector_weight(section: Section) -> Kilograms {
+  if section.joint is :through(connector) { connector.weight } else { 0 }
+}
+
 // The piece that a part ends up in.
 fn piece_with(line: Line, at: Size, broken: Size, released: Size) -> Piece {
   require at < line.sections.size, broken < line.sections.size, released < line.sections.size
   claim result.first <= at < result.end <= line.sections.size
+  claim is_right_piece(result, line.sections, broken, released)
   claim result.fate.is_lost == stays_sunk(line.sections, at, broken, released)
 
   // Nobody is told to expect a piece that has the anchor in it, or is too heavy to rise.
@@ -94,6 +132,14 @@ fn lift_between(line: Line, first: Size, end: Size) -> Kilograms {
 // All the pieces after this break and the release, from top to bottom.
 pub fn pieces(line: Line, broken: Size) -> List<Piece> {
   require broken < line.sections.size
+  claim 0 < result.size <= max_pieces
+  claim every piece in result {
+    is_right_piece(piece, line.sections, broken, released_joint(line))
+  }
+
+  // Each part is in exactly one of them.
+  claim result[0].first == 0 and result[result.size - 1].end == line.sections.size
+  claim every next in 1..result.size { result[next].first == result[next - 1].end }
 
   released = released_joint(line)
   var found = List<Piece>(), at: Size = 0
@@ -108,6 +154,10 @@ pub fn pieces(line: Line, broken: Size) -> List<Piece> {
 
 // The piece just below a break, once the release has opened.
 pub fn remainder(line: Line, broken: Size) -> Piece {
+  require broken < line.sections.size
+  claim result.first == broken
+    and is_right_piece(result, line.sections, broken, released_joint(line))
+
   piece_with(line, broken, broken, released_joint(line))
 }
 
@@ -117,6 +167,12 @@ pub fn sinking_break(line: Line, at: Size) -> Size? {
   claim (result is none) == survives_every_break(line, at)
   claim if result is some(broken) {
     broken < line.sections.size and stays_sunk(line.sections, at, broken, released_joint(line))
+  }
+
+  claim if result is some(broken) {
+    every higher in 0..broken {
+      not stays_sunk(line.sections, at, higher, released_joint(line))
+    }
   }
 
   released = released_joint(line)

@@ -3,14 +3,11 @@ import extra/term_ui as ui
 import extra/tui { Style }
 import ../app { App }
 import ../line { Line }
-import ../recovery { Piece, no_cut, pieces, remainder }
+import ../recovery { Piece, max_pieces, no_cut, pieces, remainder }
 import ../survey { part_label }
 import ./styles { aligned_with_list, columns, danger, fate_style, good, heading, muted, plain }
 
 pub const keys = "↑↓ choose a break"
-
-// One break and one release make three pieces at most.
-const max_pieces = 3
 
 pub fn show(edit app: App) {
   survey = app.survey
