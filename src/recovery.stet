@@ -137,6 +137,12 @@ pub fn pieces(line: Line, broken: Size) -> List<Piece> {
     is_right_piece(piece, line.sections, broken, released_joint(line))
   }
 
+  claim every piece in result {
+    every at in piece.first..piece.end {
+      piece.fate.is_lost == stays_sunk(line.sections, at, broken, released_joint(line))
+    }
+  }
+
   // Each part is in exactly one of them.
   claim result[0].first == 0 and result[result.size - 1].end == line.sections.size
   claim every next in 1..result.size { result[next].first == result[next - 1].end }
@@ -159,6 +165,40 @@ pub fn remainder(line: Line, broken: Size) -> Piece {
     and is_right_piece(result, line.sections, broken, released_joint(line))
 
   piece_with(line, broken, broken, released_joint(line))
+}
+
+// The instruments that this break and the release leave sunk, from top to bottom.
+pub fn lost_instruments(line: Line, broken: Size) -> List<Size> {
+  require broken < line.sections.size
+  claim are_lost_above(result, line, broken, line.sections.size)
+
+  found = pieces(line, broken)
+  var lost = List<Size>()
+  for done, piece in found {
+    invariant are_lost_above(lost, line, broken, if done == 0 { 0 } else { found[done - 1].end })
+
+    if not piece.fate.is_lost { continue }
+    for at in piece.first..piece.end {
+      invariant are_lost_above(lost, line, broken, at)
+
+      if line.sections[at].part.kind is :instrument { lost.push(at) }
+    }
+  }
+
+  lost
+}
+
+// The list has each instrument above `end` that stays sunk, once and in order, and nothing else.
+spec fn are_lost_above(lost: [Size], line: Line, broken: Int, end: Int) -> Bool {
+  require 0 <= broken < line.sections.size, 0 <= end <= line.sections.size
+
+  (every at in lost { at < end })
+    and (every next in 1..lost.size { lost[next - 1] < lost[next] })
+    and every at in 0..end {
+      lost.has(at)
+        == (line.sections[at].part.kind is :instrument
+          and stays_sunk(line.sections, at, broken, released_joint(line)))
+    }
 }
 
 // The highest break that would leave a part sunk, which is `no_cut` if it's lost even without one.

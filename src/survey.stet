@@ -1,7 +1,7 @@
 // Checks a line, and says what's wrong with each of its parts and joints.
 import ./design { Design }
 import ./line { Line }
-import ./recovery { no_cut, released_joint, sinking_break, survives_every_break }
+import ./recovery { lost_instruments, no_cut, released_joint, sinking_break, survives_every_break }
 
 // A joint's hazards are listed with the part below it.
 pub table Hazard  | is_on_joint: Bool | tag: Str {
@@ -34,6 +34,21 @@ pub fn Survey.new(take design: Design) -> Survey {
 
   line = Line(design)
   Survey { hazards: List.filled_by(line.sections.size, at => hazards_at(line, at)), line }
+}
+
+// The breaks screen agrees with the marks. It lists no instrument that isn't marked.
+pub proof fn lost_instruments_are_marked(survey: Survey, broken: Size) {
+  require broken < survey.line.sections.size
+  claim every at in lost_instruments(survey.line, broken) {
+    survey.hazards[at].has(:could_stay_sunk)
+  }
+}
+
+// And it lists each marked one, under the break that its warning names.
+pub proof fn marked_instruments_are_lost(survey: Survey, at: Size) {
+  require at < survey.hazards.size, survey.hazards[at].has(:could_stay_sunk)
+  claim sinking_break(survey.line, at) is some(broken)
+    and lost_instruments(survey.line, broken).has(at)
 }
 
 fn hazards_at(line: Line, at: Size) -> List<Hazard> {

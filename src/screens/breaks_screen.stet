@@ -3,7 +3,7 @@ import extra/term_ui as ui
 import extra/tui { Style }
 import ../app { App }
 import ../line { Line }
-import ../recovery { Piece, max_pieces, no_cut, pieces, remainder }
+import ../recovery { Piece, lost_instruments, max_pieces, no_cut, pieces, remainder }
 import ../survey { part_label }
 import ./styles { aligned_with_list, columns, danger, fate_style, good, heading, muted, plain }
 
@@ -33,17 +33,6 @@ fn row(place: Str, figures: [Text], style: Style) {
     ui.label(place, width: :fill)
     ui.label(columns(figures))
   })
-}
-
-fn lost_instruments(line: Line, broken: Size) -> List<Size> {
-  var lost = List<Size>()
-  for piece in pieces(line, broken).filter(piece => piece.fate.is_lost) {
-    for at in piece.first..piece.end {
-      if line.sections[at].part.kind is :instrument { lost.push(at) }
-    }
-  }
-
-  lost
 }
 
 fn outcome(line: Line, broken: Size) {
