@@ -1,6 +1,7 @@
 // Checks a line, and says what's wrong with each of its parts and joints.
 import ./design { Design }
-import ./line { Line }
+import ./joints { has_ends }
+import ./line { Line, length_of, weight_of }
 import ./recovery { lost_instruments, no_cut, released_joint, sinking_break, survives_every_break }
 
 // A joint's hazards are listed with the part below it.
@@ -19,14 +20,38 @@ pub table Hazard  | is_on_joint: Bool | tag: Str {
 pub type Survey { pub readonly line: Line, pub readonly hazards: List<List<Hazard>> }
   claim @hazards.size == @line.sections.size
 
-  // Any instrument that would stay sunk after one break and the release is marked, and no other.
+  // A hazard is listed wherever it's due, and nowhere else.
   claim every at in 0..@hazards.size { is_rightly_marked(@hazards[at], @line, at) }
 
 spec fn is_rightly_marked(hazards: [Hazard], line: Line, at: Int) -> Bool {
   require 0 <= at < line.sections.size
 
-  hazards.has(:could_stay_sunk)
-    == (line.sections[at].part.kind is :instrument and not survives_every_break(line, at))
+  every hazard: Hazard { hazards.has(hazard) == is_due(hazard, line, at) }
+}
+
+// README.md's table of warnings, in terms of the hardware alone.
+spec fn is_due(hazard: Hazard, line: Line, at: Int) -> Bool {
+  require 0 <= at < line.sections.size
+
+  sections = line.sections
+  part = sections[at].part
+  is_last = at == sections.size - 1
+  bottom_tension = -weight_of(sections[..at + 1])
+  match hazard {
+    :open_joint => at > 0
+      and sections[at - 1].part.bottom != part.top
+      and every connector in line.design.connectors {
+        not has_ends(connector, sections[at - 1].part.bottom, part.top)
+      }
+    :weak_connector =>
+      sections[at].joint is :through(connector) and -weight_of(sections[..at]) > connector.strength
+    :could_stay_sunk => part.kind is :instrument and not survives_every_break(line, at)
+    :weak_part => bottom_tension > part.strength or bottom_tension + part.weight > part.strength
+    :slack => not is_last and bottom_tension <= sections[at + 1].joint.weight()
+    :above_surface => part.length + length_of(sections[at + 1..]) > line.design.water_depth
+    :light_anchor => is_last and weight_of(sections) <= 0
+    :no_release => is_last and every section in sections { section.part.kind is not :release }
+  }
 }
 
 pub fn Survey.new(take design: Design) -> Survey {
@@ -59,6 +84,9 @@ fn hazards_at(line: Line, at: Size) -> List<Hazard> {
 }
 
 fn Hazard.applies(self, line: Line, at: Size) -> Bool {
+  require at < line.sections.size
+  claim result == is_due(self, line, at)
+
   (joint, part) = (line.sections[at].joint, line.sections[at].part)
   match self {
     :open_joint => joint is :open
