@@ -1,13 +1,17 @@
 // The sheet that the deck crew assembles the line from.
 import unicode
+import ./joints { Joint }
 import ./line { Line }
 import ./parts { Connector }
+import ./recovery { survives_every_break }
 import ./survey { Survey }
 
 // A line with an open joint can't be assembled, so its sheet has only the warnings.
 pub fn deck_list(survey: Survey) -> Text {
   claim if any section in survey.line.sections { section.joint is :open } {
-    assembly_table never called
+    assembly_rows never called
+  } else {
+    any assembly_table(_) returned steps { result.contains(steps) }
   }
 
   line = survey.line
@@ -36,9 +40,27 @@ fn warning_list(survey: Survey) -> Text {
 }
 
 fn assembly_table(survey: Survey) -> Text {
+  unicode.format_table(assembly_rows(survey), [:left, :right, :left, :right, :right, :right])
+}
+
+// After the heading, parts and joints take turns from the top down.
+fn assembly_rows(survey: Survey) -> List<List<Text>> {
+  claim result.size == 2 * survey.line.sections.size
+  claim every at in 0..survey.line.sections.size {
+    is_part_row(result[2 * at + 1], survey.line, at)
+  }
+
+  claim every at in 1..survey.line.sections.size {
+    is_joint_row(result[2 * at], survey.line.sections[at].joint)
+  }
+
   line = survey.line
   var rows: List<List<Text>> = [["", "#", "Item", "Length m", "Depth m", "Height m"]]
   for at, section in line.sections {
+    invariant rows.size == max(2 * at, 1)
+    invariant every done in 0..at { is_part_row(rows[2 * done + 1], line, done) }
+    invariant every done in 1..at { is_joint_row(rows[2 * done], line.sections[done].joint) }
+
     match section.joint {
       :through(connector) => rows.push(["[ ]", "", "  + {connector.name}", "{connector.length}"])
       :direct => if at > 0 { rows.push(["[ ]", "", "  + join directly"]) }
@@ -56,7 +78,30 @@ fn assembly_table(survey: Survey) -> Text {
     ])
   }
 
-  unicode.format_table(rows, [:left, :right, :left, :right, :right, :right])
+  rows
+}
+
+spec fn is_part_row(row: [Text], line: Line, at: Size) -> Bool {
+  require at < line.sections.size
+
+  part = line.design.parts[at]
+  is_marked = part.kind is :instrument and not survives_every_break(line, at)
+  row.size == 7
+    and row[1] == "{at + 1}"
+    and row[2] == part.name
+    and row[3] == "{part.length}"
+    and row[4] == "{line.depth(at)}"
+    and row[5] == "{line.height(at)}"
+    and row[6] == if is_marked { "MAY STAY SUNK" } else { "" }
+}
+
+spec fn is_joint_row(row: [Text], joint: Joint) -> Bool {
+  match joint {
+    :through(connector) =>
+      row.size == 4 and row[2] == "  + {connector.name}" and row[3] == "{connector.length}"
+    :direct => row.size == 3 and row[2] == "  + join directly"
+    :open => false
+  }
 }
 
 // How many of each connector the line takes, in the order that they're first used.
@@ -65,6 +110,8 @@ pub fn connectors_needed(line: Line) -> Map<Connector, Int> {
     (result.get(connector) else 0)
       == line.sections.count(section => section.joint == :through(connector))
   }
+
+  claim every _, count in result { count > 0 }
 
   var needed = Map<Connector, Int>()
   for section in line.sections {

@@ -129,6 +129,8 @@ pub fn Survey.warnings_at(self, at: Size) -> List<Text> {
 
 // Every warning, from the top of the line down.
 pub fn Survey.warnings(self) -> List<Text> {
+  claim result.size == @hazards.sum(hazards => hazards.size)
+
   var warnings = List<Text>()
   for at in 0..@hazards.size { warnings.append(@warnings_at(at)) }
   warnings
