@@ -1,5 +1,8 @@
+import ./design { Design }
+import ./model
 import ./parts { Connector, Kind, Part, Weight }
 import ./samples { buoy, design_of, meter, release, sample_part, shackle, spheres, wire }
+import ./sketch { Sketch }
 
 fn fates(above_anchor: [Part], broken: Size) -> List<Fate> {
   pieces(Line(design_of(above_anchor)), broken).map(piece => piece.fate)
@@ -49,40 +52,31 @@ test "a heavy chain holds a broken line down until the release opens" {
   expect fates([buoy, meter, release, chain], 4) == [:recovered, :sunk, :anchored]
 }
 
-// A slow model of a line with a shackle at every joint. It walks down the line, and weighs what it
-// has passed each time that it comes to a loose end.
-fn model_surfacing(above_anchor: [Part], broken: Int) -> List<Int> {
-  var surfacing = List<Int>(), in_hand = List<Int>(), weight = Kilograms(0)
-  for at, part in above_anchor {
-    in_hand.push(at)
-    weight += part.weight
-    lets_go = part.kind is :release and above_anchor[at + 1..].all(low => low.kind is not :release)
-    if not lets_go { weight += shackle.weight }
-    if lets_go or broken == at + 1 {
-      if weight < 0 { surfacing.extend(in_hand) }
-      in_hand.clear()
-      weight = shackle.weight
-    }
+fn check_every_break(design: Design) {
+  line = Line(design)
+  breaks = model.positions(design)
+  for broken in breaks {
+    expected = model.pieces(design, broken)
+    expect pieces(line, broken) == expected
+    expect remainder(line, broken) == expected.first_where(piece => piece.first == broken)
+    expect lost_instruments(line, broken) == model.lost_instruments(design, broken)
   }
 
-  surfacing
+  for at in 0..line.sections.size {
+    expect sinking_break(line, at)
+      == breaks.find_where(broken => not model.surfaces(design, at, broken))
+  }
 }
 
 // Small weights make exact ties common.
 type SmallWeight = Int where -8 <= it <= 3
 type LineKind = Kind where it is not :anchor
 
-test "every break of any line agrees with the model" (drawn: List<(LineKind, SmallWeight)>) {
+test "every break of a shackled line agrees with the model" (drawn: List<(LineKind, SmallWeight)>) {
   above_anchor = drawn.map(((kind, weight)) => sample_part(kind, "Part", 1, Weight(weight)))
-  line = Line(design_of(above_anchor, [shackle]))
-  surfacing = List.filled_by(line.sections.size, broken => model_surfacing(above_anchor, broken))
-  for broken, expected in surfacing {
-    afloat = pieces(line, broken).filter(piece => not piece.fate.is_lost)
-    expect afloat.flat_map(piece => List.filled_by(piece.end - piece.first, n => piece.first + n))
-      == expected
-  }
+  check_every_break(design_of(above_anchor, [shackle]))
+}
 
-  for at in 0..line.sections.size {
-    expect sinking_break(line, at) == surfacing.find_where(risen => not risen.has(at))
-  }
+test "every break agrees with the model, whatever the joints are" (sketch: Sketch) {
+  check_every_break(sketch.design())
 }

@@ -1,0 +1,65 @@
+// A slow model of a mooring, for tests to compare with. It's written from NOTES.md, reads only the
+// design, and mustn't call the code that it checks.
+import ./design { Design }
+import ./parts { Connector, Kilograms }
+import ./recovery { Fate, Piece }
+
+pub fn connector_above(design: Design, at: Int) -> Connector? {
+  if not 0 < at < design.parts.size { return none }
+  ends = (design.parts[at - 1].bottom, design.parts[at].top)
+  var best: Connector? = none
+  for listed in design.connectors {
+    fits = ends == (listed.one_end, listed.other_end) or ends == (listed.other_end, listed.one_end)
+    if fits and listed.strength > (best?.strength else 0) { best = listed }
+  }
+
+  best
+}
+
+// Walks down the line, and weighs what it has passed each time that it comes to a loose end.
+fn walk(design: Design, broken: Int, is_released: Bool) -> List<Piece> {
+  var found = List<Piece>(), first: Size = 0, weight = Kilograms(0)
+  for at, part in design.parts {
+    connector = connector_above(design, at + 1)?.weight else 0
+    lets_go = is_released
+      and part.kind is :release
+      and design.parts[at + 1..].all(low => low.kind is not :release)
+    weight += part.weight
+    if not lets_go { weight += connector }
+    if lets_go or broken == at + 1 or part.kind is :anchor {
+      fate: Fate = if part.kind is :anchor {
+        :anchored
+      } else if weight < 0 {
+        :recovered
+      } else {
+        :sunk
+      }
+
+      found.push(Piece { first, end: at + 1, lift: -weight, fate })
+      (first, weight) = (at + 1, connector)
+    }
+  }
+
+  found
+}
+
+// Whatever comes up before the release has opened is adrift.
+pub fn pieces(design: Design, broken: Int) -> List<Piece> {
+  top = walk(design, broken, is_released: false)[0]
+  walk(design, broken, is_released: true).map(piece => {
+    has_left = top.fate is :recovered and piece.end <= top.end
+    if piece.fate is :recovered and has_left { Piece { ..piece, fate: :adrift } } else { piece }
+  })
+}
+
+pub fn surfaces(design: Design, at: Int, broken: Int) -> Bool {
+  pieces(design, broken)
+    .any(piece => piece.first <= at < piece.end and piece.fate is :recovered | :adrift)
+}
+
+pub fn positions(design: Design) -> List<Size> { List.filled_by(design.parts.size, at => at) }
+
+pub fn lost_instruments(design: Design, broken: Int) -> List<Size> {
+  positions(design)
+    .filter(at => design.parts[at].kind is :instrument and not surfaces(design, at, broken))
+}

@@ -1,0 +1,96 @@
+// Generated designs, with every sort of joint. The figures are small, so that ties are common.
+import ./design { Design }
+import ./parts { Connector, Kilograms, Kind, Meters, Part }
+import ./samples { design_of, shackle }
+
+type End = eye | pin | hook
+type LineKind = Kind where it is not :anchor
+type Steps = Int where 0 <= it <= 4
+type Rating = Int where 1 <= it <= 12
+type PartWeight = Int where -12 <= it <= 4
+type AnchorWeight = Int where 0 <= it <= 20
+type WaterDepth = Int where 0 <= it <= 30
+
+data PartSketch {
+  kind: LineKind,
+  length: Steps,
+  strength: Rating,
+  weight: PartWeight,
+  top: End,
+  bottom: End,
+}
+
+data ConnectorSketch { length: Steps, strength: Rating, weight: Steps, ends: (End, End) }
+
+type PartSketches = List<PartSketch> where it.size <= 12
+type ConnectorSketches = List<ConnectorSketch> where it.size <= 6
+
+pub data Sketch {
+  water_depth: WaterDepth,
+  parts: PartSketches,
+  release_at: Size?,  // Few drawn lines would be recovered unless one were given a low release.
+  anchor_weight: AnchorWeight,
+  connectors: ConnectorSketches,
+  has_every_adapter: Bool,  // Otherwise most long lines would have an open joint.
+}
+
+// These steps use every decimal place.
+fn meters(steps: Int) -> Meters { Meters(1.001) * steps }
+fn kilograms(steps: Int) -> Kilograms { Kilograms(1.01) * steps }
+
+// Each part and connector has a name of its own, which is one word.
+pub fn Sketch.design(self) -> Design {
+  var above_anchor = List<Part>()
+  for at, part in @parts {
+    above_anchor.push(Part {
+      kind: if @release_at is some(low) and at == @parts.size - 1 - low % 3 {
+        :release
+      } else {
+        part.kind
+      },
+      name: "P{at + 1}",
+      length: meters(part.length),
+      strength: kilograms(part.strength),
+      weight: kilograms(part.weight),
+      top: part.top.name,
+      bottom: part.bottom.name,
+    })
+  }
+
+  var design = design_of(above_anchor, @listed())
+  last = above_anchor.size
+  anchor = Part { ..design.parts[last], weight: kilograms(@anchor_weight) }
+  design.replace_part(last, anchor) catch _ { panic("it's still an anchor") }
+  design.water_depth = meters(@water_depth)
+  design
+}
+
+fn Sketch.listed(self) -> List<Connector> {
+  var listed = List<Connector>()
+  for at, connector in @connectors {
+    listed.push(Connector {
+      name: "C{at + 1}",
+      length: meters(connector.length),
+      strength: kilograms(connector.strength),
+      weight: kilograms(connector.weight),
+      one_end: connector.ends.0.name,
+      other_end: connector.ends.1.name,
+    })
+  }
+
+  if @has_every_adapter {
+    for (one_end, other_end) in [("eye", "pin"), ("pin", "hook"), ("hook", "eye")] {
+      name = "{one_end}-{other_end}"
+      listed.push(Connector {
+        ..shackle,
+        name,
+        strength: kilograms(6),
+        weight: kilograms(1),
+        one_end,
+        other_end,
+      })
+    }
+  }
+
+  listed
+}
