@@ -1,5 +1,8 @@
+import ./design { Design }
+import ./model
 import ./parts { Part }
-import ./samples { adapter, buoy, design_of, meter, release, shackle }
+import ./samples { adapter, buoy, design_of, meter, release, shackle, squeezed }
+import ./sketch { Sketch }
 
 test "the sheet lists the warnings, each part and joint in order, and the connectors" {
   design = design_of([buoy, meter, Part { ..release, bottom: "pin" }], [adapter, shackle])
@@ -43,4 +46,56 @@ test "a line with an open joint gets no assembly steps" {
     ! No adapter is listed from pin to eye, above #3 Anchor.
 
     """
+}
+
+fn expected_steps(design: Design) -> List<Text> {
+  var rows: List<Text> = ["ASSEMBLY, TOP TO BOTTOM", "# Item Length m Depth m Height m"]
+  for at, part in design.parts {
+    if model.connector_above(design, at) is some(connector) {
+      rows.push("[ ] + {connector.name} {connector.length}")
+    } else if at > 0 {
+      rows.push("[ ] + join directly")
+    }
+
+    height = model.height(design, at)
+    mark = if model.is_marked(design, at) { " MAY STAY SUNK" } else { "" }
+    rows.push("[ ] {at + 1} {part.name} {part.length} {design.water_depth - height} {height}{mark}")
+  }
+
+  rows
+}
+
+fn expected_connectors(design: Design) -> List<Text> {
+  used = model.positions(design).filter_map(at => model.connector_above(design, at))
+  var rows: List<Text> = ["CONNECTORS NEEDED"]
+  for connector in used {
+    count = used.count(other => other == connector)
+    ends = "{connector.one_end} to {connector.other_end}"
+    rows.push_unique("{count} x {connector.name} {ends} rated {connector.strength} kg")
+  }
+
+  if used.is_empty() { rows.push("None.") }
+  rows
+}
+
+test "any line's sheet agrees with the model, row for row" (sketch: Sketch) {
+  design = sketch.design()
+  survey = Survey(design)
+  paragraphs =
+    deck_list(survey).split_text("\n\n").map(text => text.lines().map(row => squeezed(row)))
+
+  // Which warnings are due is proved. This checks that each is printed, in order.
+  var warnings: List<Text> = ["WARNINGS"]
+  for at, hazards in survey.hazards {
+    for hazard in hazards { warnings.push("! {hazard.explain(survey.line, at)}") }
+  }
+
+  if warnings.size == 1 { warnings = ["No warnings."] }
+  if model.positions(design).any(at => model.is_open_above(design, at)) {
+    expect paragraphs
+      == [["NOT READY TO ASSEMBLE", "List an adapter for each open joint."], warnings]
+  } else {
+    expect paragraphs[0][1].starts_with("Water depth {design.water_depth} m.")
+    expect paragraphs[1..] == [warnings, expected_steps(design), expected_connectors(design)]
+  }
 }

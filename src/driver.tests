@@ -2,6 +2,7 @@
 import extra/term_ui as ui
 import ./app { App }
 import ./design { Design }
+import ./samples { squeezed }
 import ./view
 
 pub const up = "\x1b[A"
@@ -34,7 +35,7 @@ pub fn Driver.press(edit self, keys: Str) {
 
 // Whether a row of the screen has these words, however they're spaced.
 pub fn Driver.shows(self, words: Str) -> Bool {
-  @screen.lines().any(row => row.words().list().join(" ").contains(words))
+  @screen.lines().any(row => squeezed(row).contains(words))
 }
 
 pub fn Driver.part_names(self) -> Text { @app.design().parts.map(part => part.name).join(" ") }

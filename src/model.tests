@@ -1,7 +1,7 @@
 // A slow model of a mooring, for tests to compare with. It's written from NOTES.md, reads only the
 // design, and mustn't call the code that it checks.
 import ./design { Design }
-import ./parts { Connector, Kilograms }
+import ./parts { Connector, Kilograms, Meters }
 import ./recovery { Fate, Piece }
 
 pub fn connector_above(design: Design, at: Int) -> Connector? {
@@ -14,6 +14,21 @@ pub fn connector_above(design: Design, at: Int) -> Connector? {
   }
 
   best
+}
+
+pub fn is_open_above(design: Design, at: Int) -> Bool {
+  at > 0
+    and design.parts[at - 1].bottom != design.parts[at].top
+    and connector_above(design, at) is none
+}
+
+pub fn height(design: Design, at: Int) -> Meters {
+  var total = Meters(0)
+  for below in at + 1..design.parts.size {
+    total += design.parts[below].length + (connector_above(design, below)?.length else 0)
+  }
+
+  total
 }
 
 // Walks down the line, and weighs what it has passed each time that it comes to a loose end.
@@ -62,4 +77,8 @@ pub fn positions(design: Design) -> List<Size> { List.filled_by(design.parts.siz
 pub fn lost_instruments(design: Design, broken: Int) -> List<Size> {
   positions(design)
     .filter(at => design.parts[at].kind is :instrument and not surfaces(design, at, broken))
+}
+
+pub fn is_marked(design: Design, at: Size) -> Bool {
+  positions(design).any(broken => lost_instruments(design, broken).has(at))
 }

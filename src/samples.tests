@@ -40,3 +40,6 @@ pub const slope_json: [u8] = embed "../examples/slope/design.json"
 pub fn slope() -> Design {
   Design.from_json(slope_json) catch _ { panic("the example is valid") }
 }
+
+// A row of a table or a screen, with one space between its words.
+pub fn squeezed(row: Str) -> Text { row.words().list().join(" ") }
