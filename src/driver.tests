@@ -11,6 +11,9 @@ pub const escape = "\x1b"
 pub const clear_field = "\x15"
 pub const end = "\x1b[F"
 
+// A screen with room for the whole of any sketch.
+pub const roomy: (Int, Int) = (100, 44)
+
 pub data Driver { app: App, session: ui.Session, screen: Text = "" }
 
 pub fn Driver.new(saved: Design?, size: (Int, Int) = (80, 24)) -> Driver {
@@ -33,9 +36,9 @@ pub fn Driver.press(edit self, keys: Str) {
   @screen = frame.text()
 }
 
+pub fn Driver.rows(self) -> List<Text> { @screen.lines().map(row => squeezed(row)) }
+
 // Whether a row of the screen has these words, however they're spaced.
-pub fn Driver.shows(self, words: Str) -> Bool {
-  @screen.lines().any(row => squeezed(row).contains(words))
-}
+pub fn Driver.shows(self, words: Str) -> Bool { @rows().any(row => row.contains(words)) }
 
 pub fn Driver.part_names(self) -> Text { @app.design().parts.map(part => part.name).join(" ") }

@@ -31,6 +31,16 @@ pub fn height(design: Design, at: Int) -> Meters {
   total
 }
 
+// The tension just below a part.
+pub fn tension_below(design: Design, at: Int) -> Kilograms {
+  var total = Kilograms(0)
+  for above in 0..=at {
+    total -= design.parts[above].weight + (connector_above(design, above)?.weight else 0)
+  }
+
+  total
+}
+
 // Walks down the line, and weighs what it has passed each time that it comes to a loose end.
 fn walk(design: Design, broken: Int, is_released: Bool) -> List<Piece> {
   var found = List<Piece>(), first: Size = 0, weight = Kilograms(0)

@@ -1,5 +1,7 @@
-import ../driver { Driver, down }
-import ../samples { buoy, design_of, meter, release, spheres }
+import ../driver { Driver, down, roomy }
+import ../model
+import ../samples { buoy, design_of, meter, release, spheres, squeezed }
+import ../sketch { Sketch }
 
 test "each break shows the remainder's fate and lift, and the instruments lost" {
   var driver = Driver(design_of([buoy, spheres, meter, release]))
@@ -16,4 +18,29 @@ test "the selected break shows every piece" {
   expect driver.shows("#1 Buoy to #2 Spheres adrift 420.00")
   expect driver.shows("#3 Meter to #4 Release sinks -50.00")
   expect driver.shows("Stays sunk: #3 Meter")
+}
+
+test "any line's breaks are shown as the model has them" (sketch: Sketch, presses: u8) {
+  design = sketch.design()
+  labels = model.positions(design).map(at => "#{at + 1} {design.parts[at].name}")
+  selected = Int(presses) % labels.size
+  var driver = Driver(design, roomy)
+  driver.press("3" + down.repeat(selected))
+  rows = driver.rows()
+  for broken, label in labels {
+    place: Text = if broken == 0 { "No break" } else { "Above {label}" }
+    rest = model.pieces(design, broken).first_where(piece => piece.first == broken)
+      else panic("it broke here")
+    count = model.lost_instruments(design, broken).size
+    expect rows[4 + broken] == "{place} {rest.fate.text} {rest.lift} {count}"
+  }
+
+  for piece in model.pieces(design, selected) {
+    to_last = if piece.end > piece.first + 1 { " to {labels[piece.end - 1]}" } else { "" }
+    expect rows.has("{labels[piece.first]}{to_last} {piece.fate.text} {piece.lift}")
+  }
+
+  lost = model.lost_instruments(design, selected).map(at => labels[at]).join(", ")
+  expect squeezed(rows.join(" "))
+    .contains(if lost.is_empty() { "No instrument stays sunk." } else { "Stays sunk: {lost} ↑↓" })
 }

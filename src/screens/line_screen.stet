@@ -114,7 +114,9 @@ fn part_row(survey: Survey, at: Size) {
     ui.label("{at + 1} {shape}".pad_start(picture_width), style: Style { color })
     ui.label(part.name, style: if tags.is_empty() { plain } else { danger }, width: :fill)
     ui.label(columns(figures))
-    ui.label(tags, style: danger, width: :fixed(notes_width))
+
+    // Like a wide figure, a long run of marks takes room from the name, and isn't cut short.
+    ui.label(tags, style: danger, width: :fixed(max(notes_width, tags.size)))
   })
 }
 

@@ -1,6 +1,9 @@
-import ../driver { Driver, down, end, up }
+import ../design { Design }
+import ../driver { Driver, down, end, roomy, up }
+import ../model
 import ../parts { Part }
 import ../samples { buoy, design_of, meter, release, shackle, slope, spheres, wire }
+import ../sketch { Sketch }
 
 test "each part shows its figures, and each joint what a break would leave" {
   driver = Driver(design_of([buoy, spheres, meter, release], [shackle]))
@@ -32,6 +35,13 @@ test "a very wide figure is shown whole" {
   expect driver.shows("-99001.000 100001.000 10000000.00")
 }
 
+test "a part with many marks shows them all" {
+  var design = design_of([buoy])
+  design.replace_part(1, Part { ..design.parts[1], strength: 100, weight: 100 })
+  design.water_depth = 0
+  expect Driver(design).shows("Anchor 1.000 0.000 0.000 300.00 !WEAK !DRY !LIFTS !STUCK")
+}
+
 test "moving the trap above the backup floats clears its mark, and moving it back restores it" {
   var driver = Driver(slope())
   driver.press(down.repeat(6) + each("K", "\x1b[1;2A"))
@@ -58,4 +68,64 @@ test "a refusal is explained until the next key" {
 test "figures end in the same column as their heading" {
   rows = Driver(slope()).screen.lines().map(row => Text(row))
   expect rows[2].cut_text("Length").0.size == rows[4].cut_text(" 1.200").0.size
+}
+
+fn expected_joint_row(design: Design, at: Size) -> Text {
+  tension = model.tension_below(design, at - 1)
+  rest =
+    model.pieces(design, at).first_where(piece => piece.first == at) else panic("it broke here")
+  if model.is_open_above(design, at) { return "? no adapter listed 0.000 {tension} !OPEN" }
+  connector = model.connector_above(design, at)
+    else return "│ joined directly 0.000 {tension} rest {rest.fate.text}"
+
+  note: Text = if tension > connector.strength { "!WEAK" } else { "rest {rest.fate.text}" }
+  "o {connector.name} {connector.length} {tension} {note}"
+}
+
+fn expected_part_row(design: Design, at: Size) -> Text {
+  part = design.parts[at]
+  height = model.height(design, at)
+  depth = design.water_depth - height
+  below = model.tension_below(design, at)
+  peak = max(below, below + part.weight)
+  is_anchor = part.kind is :anchor
+  marks: [(Str, Bool); 6] = [
+    (" !SUNK", model.is_marked(design, at)),
+    (" !WEAK", peak > part.strength),
+    (" !SLACK", not is_anchor and below <= (model.connector_above(design, at + 1)?.weight else 0)),
+    (" !DRY", depth < part.length),
+    (" !LIFTS", is_anchor and below >= 0),
+    (" !STUCK", is_anchor and design.parts.all(other => other.kind is not :release)),
+  ]
+  due = marks.filter(mark => mark.1).map(mark => mark.0).join("")
+  "{at + 1} {picture(part.kind).0.trim()} {part.name} {part.length} {depth} {height} {peak}{due}"
+}
+
+test "any line is drawn with the model's figures and marks" (sketch: Sketch) {
+  design = sketch.design()
+  rows = Driver(design, roomy).rows()[4..]
+  for at in 0..design.parts.size {
+    if at > 0 { expect rows[2 * at - 1] == expected_joint_row(design, at) }
+    expect rows[2 * at] == expected_part_row(design, at)
+  }
+}
+
+test "the summary and any part's details have the model's figures" (sketch: Sketch, presses: u8) {
+  design = sketch.design()
+  at = Int(presses) % design.parts.size
+  var driver = Driver(design, roomy)
+  driver.press(down.repeat(at))
+
+  top = design.water_depth - model.height(design, 0) - design.parts[0].length
+  on_seabed = -model.tension_below(design, design.parts.size - 1)
+  expect driver.shows("Water {design.water_depth} m Top at {top} m {on_seabed} kg on the seabed")
+
+  part = design.parts[at]
+  depth = design.water_depth - model.height(design, at)
+  below = model.tension_below(design, at)
+  to_bottom = if part.kind is :anchor { "" } else { " to {below}" }
+  expect driver.shows(
+    "Depth {depth - part.length} to {depth} m, tension {below + part.weight}{to_bottom} kg."
+  )
+  expect driver.shows("{part.name} stays sunk") == model.is_marked(design, at)
 }
