@@ -1,4 +1,4 @@
-import ./driver { Driver, down, end, escape }
+import ./driver { Driver, down, end, escape, up }
 import ./samples { buoy, design_of, meter, release, slope }
 
 test "the summary gives the line's main figures" {
@@ -54,5 +54,5 @@ test "keys that arrive faster than the screen is drawn have the same effect" (ch
 
 test "every screen can be drawn at any size" (columns: u8, rows: u8) {
   var driver = Driver(slope(), (Int(columns), Int(rows)))
-  for key in ["2", "3", "4", "1", "e"] { driver.press(key) }
+  for key in ["2", "3", end, up.repeat(3), "4", "1", "e"] { driver.press(key) }
 }

@@ -20,6 +20,14 @@ test "the selected break shows every piece" {
   expect driver.shows("Stays sunk: #3 Meter")
 }
 
+test "a list of lost instruments that doesn't fit shows that it goes on" {
+  var driver = Driver(design_of([buoy] + List.filled(20, meter) + [release]))
+  driver.press("3{down}")
+  expect driver.shows("Above #2 Meter sinks -430.00 20")
+  expect driver.shows("Stays sunk: #2 Meter, #3 Meter,")
+  expect driver.rows().any(row => row.contains("#12 Meter,") and row.ends_with("…"))
+}
+
 test "any line's breaks are shown as the model has them" (sketch: Sketch, presses: u8) {
   design = sketch.design()
   labels = model.positions(design).map(at => "#{at + 1} {design.parts[at].name}")
