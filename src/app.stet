@@ -1,5 +1,5 @@
 // The state of the interface, and what the user can do to it. It knows nothing about the screen.
-import ./design { Design, Refusal }
+import ./design { Design, Refusal, is_swapped }
 import ./form { Form }
 import ./survey { Survey }
 
@@ -86,11 +86,27 @@ fn App.restore(edit self, version: Version) {
 }
 
 pub fn App.move_part_up(edit self) {
+  spec before = old self
+  claim if 0 < before.selected_part < before.design().parts.size - 1 {
+    is_swapped(@design(), before.design(), @selected_part)
+      and @selected_part == before.selected_part - 1
+  } else {
+    @design() == before.design() and @selected_part == before.selected_part
+  }
+
   at = @selected_part
   if @change((edit design) => design.move_up(at)) { @selected_part -= 1 }
 }
 
 pub fn App.move_part_down(edit self) {
+  spec before = old self
+  claim if before.selected_part < before.design().parts.size - 2 {
+    is_swapped(@design(), before.design(), before.selected_part)
+      and @selected_part == before.selected_part + 1
+  } else {
+    @design() == before.design() and @selected_part == before.selected_part
+  }
+
   at = @selected_part
   if @change((edit design) => design.move_down(at)) { @selected_part += 1 }
 }

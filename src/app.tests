@@ -1,0 +1,102 @@
+// Runs generated edits through the keys, beside a plain list of every version of the design.
+import ./driver { Driver, clear_field, down, up }
+import ./parts { Connector, Length, Part }
+import ./samples { buoy, design_of, meter, release, shackle, wire }
+
+type Action =
+  | select_above
+  | select_below
+  | move_up
+  | move_down
+  | duplicate
+  | remove
+  | add_rope
+  | rename
+  | set_water
+  | add_connector
+  | undo
+  | redo
+  | save
+
+type Actions = List<Action> where it.size <= 30
+
+data Draft { parts: List<Part>, connectors: List<Connector>, water_depth: Length }
+
+// Each version has the part that's selected on coming back to it.
+data Model { versions: List<(Draft, Int)>, current: Size = 0, saved: Draft }
+
+fn draft_of(design: Design) -> Draft {
+  Draft { parts: design.parts, connectors: design.connectors, water_depth: design.water_depth }
+}
+
+fn keys_for(action: Action, step: Size) -> Text {
+  match action {
+    :select_above => up
+    :select_below => down
+    :move_up => "K"
+    :move_down => "J"
+    :duplicate => "c"
+    :remove => "x"
+    :add_rope => "rWire\t500\t2000\t60\r"
+    :rename => "e{clear_field}Part {step}\r"
+    :set_water => "w{clear_field}{step}\r"
+    :add_connector => "2aShackle\t0.1\t2000\t1\teye\teye\r1"
+    :undo => "u"
+    :redo => "U"
+    :save => "s"
+  }
+}
+
+fn Model.apply(edit self, action: Action, step: Size) {
+  (before, at) = @versions[@current]
+  anchor = before.parts.size - 1
+  var draft: Draft = before, selected: Int = at
+  match action {
+    :select_above => selected = max(at - 1, 0)
+    :select_below => selected = min(at + 1, anchor)
+    :move_up => if 0 < at < anchor {
+      selected -= 1
+      draft.parts.swap(at, selected)
+    }
+    :move_down => if at + 1 < anchor {
+      selected += 1
+      draft.parts.swap(at, selected)
+    }
+    :duplicate => if at < anchor { draft.parts.insert(at, before.parts[at]) }
+    :remove => if at < anchor { draft.parts.remove(at) }
+    :add_rope => draft.parts.insert(at, wire)
+    :rename => draft.parts[at].name = "Part {step}"
+    :set_water => draft.water_depth = Length(step)
+    :add_connector => draft.connectors.push(shackle)
+    :undo => return @go_to(@current - 1)
+    :redo => return @go_to(@current + 1)
+    :save => @saved = before
+  }
+
+  if draft != before {
+    @current += 1
+    @versions.truncate(@current)
+    @versions.push((draft, selected))
+  }
+
+  @versions[@current].1 = selected
+}
+
+fn Model.go_to(edit self, version: Int) {
+  if 0 <= version < @versions.size { @current = version }
+}
+
+test "edits, undo and redo agree with a plain list of versions" (actions: Actions) {
+  set_time_limit(120s)
+  design = design_of([buoy, meter, release])
+  var driver = Driver(design)
+  var model = Model { versions: [(draft_of(design), 0)], saved: draft_of(design) }
+  for step, action in actions {
+    driver.press(keys_for(action, step))
+    model.apply(action, step)
+    (draft, selected) = model.versions[model.current]
+    expect draft_of(driver.app.design()) == draft
+    expect driver.app.selected_part == selected
+    expect driver.shows("unsaved") == (draft != model.saved)
+  }
+}
