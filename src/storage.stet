@@ -20,10 +20,11 @@ pub fn load(folder: Path) -> Design? {
   Design.from_json(contents)
 }
 
-// Only replaces a design that's among the `expected` ones.
-pub fn save(folder: Path, survey: Survey, expected: [Design]) {
+// Only replaces a design that's among the `expected` ones. If another save is under way, it waits
+// for that to end, but no longer than `patience`.
+pub fn save(folder: Path, survey: Survey, expected: [Design], patience: Duration = 5s) {
   io.make_folders(folder)
-  _lock = io.lock("{folder}/", wait: 5s)
+  _lock = io.lock("{folder}/", wait: patience)
   found = load(folder) catch json.Error(_) { fail ChangedElsewhere {} }
   if found is some(theirs) and not expected.has(theirs) { fail ChangedElsewhere {} }
 

@@ -30,34 +30,59 @@ test "a design that someone else changed is left alone" {
   expect save("m", Survey(third), [second]) fails ChangedElsewhere {}
 }
 
-fn is_saved_over_first(design: Design) -> Bool {
-  save("m", Survey(design), [first, design]) catch _ { return false }
+fn is_saved_over_first(design: Design, patience: Duration = 5s) -> Bool {
+  save("m", Survey(design), [first, design], patience) catch _ { return false }
   true
 }
 
-test "of two saves at once, one at most is accepted, and that one is kept" {
-  save("m", Survey(first), [])
-  rivals: List<Design> = [second, third]
-  accepted = simulate(() => tasks.map(rivals, design => is_saved_over_first(design)))
-  for at, design in rivals {
-    if accepted[at] { expect load("m") == design and has_list_for(design) }
-  }
-}
-
-fn is_consistent() -> Bool {
-  [first, second].any(design => {
+// The folder has one of these designs whole, and either its deck list or none.
+fn is_consistent(designs: [Design]) -> Bool {
+  designs.any(design => {
     Fs.files["m/design.json"] == design.to_json()
       and (has_list_for(design) or not Fs.files.has("m/deck-list.txt"))
   })
 }
 
+test "of two saves at once, one at most is accepted, and that one is kept" {
+  save("m", Survey(first), [])
+  rivals: List<Design> = [second, third]
+
+  // A save that waits tries the lock every millisecond, so a long wait leaves no time for faults.
+  accepted = simulate(() => tasks.map(rivals, design => is_saved_over_first(design, 200ms)))
+  expect is_consistent([first, second, third])
+  for at, design in rivals {
+    if accepted[at] { expect load("m") == design and has_list_for(design) }
+  }
+}
+
+test "of three saves at once on a sound disk, exactly one is accepted" {
+  save("m", Survey(first), [])
+  rivals: List<Design> = [second, third, design_of([spheres, meter, release])]
+  accepted = simulate(only: [], () => tasks.map(rivals, design => is_saved_over_first(design)))
+  expect accepted.count(is_accepted => is_accepted) == 1
+  winner = rivals[accepted.find(true) else panic("one was accepted")]
+  expect load("m") == winner and has_list_for(winner)
+}
+
+test "a save waits five seconds for another, and then gives up without changing anything" {
+  save("m", Survey(first), [])
+  _lock = io.lock("m/")
+  start = Clock.monotonic()
+  expect save("m", Survey(second), [first]) fails io.Error { reason: :busy, .. }
+  expect (Clock.monotonic() - start).seconds() == 5
+  expect load("m") == first and has_list_for(first)
+}
+
 test "whatever fails, the design is whole, and any deck list is its own" {
   save("m", Survey(first), [])
-  always(is_consistent, () => {
-    is_saved = simulate(() => sim.with_crashes(() => is_saved_over_first(second)))
-    Disk.restart(Sim.below(9))
-    if is_saved { expect has_list_for(second) }
-  })
+  always(
+    () => is_consistent([first, second]),
+    () => {
+      is_saved = simulate(() => sim.with_crashes(() => is_saved_over_first(second)))
+      Disk.restart(Sim.below(9))
+      if is_saved { expect has_list_for(second) }
+    },
+  )
 }
 
 test "each design that's set aside gets a name of its own" {
