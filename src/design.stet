@@ -33,10 +33,19 @@ pub fn Design.new() -> Design {
   Design { water_depth: 1000, parts: [anchor], connectors: [] }
 }
 
-pub fn Design.to_json(self) -> Text { json.pretty(json.encode(self)) + "\n" }
+pub fn Design.to_json(self) -> Text {
+  claim json.means_as_saved(result, self)
+
+  json.pretty(json.encode(self)) + "\n"
+}
 
 // An unknown field is refused, because the next save would drop it.
 pub fn Design.from_json(contents: [u8]) -> Design { json.decode_saved<Design>(contents) }
+
+// No design can be saved that would then be refused, or come back changed.
+pub proof fn reads_back(design: Design) {
+  claim (Design.from_json(design.to_json()) catch _ { none }) == design
+}
 
 // The water and the connectors are as they were.
 spec fn differs_only_in_parts(after: Design, before: Design) -> Bool {

@@ -75,6 +75,13 @@ test "Ctrl-C sets unsaved work aside, and leaves the design alone" {
   expect Design.from_json(Fs.files["m/unsaved-1.json"]).parts.size == 11
 }
 
+test "a signal sets unsaved work aside too" {
+  Signals.after(2s, each(:term, :hup))
+  _ = run_with("c")
+  expect storage.load("m") == slope()
+  expect Design.from_json(Fs.files["m/unsaved-1.json"]).parts.size == 11
+}
+
 test "a save that fails says so, and doesn't quit" {
   Fs.free_bytes = 0
   Stdin.after(2s, "\x03")

@@ -85,8 +85,27 @@ test "whatever fails, the design is whole, and any deck list is its own" {
   )
 }
 
+test "wherever the power fails during a save, the design is whole, and any deck list is its own" {
+  save("m", Survey(first), [])
+  seed = each(0..9)  // This chooses which of the changes that weren't synced are lost.
+  simulate(only: [:crash], () => sim.with_crashes(() => {
+    Disk.restart(seed)
+    expect is_consistent([first, second])
+    expect is_saved_over_first(second)
+  }))
+}
+
 test "each design that's set aside gets a name of its own" {
   expect set_aside("m", first) == "unsaved-1.json"
   expect set_aside("m", second) == "unsaved-2.json"
   expect Design.from_json(Fs.files["m/unsaved-1.json"]) == first
+}
+
+test "work that's set aside at the same time is all kept, whatever fails" {
+  designs: List<Design> = [first, second]
+  names = simulate(() => tasks.map(designs, design => set_aside("m", design) catch _ { "" }))
+  Disk.restart(Sim.below(9))
+  for at, name in names {
+    if not name.is_empty() { expect Fs.files["m/{name}"] == designs[at].to_json() }
+  }
 }
