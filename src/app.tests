@@ -1,7 +1,7 @@
 // Runs generated edits through the keys, beside a plain list of every version of the design.
-import ./driver { Driver, clear_field, down, up }
+import ./driver { Driver, clear_field, down, home, up }
 import ./parts { Connector, Length, Part }
-import ./samples { buoy, design_of, meter, release, shackle, wire }
+import ./samples { adapter, buoy, design_of, meter, release, shackle, wire }
 
 type Action =
   | select_above
@@ -14,6 +14,8 @@ type Action =
   | rename
   | set_water
   | add_connector
+  | rename_first_connector
+  | remove_first_connector
   | undo
   | redo
   | save
@@ -40,7 +42,9 @@ fn keys_for(action: Action, step: Size) -> Text {
     :add_rope => "rWire\t500\t2000\t60\r"
     :rename => "e{clear_field}Part {step}\r"
     :set_water => "w{clear_field}{step}\r"
-    :add_connector => "2aShackle\t0.1\t2000\t1\teye\teye\r1"
+    :add_connector => "2aShackle {step}\t0.1\t2000\t1\teye\teye\r1"
+    :rename_first_connector => "2{home}e{clear_field}Ring {step}\r1"
+    :remove_first_connector => "2{home}x1"
     :undo => "u"
     :redo => "U"
     :save => "s"
@@ -67,7 +71,11 @@ fn Model.apply(edit self, action: Action, step: Size) {
     :add_rope => draft.parts.insert(at, wire)
     :rename => draft.parts[at].name = "Part {step}"
     :set_water => draft.water_depth = Length(step)
-    :add_connector => draft.connectors.push(shackle)
+    :add_connector => draft.connectors.push(Connector { ..shackle, name: "Shackle {step}" })
+    :rename_first_connector => if edit draft.connectors.first() is some(first) {
+      first.name = "Ring {step}"
+    }
+    :remove_first_connector => if not draft.connectors.is_empty() { draft.connectors.remove(0) }
     :undo => return @go_to(@current - 1)
     :redo => return @go_to(@current + 1)
     :save => @saved = before
@@ -86,12 +94,14 @@ fn Model.go_to(edit self, version: Int) {
   if 0 <= version < @versions.size { @current = version }
 }
 
-test "edits, undo and redo agree with a plain list of versions" (actions: Actions) {
-  set_time_limit(120s)
-  design = design_of([buoy, meter, release])
+fn check_actions(actions: [Action]) {
+  design =
+    design_of([buoy, meter, release], [shackle, adapter, Connector { ..shackle, name: "Spare" }])
   var driver = Driver(design)
   var model = Model { versions: [(draft_of(design), 0)], saved: draft_of(design) }
   for step, action in actions {
+    // With no connector to edit, no form would open, and the name would be typed as commands.
+    if action is :rename_first_connector and driver.app.design().connectors.is_empty() { continue }
     driver.press(keys_for(action, step))
     model.apply(action, step)
     (draft, selected) = model.versions[model.current]
@@ -99,4 +109,21 @@ test "edits, undo and redo agree with a plain list of versions" (actions: Action
     expect driver.app.selected_part == selected
     expect driver.shows("unsaved") == (draft != model.saved)
   }
+}
+
+test "edits, undo and redo agree with a plain list of versions" (actions: Actions) {
+  set_time_limit(120s)
+  check_actions(actions)
+}
+
+// With so few actions to choose from, long runs of undo and redo are common.
+type HistoryAction = Action where it is :set_water | :undo | :redo
+
+test "a long history agrees with that list too" (actions: [HistoryAction; 24]) {
+  set_time_limit(120s)
+  check_actions(actions.map(action => action))
+}
+
+test "an edit forgets all that was undone" {
+  check_actions([:duplicate, :move_down, :undo, :undo, :remove, :redo])
 }

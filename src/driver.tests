@@ -9,6 +9,7 @@ pub const up = "\x1b[A"
 pub const down = "\x1b[B"
 pub const escape = "\x1b"
 pub const clear_field = "\x15"
+pub const home = "\x1b[H"
 pub const end = "\x1b[F"
 
 // A screen with room for the whole of any sketch.

@@ -1,4 +1,4 @@
-import ./samples { buoy }
+import ./samples { adapter, buoy }
 
 test "a part's figures come back from its form unchanged" (
   length: Length,
@@ -7,6 +7,16 @@ test "a part's figures come back from its form unchanged" (
 ) {
   part = Part { ..buoy, length, strength, weight, bottom: "pin" }
   expect Form.for_part(part, 0).read_part(:float) == part
+}
+
+test "a connector and the water depth come back from their forms unchanged" (
+  length: Length,
+  strength: Strength,
+  weight: ConnectorWeight,
+) {
+  connector = Connector { ..adapter, length, strength, weight }
+  expect Form.for_connector(connector, 0).read_connector() == connector
+  expect Form.for_water(length).read_length(:water_depth) == length
 }
 
 test "spaces around an entry are dropped" {

@@ -9,6 +9,13 @@ test "each connector shows how often it's used" {
   expect driver.shows("Drop link hook to eye 16 0.250 5000.00 1.80 1")
 }
 
+test "a connector that's listed twice is counted once" {
+  var driver = Driver(design_of([buoy, release], [shackle, shackle]))
+  driver.press("2")
+  expect driver.rows()[4..6]
+    == ["Shackle eye to eye 0.100 2000.00 1.00 2", "Shackle eye to eye 0.100 2000.00 1.00 0"]
+}
+
 test "an adapter can be listed from the open joint that needs it" {
   var driver = Driver(design_of([buoy, Part { ..release, top: "pin" }]))
   driver.press("{down}aAdapter\t0.1\t2000\t1\r")
