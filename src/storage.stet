@@ -23,16 +23,20 @@ pub fn load(folder: Path) -> Design? {
 // Only replaces a design that's among the `expected` ones. If another save is under way, it waits
 // for that to end, but no longer than `patience`.
 pub fn save(folder: Path, survey: Survey, expected: [Design], patience: Duration = 5s) {
-  // Nothing is changed until the lock is held and what's there has been found to be expected.
-  claim before io.remove(_, _) {
-    io.lock returned _ and any load(_) returned found {
+  // Nothing is changed until the lock has been taken, and what's there is found to be expected.
+  claim before load(_) { io.lock returned _ }
+  claim before io.remove(_, is_durable) {
+    is_durable and any load(_) returned found {
       if found is some(theirs) { expected.has(theirs) }
     }
   }
 
-  claim before load(_) { io.lock returned _ }
-  claim before io.save(_, _, _) { io.remove returned _ and io.save never failed }
-  claim if succeeds { io.save.calls.size == 2 }
+  // Each step is on the disk before the next begins, and none follows a failure.
+  claim before io.save(_, _, is_durable) {
+    is_durable and io.remove returned _ and io.save never failed
+  }
+
+  claim if succeeds { io.save.calls.size == 2 and io.save never failed }
   claim never uses files except [load, io.make_folders, io.lock, io.remove, io.save]
 
   io.make_folders(folder)

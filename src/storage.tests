@@ -87,7 +87,10 @@ test "whatever fails, the design is whole, and any deck list is its own" {
 
 test "wherever the power fails during a save, the design is whole, and any deck list is its own" {
   save("m", Survey(first), [])
-  seed = each(0..9)  // This chooses which of the changes that weren't synced are lost.
+
+  // This chooses which of the changes that weren't synced are lost. Few seeds lose an early change
+  // and keep a later one.
+  seed = each(0..32)
   simulate(only: [:crash], () => sim.with_crashes(() => {
     Disk.restart(seed)
     expect is_consistent([first, second])
