@@ -86,6 +86,7 @@ test "whatever fails, the design is whole, and any deck list is its own" {
 }
 
 test "wherever the power fails during a save, the design is whole, and any deck list is its own" {
+  set_time_limit(120s)
   save("m", Survey(first), [])
 
   // This chooses which of the changes that weren't synced are lost. Few seeds lose an early change
