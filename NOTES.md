@@ -25,6 +25,8 @@
 - An edit that opens a joint is allowed, so that a part can be moved past others. The figures count that joint as having no length or weight.
 - A slack line, or one that passes the surface, is still worked out as straight and wholly under water. Such warnings head the deck list, but only an open joint withholds its steps.
 - Lengths go up to 100,000 m, with 3 decimals, and weights and strengths to 10,000,000 kg, with 2. Anything else is refused, and never rounded.
+- A part's row shows all of its marks, even if they take room from its name.
 - Changing a rope's length doesn't change its weight.
+- A save waits up to 5 seconds for another in the same folder, and then fails without changing anything.
 - A save that fails partway may leave no deck list. Saving again writes it.
 - A design file that's invalid, or has an unknown field, is refused and left as it is.

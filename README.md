@@ -8,7 +8,7 @@ A full-screen terminal program for designing an ocean mooring. Put floats, ropes
 
 The example's sediment trap hangs below its backup floats, so it's marked `!SUNK`. Press ↓ six times to select it, `K` to move it above them, and `s` to save. Name a folder that doesn't exist yet to start from a bare anchor.
 
-The folder holds `design.json` and `deck-list.txt`. If the program is interrupted, or someone else has saved there meanwhile, your work goes to `unsaved-1.json` (or 2, and so on). Rename that to `design.json` to use it.
+The folder holds `design.json` and `deck-list.txt`. If the program is interrupted, or someone else has saved there meanwhile, your work goes to `unsaved-1.json` (or 2, and so on). To use it, rename it to `design.json`, open the folder and save, since the deck list is the old design's until then.
 
 ## Keys
 | Key | What it does |
@@ -36,11 +36,19 @@ Lengths are in meters. Weights, strengths and tensions are in kilograms of force
 | `!STUCK` | There's no release |
 
 ## What's proved
-- Each part's height is the exact sum of the lengths of the parts and connectors below it, and its depth is the rest of the water. Both are of its lower end.
-- The tension at each joint, and at each end of a part, is the net lift of everything above.
-- An instrument is marked exactly when opening the lowest release, after one break or none, could leave it joined to the anchor or in a piece with no lift.
-- Unlike fittings are joined only through a listed adapter that fits both, and are left open only if there's none. A line with an open joint gets no assembly steps.
-- The count of each connector needed is the number of joints that use it.
-- Moving a part swaps it with its neighbor, and never loses, repeats or alters one. The only anchor stays at the bottom.
+- **Figures.** Each part's height is the exact sum of the lengths of the parts and connectors below it, and the depths of its two ends follow from that. The tension at each joint, and at each end of a part, is the net lift of everything above. A part's peak is the greater of its two, and the weight on the seabed is the whole line's.
+- **Joints.** A joint takes the strongest listed connector that fits, or the first of equals. Only if none fits are like fittings joined directly, and unlike ones left open.
+- **Marks.** An instrument is marked exactly when opening the lowest release, after one break or none, could leave it joined to the anchor or in a piece with no lift. Each other warning in the table is raised wherever it's due, and nowhere else.
+- **Breaks.** After any break, each part is in exactly one piece, and each piece has the right lift and the right fate: rises, adrift, sinks or anchored. Every instrument that a break lists as sunk is marked, and every marked one is listed under the break that its warning names.
+- **The deck list.** A line with an open joint gets no assembly steps, and any other line gets them. Their rows have every part and joint in order, with each part's name, length, depth, height and mark, and each joint's connector. The count of each connector needed is the number of joints that use it.
+- **Edits.** Moving a part swaps it with its neighbor, and the selection follows it. Adding, replacing or removing one affects just that one. The other parts, the listed connectors and the water depth stay as they were, and a refused edit changes nothing. The only anchor stays at the bottom.
+- **Saving.** The text that's written for any design reads back as that same design. A save takes the folder's lock before it reads what's there, and removes or writes no file if it finds a design that it wasn't told to expect. It stops at the first write that fails.
 
-Those are about the figures that the program works out. Putting them on the screen and in the deck list is only tested. So are the keys, forms and undo, the other warnings, the list of pieces after each break, and saving, which is tried under simulated crashes and disk failures. The ranges of figures are checked as they're typed or read, and sums are checked for overflow at run time.
+## What's only tested
+The proofs stop at the figures, the warnings that are due and the deck list's rows. They cover calls that return, and don't rule out a panic.
+- Drawing the line and breaks screens, and laying out the deck list's text with its warnings and its table of connectors, are compared with a slow model on generated lines. Those have direct, open and mixed joints.
+- The keys, the edits that they ask for, and undo and redo are compared with a plain list of versions.
+- The forms, the connectors screen, the wording of warnings and the refusal of bad files are tried on examples, and the forms on generated figures too.
+- That a save never damages the design, or leaves another line's deck list beside it, is tried under simulated crashes, power cuts and disk failures, and with several saves at once. Setting work aside is tried under disk failures and after signals. Which text goes in which file, which designs a save expects, and that it keeps the lock to the end are only tested too.
+
+The ranges of figures are checked as they're typed or read. Positions in the line, and sums that might overflow, are checked at run time.
