@@ -51,13 +51,17 @@ pub fn save(folder: Path, survey: Survey, expected: [Design], patience: Duration
 }
 
 // Keeps a design without replacing any file, and returns the name that it was given.
-pub fn set_aside(folder: Path, design: Design) -> Text {
+pub fn set_aside(folder: Path, design: Design, patience: Duration = forever) -> Text {
   io.make_folders(folder)
   var number = 0
   loop {
     number += 1
     name = "unsaved-{number}.json"
-    io.save_new("{folder}/{name}", design.to_json()) catch io.Error { reason: :exists, .. } {
+    io.save_new(
+      "{folder}/{name}",
+      design.to_json(),
+      wait: patience,
+    ) catch io.Error { reason: :exists, .. } {
       continue
     }
 

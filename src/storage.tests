@@ -107,7 +107,7 @@ test "each design that's set aside gets a name of its own" {
 
 test "work that's set aside at the same time is all kept, whatever fails" {
   designs: List<Design> = [first, second]
-  names = simulate(() => tasks.map(designs, design => set_aside("m", design) catch _ { "" }))
+  names = simulate(() => tasks.map(designs, design => set_aside("m", design, 200ms) catch _ { "" }))
   Disk.restart(Sim.below(9))
   for at, name in names {
     if not name.is_empty() { expect Fs.files["m/{name}"] == designs[at].to_json() }
