@@ -1,3 +1,4 @@
+import file_details
 import sim
 import system { FakeDisk }
 import tasks
@@ -28,6 +29,20 @@ test "a design that someone else changed is left alone" {
 
   io.save("m/design.json", "half edited")
   expect save("m", Survey(third), [second]) fails ChangedElsewhere {}
+}
+
+test "a save that can't write the design leaves its deck list" {
+  save("m", Survey(first), [])
+  file_details.chmod("m/design.json", 0o444)
+  expect save("m", Survey(second), [first]) fails io.Error { reason: :denied, .. }
+  expect load("m") == first and has_list_for(first)
+}
+
+test "a deck list that's private stays private" {
+  save("m", Survey(first), [])
+  file_details.chmod("m/deck-list.txt", 0o600)
+  save("m", Survey(second), [first])
+  expect file_details.metadata("m/deck-list.txt", follow: false)?.mode == 0o600
 }
 
 fn is_saved_over_first(design: Design, patience: Duration = 5s) -> Bool {
