@@ -50,6 +50,56 @@ fn is_saved_over_first(design: Design, patience: Duration = 5s) -> Bool {
   true
 }
 
+type Setup = ordinary | private | group_writable | write_protected | link
+
+fn set_up(name: Str, setup: Setup) {
+  file: Path = "m/{name}"
+  match setup {
+    :ordinary => {}
+    :private => file_details.chmod(file, 0o600)
+    :group_writable => file_details.chmod(file, 0o664)
+    :write_protected => file_details.chmod(file, 0o444)
+    :link => {
+      io.rename(file, "m/linked-{name}")
+      file_details.make_symlink("linked-{name}", file)
+    }
+  }
+}
+
+// The name, kind and permissions of all that's in the folder.
+fn entries() -> List<Text> {
+  io.list_names("m").map(name => {
+    found = file_details.metadata("m/{name}", follow: false) else panic("it was just listed")
+    "{name} {found.kind} {found.mode}"
+  })
+}
+
+// Saves `second` over `first`, and checks that both files' contents changed or nothing did.
+fn is_saved_or_untouched() -> Bool {
+  before = entries()
+  is_saved = is_saved_over_first(second)
+  kept: Design = if is_saved { second } else { first }
+  expect entries() == before
+  expect load("m") == kept and io.read_text("m/deck-list.txt") == deck_list(Survey(kept))
+  is_saved
+}
+
+test "however the two files are set up, a save rewrites both or changes nothing" {
+  save("m", Survey(first), [])
+  setups = [each(Setup.all), each(Setup.all)]
+  set_up(design_file, setups[0])
+  set_up(deck_list_file, setups[1])
+  expect is_saved_or_untouched() == setups.all(setup => setup is not :write_protected | :link)
+}
+
+test "however little room there is, a save rewrites both files or changes nothing" {
+  save("m", Survey(first), [])
+  needed = second.to_json().size + deck_list(Survey(second)).size
+  room = needed * each(0..=20) / 20
+  Fs.free_bytes = room
+  expect is_saved_or_untouched() or room < needed
+}
+
 // The folder has one of these designs whole, and either its deck list or none.
 fn is_consistent(designs: [Design]) -> Bool {
   designs.any(design => {
