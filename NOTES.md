@@ -28,5 +28,6 @@
 - A part's row shows all of its marks, even if they take room from its name.
 - Changing a rope's length doesn't change its weight.
 - A save waits up to 5 seconds for another in the same folder, and then fails without changing anything.
-- A save that fails partway may leave no deck list. Saving again writes it.
+- A save keeps both files' permissions. It changes nothing if there's no room for them, or if either is write-protected or a symbolic link.
+- A crash or a disk error during a save may leave no deck list. Saving again writes it.
 - A design file that's invalid, or has an unknown field, is refused and left as it is.

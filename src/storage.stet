@@ -1,4 +1,5 @@
 // A mooring's folder, which holds its design and its deck list.
+import file_changes { Writer }
 import io
 import json
 import ./deck_list { deck_list }
@@ -25,29 +26,50 @@ pub fn load(folder: Path) -> Design? {
 pub fn save(folder: Path, survey: Survey, expected: [Design], patience: Duration = 5s) {
   // Nothing is changed until the lock has been taken, and what's there is found to be expected.
   claim before load(_) { io.lock returned _ }
-  claim before io.remove(_, is_durable) {
-    is_durable and any load(_) returned found {
+  claim before replace_files(_, _, _) {
+    any load(_) returned found {
       if found is some(theirs) { expected.has(theirs) }
     }
   }
 
-  // Each step is on the disk before the next begins, and none follows a failure.
-  claim before io.save(_, _, is_durable) {
-    is_durable and io.remove returned _ and io.save never failed
-  }
-
-  claim if succeeds { io.save.calls.size == 2 and io.save never failed }
-  claim never uses files except [load, io.make_folders, io.lock, io.remove, io.save]
+  claim if succeeds { replace_files returned _ }
+  claim never uses files except [load, io.make_folders, io.lock, replace_files]
 
   io.make_folders(folder)
   _lock = io.lock("{folder}/", wait: patience)
   found = load(folder) catch json.Error(_) { fail ChangedElsewhere {} }
   if found is some(theirs) and not expected.has(theirs) { fail ChangedElsewhere {} }
 
-  // The old list goes first. A crash may then leave no list, but never one for another design.
-  io.remove("{folder}/{deck_list_file}")
-  io.save("{folder}/{design_file}", survey.line.design.to_json())
-  io.save("{folder}/{deck_list_file}", deck_list(survey))
+  replace_files(folder, survey.line.design.to_json(), deck_list(survey))
+}
+
+// Both files are written under temporary names first, so a full disk or a protected file changes
+// nothing. Then the old list goes, and each file takes its name as its closure ends: the design,
+// and last the list. So a crash may leave no list, but never one for another design.
+fn replace_files(folder: Path, design: Str, list: Str) {
+  claim before io.remove(_, is_durable) {
+    is_durable and Writer.sync.calls.size == 2 and Writer.sync never failed
+  }
+
+  claim before file_changes.save_by_writer(_, is_durable, _) { is_durable }
+  claim if succeeds {
+    file_changes.save_by_writer.calls.size == 2
+      and file_changes.save_by_writer never failed
+      and io.remove returned _
+  }
+
+  claim never uses files except [file_changes.save_by_writer, Writer.add, Writer.sync, io.remove]
+
+  list_path: Path = "{folder}/{deck_list_file}"
+  file_changes.save_by_writer(list_path, (edit new_list) => {
+    new_list.add(list)
+    new_list.sync()
+    file_changes.save_by_writer("{folder}/{design_file}", (edit new_design) => {
+      new_design.add(design)
+      new_design.sync()
+      io.remove(list_path)
+    })
+  })
 }
 
 // Keeps a design without replacing any file, and returns the name that it was given.

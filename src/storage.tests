@@ -61,7 +61,7 @@ fn set_up(name: Str, setup: Setup) {
     :write_protected => file_details.chmod(file, 0o444)
     :link => {
       io.rename(file, "m/linked-{name}")
-      file_details.make_symlink("linked-{name}", file)
+      file_details.make_symlink_below(io.Folder.open_to_edit("m"), name, "linked-{name}")
     }
   }
 }
@@ -138,16 +138,26 @@ test "a save waits five seconds for another, and then gives up without changing 
   expect load("m") == first and has_list_for(first)
 }
 
-test "whatever fails, the design is whole, and any deck list is its own" {
+fn check_save_under_faults(except: [sim.FaultKind]) {
   save("m", Survey(first), [])
   always(
     () => is_consistent([first, second]),
     () => {
-      is_saved = simulate(() => sim.with_crashes(() => is_saved_over_first(second)))
+      is_saved = simulate(except: except, () => sim.with_crashes(() => is_saved_over_first(second)))
       Disk.restart(Sim.below(9))
       if is_saved { expect has_list_for(second) }
     },
   )
+}
+
+test "whatever fails, the design is whole, and any deck list is its own" {
+  check_save_under_faults(except: [])
+}
+
+// The test above runs out of tries just short of every single fault. This one and the next share
+// them out, so that none is missed.
+test "wherever the disk fails, the design is whole, and any deck list is its own" {
+  check_save_under_faults(except: [:crash])
 }
 
 test "wherever the power fails during a save, the design is whole, and any deck list is its own" {
