@@ -1,6 +1,6 @@
 import ./design { Design }
 import ./model
-import ./parts { Part }
+import ./parts { Connector, Part }
 import ./samples { adapter, buoy, design_of, meter, release, shackle, squeezed }
 import ./sketch { Sketch }
 
@@ -46,6 +46,16 @@ test "a line with an open joint gets no assembly steps" {
     ! No adapter is listed from pin to eye, above #3 Anchor.
 
     """
+}
+
+test "two connectors with one name can be told apart in the steps" {
+  small = Connector { ..shackle, strength: 400, one_end: "small eye", other_end: "small eye" }
+  design = design_of(
+    [Part { ..buoy, bottom: "small eye" }, Part { ..release, top: "small eye" }],
+    [shackle, small],
+  )
+  steps = deck_list(Survey(design)).lines().filter(row => row.contains("+ Shackle"))
+  expect steps.size == 2 and steps[0] != steps[1]
 }
 
 fn expected_steps(design: Design) -> List<Text> {
