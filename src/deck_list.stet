@@ -1,6 +1,5 @@
 // The sheet that the deck crew assembles the line from.
 import unicode
-import ./joints { Joint }
 import ./line { Line }
 import ./parts { Connector }
 import ./recovery { survives_every_break }
@@ -50,16 +49,14 @@ fn assembly_rows(survey: Survey) -> List<List<Text>> {
     is_part_row(result[2 * at + 1], survey.line, at)
   }
 
-  claim every at in 1..survey.line.sections.size {
-    is_joint_row(result[2 * at], survey.line.sections[at].joint)
-  }
+  claim every at in 1..survey.line.sections.size { is_joint_row(result[2 * at], survey.line, at) }
 
   line = survey.line
   var rows: List<List<Text>> = [["", "#", "Item", "Length m", "Depth m", "Height m"]]
   for at, section in line.sections {
     invariant rows.size == max(2 * at, 1)
     invariant every done in 0..at { is_part_row(rows[2 * done + 1], line, done) }
-    invariant every done in 1..at { is_joint_row(rows[2 * done], line.sections[done].joint) }
+    invariant every done in 1..at { is_joint_row(rows[2 * done], line, done) }
 
     match section.joint {
       :through(connector) => rows.push(["[ ]", "", "  + {connector.name}", "{connector.length}"])
@@ -95,10 +92,15 @@ spec fn is_part_row(row: [Text], line: Line, at: Size) -> Bool {
     and row[6] == if is_marked { "MAY STAY SUNK" } else { "" }
 }
 
-spec fn is_joint_row(row: [Text], joint: Joint) -> Bool {
-  match joint {
-    :through(connector) =>
-      row.size == 4 and row[2] == "  + {connector.name}" and row[3] == "{connector.length}"
+// Connectors may share a name, but only one is right for two fittings, so those say which it is.
+spec fn is_joint_row(row: [Text], line: Line, at: Size) -> Bool {
+  require 0 < at < line.sections.size
+
+  match line.sections[at].joint {
+    :through(connector) => row.size == 7
+      and row[2] == "  + {connector.name}"
+      and row[3] == "{connector.length}"
+      and row[6] == "{line.design.parts[at - 1].bottom} to {line.design.parts[at].top}"
     :direct => row.size == 3 and row[2] == "  + join directly"
     :open => false
   }

@@ -58,6 +58,21 @@ test "two connectors with one name can be told apart in the steps" {
   expect steps.size == 2 and steps[0] != steps[1]
 }
 
+test "steps that read alike take the same connector, the same way up" (sketch: Sketch) {
+  var design = Sketch { ..sketch, has_every_adapter: true }.design()
+  for edit connector in design.connectors { (connector.name, connector.length) = ("Link", 1) }
+
+  steps = deck_list(Survey(design)).lines().filter(row => row.contains("+ Link"))
+  fitted = model.positions(design).filter_map(at => {
+    (try model.connector_above(design, at), design.parts[at].top)
+  })
+
+  expect steps.size == fitted.size
+  for at, step in steps {
+    expect fitted[steps.find(step) else panic("it's there")] == fitted[at]
+  }
+}
+
 fn expected_steps(design: Design) -> List<Text> {
   var rows: List<Text> = ["ASSEMBLY, TOP TO BOTTOM", "# Item Length m Depth m Height m"]
   for at, part in design.parts {
