@@ -40,7 +40,7 @@ Lengths are in meters. Weights, strengths and tensions are in kilograms of force
 - **Joints.** A joint takes the strongest listed connector that fits, or the first of equals. Only if none fits are like fittings joined directly, and unlike ones left open.
 - **Marks.** An instrument is marked exactly when opening the lowest release, after one break or none, could leave it joined to the anchor or in a piece with no lift. Each other warning in the table is raised wherever it's due, and nowhere else.
 - **Breaks.** After any break, each part is in exactly one piece, and each piece has the right lift and the right fate: rises, adrift, sinks or anchored. Every instrument that a break lists as sunk is marked, and every marked one is listed under the break that its warning names.
-- **The deck list.** A line with an open joint gets no assembly steps, and any other line gets them. Their rows have every part and joint in order, with each part's name, length, depth, height and mark, and each joint's connector. The count of each connector needed is the number of joints that use it.
+- **The deck list.** A line with an open joint gets no assembly steps, and any other line gets them. Their rows have every part and joint in order, with each part's name, length, depth, height and mark, and each joint's connector with the two fittings that it joins. The count of each connector needed is the number of joints that use it.
 - **Edits.** Moving a part swaps it with its neighbor, and the selection follows it. Adding, replacing or removing one affects just that one. The other parts, the listed connectors and the water depth stay as they were, and a refused edit changes nothing. The only anchor stays at the bottom.
 - **Saving.** The text that's written for any design reads back as that same design. A save takes the folder's lock before it reads what's there, and leaves the design and the deck list alone if it finds a design that it wasn't told to expect. It removes the old deck list only once both new files are on the disk, and never reports success after a write has failed.
 

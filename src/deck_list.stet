@@ -21,6 +21,7 @@ pub fn deck_list(survey: Survey) -> Text {
   """
     DECK ASSEMBLY LIST
     Water depth {line.design.water_depth} m. Depths and heights are of each part's lower end.
+    Beside each connector are the fittings that it joins, the upper one first.
 
     {warning_list(survey)}
     ASSEMBLY, TOP TO BOTTOM
@@ -59,7 +60,10 @@ fn assembly_rows(survey: Survey) -> List<List<Text>> {
     invariant every done in 1..at { is_joint_row(rows[2 * done], line, done) }
 
     match section.joint {
-      :through(connector) => rows.push(["[ ]", "", "  + {connector.name}", "{connector.length}"])
+      :through(connector) => {
+        fittings = "{line.sections[at - 1].part.bottom} to {section.part.top}"
+        rows.push(["[ ]", "", "  + {connector.name}", "{connector.length}", "", "", fittings])
+      }
       :direct => if at > 0 { rows.push(["[ ]", "", "  + join directly"]) }
       :open => panic("a line with an open joint isn't assembled")
     }

@@ -9,6 +9,7 @@ test "the sheet lists the warnings, each part and joint in order, and the connec
   expect deck_list(Survey(design)) == """
     DECK ASSEMBLY LIST
     Water depth 1000.000 m. Depths and heights are of each part's lower end.
+    Beside each connector are the fittings that it joins, the upper one first.
 
     WARNINGS
     ! #2 Meter stays sunk after a break between #1 and #2.
@@ -16,11 +17,11 @@ test "the sheet lists the warnings, each part and joint in order, and the connec
     ASSEMBLY, TOP TO BOTTOM
          #  Item         Length m   Depth m  Height m
     [ ]  1  Buoy            1.200   997.050     2.950
-    [ ]       + Shackle     0.100
+    [ ]       + Shackle     0.100                      eye to eye
     [ ]  2  Meter           0.750   997.900     2.100  MAY STAY SUNK
-    [ ]       + Shackle     0.100
+    [ ]       + Shackle     0.100                      eye to eye
     [ ]  3  Release         0.900   998.900     1.100
-    [ ]       + Adapter     0.100
+    [ ]       + Adapter     0.100                      pin to eye
     [ ]  4  Anchor          1.000  1000.000     0.000
 
     CONNECTORS NEEDED
@@ -77,7 +78,8 @@ fn expected_steps(design: Design) -> List<Text> {
   var rows: List<Text> = ["ASSEMBLY, TOP TO BOTTOM", "# Item Length m Depth m Height m"]
   for at, part in design.parts {
     if model.connector_above(design, at) is some(connector) {
-      rows.push("[ ] + {connector.name} {connector.length}")
+      fittings = "{design.parts[at - 1].bottom} to {part.top}"
+      rows.push("[ ] + {connector.name} {connector.length} {fittings}")
     } else if at > 0 {
       rows.push("[ ] + join directly")
     }
