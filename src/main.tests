@@ -2,6 +2,7 @@
 import sockets { FakeSignals }
 import system { FakeDisk, FakeEnv, FakeLog, FakeStdin, FakeStdout }
 import unix { FakeTerminal }
+import extra/tui
 import ./design { Design }
 import ./samples { slope, slope_json }
 
@@ -73,6 +74,27 @@ test "Ctrl-C sets unsaved work aside, and leaves the design alone" {
   expect run_with("c\x03") == 130
   expect storage.load("m") == slope()
   expect Design.from_json(Fs.files["m/unsaved-1.json"]).parts.size == 11
+}
+
+// Whether the last screen that these keys bring up casts doubt on the saved deck list.
+fn doubts_list_after(keys: Str) -> Bool {
+  Stdin.after(2s, "\x03")
+  _ = run_with(keys)
+  (drawn, _) = Stdout.out.cut_bytes("\x1b[?1049l")  // This puts the shell's screen back.
+  var pane = tui.Pane.new(80, 24, 0)
+  _ = pane.push(drawn)
+  screen = pane.frame(0).text()
+  expect screen.contains("q quit")
+  screen.contains("deck-list.txt may be for another line")
+}
+
+test "a deck list that's left over from the old design is pointed out" {
+  var app = App(slope())
+  expect save("m", edit app)
+  app.remove_part()
+  name = storage.set_aside("m", app.design())
+  io.rename("m/{name}", "m/design.json")
+  expect doubts_list_after("")
 }
 
 test "a signal sets unsaved work aside too" {
