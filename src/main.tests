@@ -1,10 +1,14 @@
 // These tests run the real main on a fake terminal. Time is simulated, so waiting takes no time.
+import file_details
 import sockets { FakeSignals }
 import system { FakeDisk, FakeEnv, FakeLog, FakeStdin, FakeStdout }
 import unix { FakeTerminal }
 import extra/tui
+import ./deck_list { deck_list }
 import ./design { Design }
 import ./samples { slope, slope_json }
+import ./sketch { Sketch }
+import ./survey { Survey }
 
 fn disk_with_example() -> FakeDisk {
   var disk = FakeDisk.new()
@@ -95,6 +99,40 @@ test "a deck list that's left over from the old design is pointed out" {
   name = storage.set_aside("m", app.design())
   io.rename("m/{name}", "m/design.json")
   expect doubts_list_after("")
+}
+
+type ListOnDisk = missing | its_own | another_lines | cut_short | unreadable
+
+test "any deck list but the design's own is doubted, on every screen, until a save" (
+  opened: Sketch,
+  other: Sketch,
+  on_disk: ListOnDisk,
+  has_design: Bool,
+  saves: Bool,
+  screen: app.Screen,
+) {
+  design = if has_design { opened.design() } else { Design.new() }
+  if has_design { io.save("m/design.json", design.to_json()) } else { io.remove("m/design.json") }
+
+  own = deck_list(Survey(design))
+  list: Text = match on_disk {
+    :another_lines => deck_list(Survey(other.design()))
+    :cut_short => own.first_bytes(own.size / 2)
+    else => own
+  }
+
+  if on_disk is not :missing { io.save("m/deck-list.txt", list) }
+  if on_disk is :unreadable { file_details.chmod("m/deck-list.txt", 0o200) }
+
+  is_doubtful = list != own or on_disk is :unreadable
+  keys = "{screen.key}{if saves { "s" } else { "" }}"
+  expect doubts_list_after(keys) == (is_doubtful and not saves)
+}
+
+test "a save that fails leaves the old deck list in doubt" {
+  io.save("m/deck-list.txt", "another line's list")
+  Fs.free_bytes = 0
+  expect doubts_list_after("s")
 }
 
 test "a signal sets unsaved work aside too" {
