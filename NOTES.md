@@ -30,4 +30,5 @@
 - A save waits up to 5 seconds for another in the same folder, and then fails without changing anything.
 - A save keeps both files' permissions. It changes nothing if there's no room for them, or if either is write-protected or a symbolic link.
 - A crash or a disk error during a save may leave no deck list. Saving again writes it.
+- A deck list that's been edited by hand, or can't be read, counts as not matching its design. A save replaces it, edits and all.
 - A design file that's invalid, or has an unknown field, is refused and left as it is.

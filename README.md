@@ -8,7 +8,7 @@ A full-screen terminal program for designing an ocean mooring. Put floats, ropes
 
 The example's sediment trap hangs below its backup floats, so it's marked `!SUNK`. Press ↓ six times to select it, `K` to move it above them, and `s` to save. Name a folder that doesn't exist yet to start from a bare anchor.
 
-The folder holds `design.json` and `deck-list.txt`. If the program is interrupted, or someone else has saved there meanwhile, your work goes to `unsaved-1.json` (or 2, and so on). To use it, rename it to `design.json`, open the folder and save, since the deck list is the old design's until then.
+The folder holds `design.json` and `deck-list.txt`. If the program is interrupted, or someone else has saved there meanwhile, your work goes to `unsaved-1.json` (or 2, and so on). To use it, rename it to `design.json`, open the folder and save. Whenever you open a folder whose deck list doesn't match its design, the screen says so until you save.
 
 ## Keys
 | Key | What it does |
@@ -49,6 +49,7 @@ The proofs stop at the figures, the warnings that are due and the deck list's ro
 - Drawing the line and breaks screens, and laying out the deck list's text with its warnings and its table of connectors, are compared with a slow model on generated lines. Those have direct, open and mixed joints.
 - The keys, the edits that they ask for, and undo and redo are compared with a plain list of versions.
 - The forms, the connectors screen, the wording of warnings and the refusal of bad files are tried on examples, and the forms on generated figures too.
+- Noticing a deck list that doesn't match its design is tried on generated folders.
 - That a save never damages the design, or leaves another line's deck list beside it, is tried under simulated crashes, power cuts and disk failures, and with several saves at once. So are full disks, protected files and links. Setting work aside is tried under disk failures and after signals. Which text goes in which file, which designs a save expects, and that it keeps the lock to the end are only tested too.
 
 The ranges of figures are checked as they're typed or read. Positions in the line, and sums that might overflow, are checked at run time.

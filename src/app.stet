@@ -12,6 +12,7 @@ pub type App {
   pub notice: Text = "",  // Shown until the next key.
   pub form: Form? = none,
   pub is_confirming_quit: Bool = false,
+  pub has_doubtful_list: Bool = false,  // The deck list that's on the disk may be another line's.
   // The design as it was last read or saved, and any whose save has failed since, perhaps halfway.
   pub readonly maybe_saved: List<Design>,
   past: List<Version> = [],
@@ -37,7 +38,11 @@ pub fn App.design(self) -> read Design { @survey.line.design }
 pub fn App.has_unsaved_work(self) -> Bool { @maybe_saved.size != 1 or @maybe_saved[0] != @design() }
 
 pub fn App.begin_save(edit self) { @maybe_saved.push(@design()) }
-pub fn App.finish_save(edit self) { @maybe_saved = [@design()] }
+
+pub fn App.finish_save(edit self) {
+  @maybe_saved = [@design()]
+  @has_doubtful_list = false
+}
 
 fn App.version(self) -> Version {
   Version { design: Frozen.of(@design()), selected_part: @selected_part }

@@ -68,6 +68,7 @@ fn main() -> u8 {
   }
 
   var app = App(saved)
+  app.has_doubtful_list = storage.has_doubtful_list(folder, app.survey)
   ending = run_on_screen(folder, edit app) catch e {
     return io.report(1, "mooring: can't use the terminal: {e}")
   }

@@ -21,6 +21,13 @@ pub fn load(folder: Path) -> Design? {
   Design.from_json(contents)
 }
 
+// Whether the folder has a deck list that can't be confirmed as this line's. That happens when the
+// design is replaced by some other means than a save.
+pub fn has_doubtful_list(folder: Path, survey: Survey) -> Bool {
+  list = io.read("{folder}/{deck_list_file}") catch e { return e.reason is not :missing }
+  list != deck_list(survey).bytes
+}
+
 // Only replaces a design that's among the `expected` ones. If another save is under way, it waits
 // for that to end, but no longer than `patience`.
 pub fn save(folder: Path, survey: Survey, expected: [Design], patience: Duration = 5s) {

@@ -7,6 +7,7 @@ import ./screens/deck_screen
 import ./screens/form_dialog
 import ./screens/line_screen
 import ./screens/styles { caution, danger, good, muted, plain, reversed }
+import ./storage { deck_list_file }
 
 // This runs again after every key, so the state is only changed inside a handler.
 pub fn show(edit app: App, save: fn(edit App) -> Bool) {
@@ -17,6 +18,13 @@ pub fn show(edit app: App, save: fn(edit App) -> Bool) {
     :connectors => connectors_screen.show(edit app)
     :breaks => breaks_screen.show(edit app)
     :deck_list => deck_screen.show(app.survey)
+  }
+
+  if app.has_doubtful_list {
+    ui.text(
+      "The saved {deck_list_file} may be for another line. Save to replace it.",
+      style: danger,
+    )
   }
 
   if not app.notice.is_empty() { ui.text(app.notice, style: caution) }
