@@ -41,3 +41,18 @@ test "with no connectors, there's nothing to edit or remove" {
   driver.press("2ex")
   expect driver.shows("None is listed") and driver.app.form is none
 }
+
+// Only a design file that was written by hand, or by another program, has spaces like these.
+test "changing a connector's length leaves fittings that end in a space as they are" {
+  padded = Connector { ..shackle, one_end: "eye ", other_end: "eye " }
+  var driver =
+    Driver(design_of([Part { ..buoy, bottom: "eye " }, Part { ..release, top: "eye " }], [padded]))
+  driver.press("2e\t{clear_field}0.2\r1")
+  expect driver.rows()[5].starts_with("o Shackle 0.200")
+}
+
+test "an adapter that's listed from an open joint fits it, even if a fitting ends in a space" {
+  var driver = Driver(design_of([buoy, Part { ..release, top: "pin " }]))
+  driver.press("{down}aAdapter\t0.1\t2000\t1\r")
+  expect not driver.shows("!OPEN")
+}
