@@ -1,22 +1,30 @@
-import ./samples { adapter, buoy }
+import ./samples { buoy }
 
-test "a part's figures come back from its form unchanged" (
-  length: Length,
-  strength: Strength,
-  weight: Weight,
-) {
-  part = Part { ..buoy, length, strength, weight, bottom: "pin" }
-  expect Form.for_part(part, 0).read_part(:float) == part
+test "any part comes back from its form unchanged" (part: Part) {
+  expect Form.for_part(part, 0).read_part(part.kind) == part
 }
 
-test "a connector and the water depth come back from their forms unchanged" (
-  length: Length,
-  strength: Strength,
-  weight: ConnectorWeight,
+test "any connector and water depth come back from their forms unchanged" (
+  connector: Connector,
+  depth: Length,
 ) {
-  connector = Connector { ..adapter, length, strength, weight }
   expect Form.for_connector(connector, 0).read_connector() == connector
-  expect Form.for_water(length).read_length(:water_depth) == length
+  expect Form.for_water(depth).read_length(:water_depth) == depth
+}
+
+test "a new part or connector gets just the fittings that its form offered" (
+  upper: Name,
+  lower: Name,
+) {
+  var part_form = Form.for_new_part(:rope, 0, lower)
+  for field in [Field.name, :length, :strength, :weight] { part_form.texts[field] = "1" }
+  part = part_form.read_part(:rope)
+  expect part.top == lower and part.bottom == lower
+
+  var form = Form.for_new_connector(upper, lower)
+  for field in [Field.name, :length, :strength, :connector_weight] { form.texts[field] = "1" }
+  connector = form.read_connector()
+  expect connector.one_end == upper and connector.other_end == lower
 }
 
 test "spaces around an entry are dropped" {
