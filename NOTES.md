@@ -19,7 +19,8 @@
 - A broken joint's connector weighs on both pieces, since either may keep it. The release drops the connector below it.
 - A piece that's exactly neutral stays sunk.
 - "The rest", beside a joint, is the piece just below that break once the release has opened.
-- Fittings are alike only if they're spelled exactly alike, capitals included.
+- Fittings are alike only if they're spelled exactly alike, capitals and spaces included.
+- A form drops the spaces around what's typed, and leaves a field that isn't changed exactly as it was.
 - A joint takes one connector, either way up: the strongest that fits, or the first listed of equals. Adapters aren't chained, and there's no limit to how often one is used.
 - A connector can't float. Enter one that does as a part.
 - An edit that opens a joint is allowed, so that a part can be moved past others. The figures count that joint as having no length or weight.

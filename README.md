@@ -48,7 +48,7 @@ Lengths are in meters. Weights, strengths and tensions are in kilograms of force
 The proofs stop at the figures, the warnings that are due and the deck list's rows. They cover calls that return, and don't rule out a panic.
 - Drawing the line and breaks screens, and laying out the deck list's text with its warnings and its table of connectors, are compared with a slow model on generated lines. Those have direct, open and mixed joints.
 - The keys, the edits that they ask for, and undo and redo are compared with a plain list of versions.
-- The forms, the connectors screen, the wording of warnings and the refusal of bad files are tried on examples, and the forms on generated figures too.
+- The forms, the connectors screen, the wording of warnings and the refusal of bad files are tried on examples, and the forms on generated parts and connectors too.
 - Noticing a deck list that doesn't match its design is tried on generated folders.
 - That a save never damages the design, or leaves another line's deck list beside it, is tried under simulated crashes, power cuts and disk failures, and with several saves at once. So are full disks, protected files and links. Setting work aside is tried under disk failures and after signals. Which text goes in which file, which designs a save expects, and that it keeps the lock to the end are only tested too.
 

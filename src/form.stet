@@ -28,9 +28,18 @@ pub table Field    | label: Str            | hint: Str {
 const weight_hint = "the whole part's, and negative if it floats; ±10000000, to 2 decimals"
 const fitting_hint = "a kind and size, such as eye 16"
 
-pub data Form { subject: Subject, texts: Map<Field, Text>, invalid: Field? = none }
+pub data Form {
+  subject: Subject,
+  texts: Map<Field, Text>,
+  offered: Map<Field, Text>,  // The texts as they were when the form opened.
+  invalid: Field? = none,
+}
 
 pub data Invalid { field: Field }
+
+fn Form.new(subject: Subject, texts: Map<Field, Text>) -> Form {
+  Form { subject, texts, offered: texts }
+}
 
 pub fn Form.title(self) -> Text {
   match @subject {
@@ -47,7 +56,7 @@ pub fn Form.for_new_part(kind: Kind, above: Size, fitting: Str) -> Form {
   var texts = Map<Field, Text>()
   for field in [Field.name, :length, :strength, :weight] { texts[field] = "" }
   for field in [Field.top, :bottom] { texts[field] = fitting }
-  Form { subject: :new_part(kind, above), texts }
+  Form(:new_part(kind, above), texts)
 }
 
 pub fn Form.for_part(part: Part, at: Size) -> Form {
@@ -58,7 +67,7 @@ pub fn Form.for_part(part: Part, at: Size) -> Form {
   texts[:weight] = part.weight.text().without_trailing_zeros()
   texts[:top] = part.top
   texts[:bottom] = part.bottom
-  Form { subject: :part(part.kind, at), texts }
+  Form(:part(part.kind, at), texts)
 }
 
 pub fn Form.for_new_connector(one_end: Str, other_end: Str) -> Form {
@@ -66,7 +75,7 @@ pub fn Form.for_new_connector(one_end: Str, other_end: Str) -> Form {
   for field in [Field.name, :length, :strength, :connector_weight] { texts[field] = "" }
   texts[:one_end] = one_end
   texts[:other_end] = other_end
-  Form { subject: :new_connector, texts }
+  Form(:new_connector, texts)
 }
 
 pub fn Form.for_connector(connector: Connector, at: Size) -> Form {
@@ -77,13 +86,13 @@ pub fn Form.for_connector(connector: Connector, at: Size) -> Form {
   texts[:connector_weight] = connector.weight.text().without_trailing_zeros()
   texts[:one_end] = connector.one_end
   texts[:other_end] = connector.other_end
-  Form { subject: :connector(at), texts }
+  Form(:connector(at), texts)
 }
 
 pub fn Form.for_water(depth: Length) -> Form {
   var texts = Map<Field, Text>()
   texts[:water_depth] = depth.text().without_trailing_zeros()
-  Form { subject: :water, texts }
+  Form(:water, texts)
 }
 
 pub fn Form.read_part(self, kind: Kind) -> Part {
@@ -115,8 +124,11 @@ pub fn Form.read_length(self, field: Field) -> Length {
   Length.of(meters) else fail Invalid { field }
 }
 
+// Only what's been typed is trimmed, since a fitting from a file has to keep its exact spelling.
 fn Form.read_name(self, field: Field) -> Name {
-  Name.of(unicode.trim(@texts[field])) else fail Invalid { field }
+  text = @texts[field]
+  Name.of(if text == @offered[field] { text } else { unicode.trim(text) })
+    else fail Invalid { field }
 }
 
 fn Form.read_strength(self) -> Strength {
