@@ -1,7 +1,9 @@
 # Notes
 
 ## Open questions
-- **Is an instrument lost if it floats away above a break?** It doesn't stay sunk, so it isn't marked. Its piece is shown as "adrift".
+- **Should a rope's weight follow its length?** It doesn't, since a weight is the whole part's. So a wire that's made ten times as long keeps its old weight, and a line that would sink can show no warnings. Ropes could be entered by their weight per meter instead.
+- **Should a new design ask for its water depth and anchor?** It starts with 1000 m of water and a 1000 kg anchor, and those reach the deck list with no warning if nobody edits them. It could open with their forms instead.
+- **Is an instrument lost if it floats away above a break?** It doesn't stay sunk, so it isn't marked. Its piece is shown as "adrift" on the breaks screen, and the deck list doesn't mention it. It could have a mark of its own.
 - **Do connectors count as lengths and weights?** They do here, since forty shackles move an instrument by meters. Give one a length and a weight of 0 to leave it out of the sums.
 - **Do like fittings need a connector?** One is used if it's listed for them, such as a shackle for two eyes. Otherwise they're joined directly.
 - **Should there be safety factors?** None is applied. Any lift above zero floats, and a part is overloaded only above its strength, so enter working loads.
@@ -27,7 +29,6 @@
 - A slack line, or one that passes the surface, is still worked out as straight and wholly under water. Such warnings head the deck list, but only an open joint withholds its steps.
 - Lengths go up to 100,000 m, with 3 decimals, and weights and strengths to 10,000,000 kg, with 2. Anything else is refused, and never rounded.
 - A part's row shows all of its marks, even if they take room from its name.
-- Changing a rope's length doesn't change its weight.
 - A save waits up to 5 seconds for another in the same folder, and then fails without changing anything.
 - A save keeps both files' permissions. It changes nothing if there's no room for them, or if either is write-protected or a symbolic link.
 - A crash or a disk error during a save may leave no deck list. Saving again writes it.
