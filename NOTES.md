@@ -3,11 +3,6 @@
 ## Open questions
 - **Should a rope's weight follow its length?** It doesn't, since a weight is the whole part's. So a wire that's made ten times as long keeps its old weight, and a line that would sink can show no warnings. Ropes could be entered by their weight per meter instead.
 - **Should a new design ask for its water depth and anchor?** It starts with 1000 m of water and a 1000 kg anchor, and those reach the deck list with no warning if nobody edits them. It could open with their forms instead.
-- **Is an instrument lost if it floats away above a break?** It doesn't stay sunk, so it isn't marked. Its piece is shown as "adrift" on the breaks screen, and the deck list doesn't mention it. It could have a mark of its own.
-- **Do connectors count as lengths and weights?** They do here, since forty shackles move an instrument by meters. Give one a length and a weight of 0 to leave it out of the sums.
-- **Do like fittings need a connector?** One is used if it's listed for them, such as a shackle for two eyes. Otherwise they're joined directly.
-- **Should there be safety factors?** None is applied. Any lift above zero floats, and a part is overloaded only above its strength, so enter working loads.
-- **Which release opens, if there are several?** The lowest, at its lower end.
 
 ## Rules that must always hold
 1. Each part's height is the exact sum of the lengths below it, and its depth is the rest of the water.
@@ -18,6 +13,11 @@
 6. My saved design is never damaged, and a save never leaves a deck list for some other line beside it.
 
 ## Other rules
+- An instrument that would drift away above a break gets no mark, and no line on the deck list. Its piece is shown as "adrift" on the breaks screen.
+- Connectors count as lengths and weights. Give one a length and a weight of 0 to leave it out of the sums.
+- Like fittings take a connector if one is listed for them, such as a shackle for two eyes. Otherwise they're joined directly.
+- No safety factor is applied. Any lift above zero floats, and a part is overloaded only above its strength, so enter working loads.
+- If there are several releases, the lowest opens, at its lower end.
 - A broken joint's connector weighs on both pieces, since either may keep it. The release drops the connector below it.
 - A piece that's exactly neutral stays sunk.
 - "The rest", beside a joint, is the piece just below that break once the release has opened.
