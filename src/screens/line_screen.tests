@@ -1,5 +1,5 @@
 import ../design { Design }
-import ../driver { Driver, down, end, roomy, up }
+import ../driver { Driver, clear_field, down, end, roomy, up }
 import ../model
 import ../parts { Part }
 import ../samples { buoy, design_of, meter, release, shackle, slope, spheres, wire }
@@ -128,4 +128,16 @@ test "the summary and any part's details have the model's figures" (sketch: Sket
     "Depth {depth - part.length} to {depth} m, tension {below + part.weight}{to_bottom} kg."
   )
   expect driver.shows("{part.name} stays sunk") == model.is_marked(design, at)
+}
+
+test "a wire that's ten times as long weighs ten times as much, and sinks the line" {
+  var driver = Driver(slope(), roomy)
+  driver.press("{down.repeat(6)}Kw{clear_field}4250\r{up.repeat(3)}e\t{clear_field}3500\r")
+  expect driver.shows("This rope weighs 455.00 kg in water")
+  expect driver.shows("o Shackle 12 0.048 -181.85")
+  expect driver.shows("10 warnings") and driver.screen.count("!SUNK") == 3
+
+  driver.press("u")
+  expect driver.shows("Wire rope 350.000") and driver.shows("This rope weighs 45.50 kg in water")
+  expect driver.shows(" 0 warnings")
 }
