@@ -1,7 +1,8 @@
 // Runs generated edits through the keys, beside a plain list of every version of the design.
-import ./driver { Driver, clear_field, down, home, up }
-import ./parts { Connector, Length, Part }
-import ./samples { adapter, buoy, design_of, meter, release, shackle, wire }
+import ./driver { Driver, clear_field, down, escape, home, up }
+import ./model { rope_weight }
+import ./parts { Connector, Length, Part, Weight }
+import ./samples { adapter, buoy, design_of, meter, old_rope_json, release, shackle, wire }
 
 type Action =
   | select_above
@@ -126,4 +127,40 @@ test "a long history agrees with that list too" (actions: [HistoryAction; 24]) {
 
 test "an edit forgets all that was undone" {
   check_actions([:duplicate, :move_down, :undo, :undo, :remove, :redo])
+}
+
+type RopeStep = resize(Length) | duplicate | move_down | undo | redo | reopen
+type RopeSteps = List<RopeStep> where it.size <= 10
+type SomeLength = Length where it > 0
+
+test "however a rope came by its length, it weighs what that much of it should" (
+  first_length: SomeLength,
+  first_weight: Weight,
+  steps: RopeSteps,
+) {
+  set_time_limit(120s)
+  var driver = Driver(Design.from_json(old_rope_json(first_length, first_weight)))
+  for step in steps {
+    match step {
+      :resize(length) => {
+        driver.press("e\t{clear_field}{length}\r")
+        is_too_heavy = rope_weight(first_weight, first_length, length).abs() > 10_000_000
+        expect (driver.app.form is not none) == is_too_heavy
+        if is_too_heavy {
+          driver.press(escape)
+        } else {
+          expect driver.app.design().parts[driver.app.selected_part].length == length
+        }
+      }
+      :duplicate => driver.press("c")
+      :move_down => driver.press("J")
+      :undo => driver.press("u")
+      :redo => driver.press("U")
+      :reopen => driver = Driver(Design.from_json(driver.app.design().to_json()))
+    }
+
+    ropes = driver.app.design().parts.filter(part => part.kind is :rope)
+    weight = ropes.sum(rope => rope_weight(first_weight, first_length, rope.length))
+    expect driver.app.survey.line.weight_on_seabed() == weight + 1000
+  }
 }

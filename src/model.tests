@@ -4,6 +4,14 @@ import ./design { Design }
 import ./parts { Connector, Kilograms, Meters }
 import ./recovery { Fate, Piece }
 
+// The lightest whole number of hundredths that's no less than the rope's exact weight.
+pub fn rope_weight(kilograms: Kilograms, per: Meters, length: Meters) -> Kilograms {
+  scaled = kilograms.units * length.units
+  var hundredths = scaled / per.units - 1
+  while hundredths * per.units < scaled { hundredths += 1 }
+  Kilograms.units(hundredths)
+}
+
 pub fn connector_above(design: Design, at: Int) -> Connector? {
   if not 0 < at < design.parts.size { return none }
   ends = (design.parts[at - 1].bottom, design.parts[at].top)

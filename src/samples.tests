@@ -34,6 +34,14 @@ pub fn design_of(above_anchor: [Part], connectors: [Connector] = []) -> Design {
   design
 }
 
+// A rope above a 1000 kg anchor, as it was saved before ropes were quoted by their length.
+pub fn old_rope_json(length: Length, weight: Weight) -> Text {
+  rest = `"strength": 2000, "top": "eye", "bottom": "eye"`
+  rope = `{"kind": "rope", "name": "Wire", ` + "\"length\": {length}, \"weight\": {weight}, {rest}}"
+  anchor = `{"kind": "anchor", "name": "Anchor", "length": 1, "weight": 1000, ` + "{rest}}"
+  `{"water_depth": 1000, "connectors": [], "parts": [` + "{rope}, {anchor}]}"
+}
+
 pub const slope_json: [u8] = embed "../examples/slope/design.json"
 
 // The example's sediment trap hangs below its backup floats.
