@@ -1,7 +1,6 @@
 # Notes
 
 ## Open questions
-- **Should a rope's weight follow its length?** It doesn't, since a weight is the whole part's. So a wire that's made ten times as long keeps its old weight, and a line that would sink can show no warnings. Ropes could be entered by their weight per meter instead.
 - **Should a new design ask for its water depth and anchor?** It starts with 1000 m of water and a 1000 kg anchor, and those reach the deck list with no warning if nobody edits them. It could open with their forms instead.
 
 ## Rules that must always hold
@@ -11,6 +10,7 @@
 4. Unlike fittings are never joined without a listed adapter.
 5. Reordering the line never loses, repeats or alters a part.
 6. My saved design is never damaged, and a save never leaves a deck list for some other line beside it.
+7. A rope's weight always goes with its present length, however it came by that length.
 
 ## Other rules
 - An instrument that would drift away above a break gets no mark, and no line on the deck list. Its piece is shown as "adrift" on the breaks screen.
@@ -28,6 +28,10 @@
 - An edit that opens a joint is allowed, so that a part can be moved past others. The figures count that joint as having no length or weight.
 - A slack line, or one that passes the surface, is still worked out as straight and wholly under water. Such warnings head the deck list, but only an open joint withholds its steps.
 - Lengths go up to 100,000 m, with 3 decimals, and weights and strengths to 10,000,000 kg, with 2. Anything else is refused, and never rounded.
+- A rope's quoted kilograms and meters have those ranges too, and the meters must be above zero. They stay as typed until they're edited.
+- A rope that would weigh more than 10,000,000 kg either way, once it's rounded, is refused in a form or a file.
+- A file holds a rope's quote and not its weight, so a length that's edited there changes the weight too. One that gives a part two weights is refused.
+- A rope that was saved with a whole weight is quoted at that weight per its own length, and that isn't unsaved work. If it has no length, it keeps its weight until it's edited, and its form then needs the meters.
 - A part's row shows all of its marks, even if they take room from its name.
 - A save waits up to 5 seconds for another in the same folder, and then fails without changing anything.
 - A save keeps both files' permissions. It changes nothing if there's no room for them, or if either is write-protected or a symbolic link.

@@ -22,7 +22,7 @@ The folder holds `design.json` and `deck-list.txt`. If the program is interrupte
 | `c`, `w` | Copies the part, sets the water depth |
 | `u` `U`, `s`, `q` | Undoes or redoes, saves, quits |
 
-Lengths are in meters. Weights, strengths and tensions are in kilograms of force. A weight is the whole part's, in water, and is negative if it floats. There's no current, stretch or safety factor.
+Lengths are in meters. Weights, strengths and tensions are in kilograms of force. A weight is in water, and is negative if the part floats. A rope's is entered as its maker quotes it, such as 13 kg per 100 m, and is worked out for its length, rounded to the heavier hundredth. Any other weight is the whole part's. There's no current, stretch or safety factor.
 
 ## Warnings
 | Mark | What it means |

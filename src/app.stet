@@ -134,7 +134,7 @@ pub fn App.remove_connector(edit self) {
 // Applies the open form and closes it, unless one of its fields can't be read.
 pub fn App.submit_form(edit self) {
   form = @form.take() else panic("a form is open")
-  @apply_form(form) catch invalid { @form = Form { ..form, invalid: invalid.field } }
+  @apply_form(form) catch invalid { @form = Form { ..form, invalid } }
 }
 
 fn App.apply_form(edit self, form: Form) {

@@ -40,7 +40,7 @@ fn keys_for(action: Action, step: Size) -> Text {
     :move_down => "J"
     :duplicate => "c"
     :remove => "x"
-    :add_rope => "rWire\t500\t2000\t60\r"
+    :add_rope => "rWire\t500\t2000\t60\t500\r"
     :rename => "e{clear_field}Part {step}\r"
     :set_water => "w{clear_field}{step}\r"
     :add_connector => "2aShackle {step}\t0.1\t2000\t1\teye\teye\r1"

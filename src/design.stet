@@ -7,9 +7,12 @@ pub type Design {
   pub readonly parts: List<Part>,  // From top to bottom.
   pub connectors: List<Connector>,
 }
-  claim @parts.size > 0, "the parts must end in an anchor"
-  claim every at in 0..@parts.size { (@parts[at].kind is :anchor) == (at == @parts.size - 1) },
+  // This only words a file's refusal. A message on the claims would stop `stet check` from
+  // comparing the saved types, now that Part has an upgrade.
+  where parts.size > 0 and parts.find_where(part => part.kind is :anchor) == parts.size - 1,
     "the parts must end in an anchor, and have no other"
+  claim @parts.size > 0
+  claim every at in 0..@parts.size { (@parts[at].kind is :anchor) == (at == @parts.size - 1) }
 
 pub Design is Json { is_saved = true }
 
@@ -25,7 +28,7 @@ pub fn Design.new() -> Design {
     name: "Anchor",
     length: 1,
     strength: 5000,
-    weight: 1000,
+    given_weight: :whole(1000),
     top: "eye",
     bottom: "seabed",
   }

@@ -1,4 +1,5 @@
-import ./samples { buoy, design_of, meter, release, shackle, slope, wire }
+import ./parts { Quote, Weight }
+import ./samples { buoy, design_of, meter, old_rope_json, release, shackle, slope, wire }
 
 fn Design.names(self) -> Text { @parts.map(part => part.name).join(" ") }
 
@@ -47,9 +48,49 @@ test "a file that breaks a rule is refused" {
     ("1.200", "1.2004"),
     ("1.200", "100001"),
     (`"weight": 1.00`, `"weight": -1`),
+    (`"whole": -300.00`, `"quoted": {"kilograms": -300, "meters": 1.2}`),
     ("Buoy", `\u001b[2J`),
     (`"parts"`, `"ship": "Dana", "parts"`),
   )
   damaged = design_of([buoy, release], [shackle]).to_json().replace(good, bad)
   expect Design.from_json(damaged) fails json.Error { .. }
+}
+
+test "a rope from an old file weighs what it did, and is quoted for its own length" (
+  length: Length,
+  weight: Weight,
+) {
+  rope = Design.from_json(old_rope_json(length, weight)).parts[0]
+  expect rope.length == length and rope.weight() == weight
+  if length > 0 {
+    expect rope.given_weight == :quoted(Quote { kilograms: weight, meters: length })
+  }
+}
+
+const wire_weight = `"weight":{"quoted":{"kilograms":60.00,"meters":500.000}}`
+
+test "a file is refused if a rope's weight is out of range, isn't quoted or is given twice" {
+  bad = each(
+    `"weight":{"quoted":{"kilograms":20000.01,"meters":1}}`,
+    `"weight":{"quoted":{"kilograms":-20000.01,"meters":1}}`,
+    `"weight":{"quoted":{"kilograms":60,"meters":0}}`,
+    `"weight":{"whole":60}`,
+    `"weight":{"whole":61,"quoted":{"kilograms":60,"meters":500}}`,
+    `"weight":{"quoted":{"kilograms":60,"meters":500},"whole":61}`,
+    `"weight":{"quoted":{"kilograms":60,"kilograms":61,"meters":500}}`,
+    `"weight":61,` + wire_weight,
+    `"weight":{"quoted":{"kilograms":61,"meters":500}},` + wire_weight,
+  )
+  damaged = json.encode(design_of([wire])).replace(wire_weight, bad)
+  expect Design.from_json(damaged) fails json.Error { .. }
+}
+
+test "an old file that gives a rope two weights is refused too" {
+  damaged = old_rope_json(500, 60).replace(`"weight": 60.00`, `"weight": 60, "weight": 61`)
+  expect Design.from_json(damaged) fails json.Error { .. }
+}
+
+test "a rope's weight follows a length that's been changed in the file" {
+  edited = design_of([wire]).to_json().replace(`"length": 500.000`, `"length": 5000`)
+  expect Design.from_json(edited).parts[0].weight() == 600
 }

@@ -1,7 +1,8 @@
 // The text fields in which hardware is entered, and how they're read.
 import unicode
 import ./parts {
-  Connector, ConnectorWeight, Kilograms, Kind, Length, Meters, Name, Part, Strength, Weight,
+  Connector, ConnectorWeight, Kilograms, Kind, Length, Meters, Name, Part, Quote, QuotedLength,
+  Strength, Weight,
 }
 
 // What a form is for. A position is that of the row that was selected.
@@ -17,6 +18,8 @@ pub table Field    | label: Str            | hint: Str {
   length           | "Length, m"           | "0 to 100000, to 3 decimals"
   strength         | "Strength, kg"        | "0.01 to 10000000, to 2 decimals"
   weight           | "Weight in water, kg" | weight_hint
+  quoted_kilograms | "Weight in water, kg" | quoted_kilograms_hint
+  quoted_meters    | "Per length, m"       | quoted_meters_hint
   top              | "Top fitting"         | fitting_hint
   bottom           | "Bottom fitting"      | fitting_hint
   connector_weight | "Weight in water, kg" | "0 to 10000000, to 2 decimals"
@@ -26,16 +29,23 @@ pub table Field    | label: Str            | hint: Str {
 }
 
 const weight_hint = "the whole part's, and negative if it floats; ±10000000, to 2 decimals"
+const quoted_kilograms_hint = "as quoted, and negative if it floats; ±10000000, to 2 decimals"
+const quoted_meters_hint = "the length that weighs that much; 0.001 to 100000, to 3 decimals"
 const fitting_hint = "a kind and size, such as eye 16"
 
 pub data Form {
   subject: Subject,
   texts: Map<Field, Text>,
   offered: Map<Field, Text>,  // The texts as they were when the form opened.
-  invalid: Field? = none,
+  invalid: Invalid? = none,
 }
 
-pub data Invalid { field: Field }
+pub data Invalid { field: Field, is_rope_too_heavy: Bool = false }
+
+pub fn Invalid.message(self) -> Text {
+  if @is_rope_too_heavy { return "The whole rope would weigh more than ±10000000 kg." }
+  "Check \"{@field.label}\": {@field.hint}."
+}
 
 fn Form.new(subject: Subject, texts: Map<Field, Text>) -> Form {
   Form { subject, texts, offered: texts }
@@ -54,7 +64,13 @@ pub fn Form.title(self) -> Text {
 // The figures start blank, so that a made-up one can't get into a design unnoticed.
 pub fn Form.for_new_part(kind: Kind, above: Size, fitting: Str) -> Form {
   var texts = Map<Field, Text>()
-  for field in [Field.name, :length, :strength, :weight] { texts[field] = "" }
+  for field in [Field.name, :length, :strength] { texts[field] = "" }
+  if kind is :rope {
+    for field in [Field.quoted_kilograms, :quoted_meters] { texts[field] = "" }
+  } else {
+    texts[:weight] = ""
+  }
+
   for field in [Field.top, :bottom] { texts[field] = fitting }
   Form(:new_part(kind, above), texts)
 }
@@ -64,7 +80,18 @@ pub fn Form.for_part(part: Part, at: Size) -> Form {
   texts[:name] = part.name
   texts[:length] = part.length.text().without_trailing_zeros()
   texts[:strength] = part.strength.text().without_trailing_zeros()
-  texts[:weight] = part.weight.text().without_trailing_zeros()
+  match part.given_weight {
+    :quoted(quote) => {
+      texts[:quoted_kilograms] = quote.kilograms.text().without_trailing_zeros()
+      texts[:quoted_meters] = quote.meters.text().without_trailing_zeros()
+    }
+    :whole(weight) if part.kind is :rope => {
+      texts[:quoted_kilograms] = weight.text().without_trailing_zeros()
+      texts[:quoted_meters] = ""
+    }
+    :whole(weight) => texts[:weight] = weight.text().without_trailing_zeros()
+  }
+
   texts[:top] = part.top
   texts[:bottom] = part.bottom
   Form(:part(part.kind, at), texts)
@@ -96,12 +123,18 @@ pub fn Form.for_water(depth: Length) -> Form {
 }
 
 pub fn Form.read_part(self, kind: Kind) -> Part {
+  name = @read_name(:name)
+  length = @read_length(:length)
   Part {
     kind,
-    name: @read_name(:name),
-    length: @read_length(:length),
+    name,
+    length,
     strength: @read_strength(),
-    weight: Weight.of(@read_kilograms(:weight)) else fail Invalid { field: :weight },
+    given_weight: if kind is :rope {
+      :quoted(@read_quote(length))
+    } else {
+      :whole(@read_weight(:weight))
+    },
     top: @read_name(:top),
     bottom: @read_name(:bottom),
   }
@@ -133,6 +166,24 @@ fn Form.read_name(self, field: Field) -> Name {
 
 fn Form.read_strength(self) -> Strength {
   Strength.of(@read_kilograms(:strength)) else fail Invalid { field: :strength }
+}
+
+fn Form.read_quote(self, length: Length) -> Quote {
+  quote = Quote {
+    kilograms: @read_weight(:quoted_kilograms),
+    meters: QuotedLength.of(@read_length(:quoted_meters))
+      else fail Invalid { field: :quoted_meters },
+  }
+
+  if Weight.of(quote.weight_at(length)) is none {
+    fail Invalid { field: :quoted_kilograms, is_rope_too_heavy: true }
+  }
+
+  quote
+}
+
+fn Form.read_weight(self, field: Field) -> Weight {
+  Weight.of(@read_kilograms(field)) else fail Invalid { field }
 }
 
 fn Form.read_kilograms(self, field: Field) -> Kilograms {

@@ -1,7 +1,12 @@
 import ./samples { buoy }
 
-test "any part comes back from its form unchanged" (part: Part) {
-  expect Form.for_part(part, 0).read_part(part.kind) == part
+test "any part comes back from its form unchanged, unless it's a rope with no quote" (part: Part) {
+  form = Form.for_part(part, 0)
+  if part.kind is :rope and part.given_weight is :whole(_) {
+    expect form.read_part(:rope) fails Invalid { field: :quoted_meters, .. }
+  } else {
+    expect form.read_part(part.kind) == part
+  }
 }
 
 test "any connector and water depth come back from their forms unchanged" (
@@ -17,7 +22,10 @@ test "a new part or connector gets just the fittings that its form offered" (
   lower: Name,
 ) {
   var part_form = Form.for_new_part(:rope, 0, lower)
-  for field in [Field.name, :length, :strength, :weight] { part_form.texts[field] = "1" }
+  for field in [Field.name, :length, :strength, :quoted_kilograms, :quoted_meters] {
+    part_form.texts[field] = "1"
+  }
+
   part = part_form.read_part(:rope)
   expect part.top == lower and part.bottom == lower
 

@@ -7,7 +7,7 @@ import ./parts { Kilograms, Meters, Part }
 pub data Section { joint: Joint, part: Part }
 
 pub fn Section.length(self) -> Meters { @joint.length() + @part.length }
-pub fn Section.weight(self) -> Kilograms { @joint.weight() + @part.weight }
+pub fn Section.weight(self) -> Kilograms { @joint.weight() + @part.weight() }
 
 // A Line can't be edited, so its figures are always those of its design.
 pub type Line {
@@ -51,7 +51,7 @@ pub spec fn length_of(sections: [Section]) -> Meters {
 
 pub spec fn weight_of(sections: [Section]) -> Kilograms {
   sections.sum(section => {
-    section.part.weight + if section.joint is :through(connector) { connector.weight } else { 0 }
+    section.part.weight() + if section.joint is :through(connector) { connector.weight } else { 0 }
   })
 }
 
@@ -136,7 +136,7 @@ pub fn Line.lift_above(self, at: Size) -> Kilograms {
 // The tension at a part's upper end. A negative one means that the line can't stand.
 pub fn Line.top_tension(self, at: Size) -> Kilograms {
   require at < @sections.size
-  claim result == @sections[at].part.weight - weight_of(@sections[..at + 1])
+  claim result == @sections[at].part.weight() - weight_of(@sections[..at + 1])
 
   @lift_above(at) - @sections[at].joint.weight()
 }
@@ -151,7 +151,7 @@ pub fn Line.bottom_tension(self, at: Size) -> Kilograms {
 // The most that a part has to bear. That's at its lower end if it floats, or else at its upper end.
 pub fn Line.peak_tension(self, at: Size) -> Kilograms {
   require at < @sections.size
-  claim result == -weight_of(@sections[..at + 1]) + max(@sections[at].part.weight, 0)
+  claim result == -weight_of(@sections[..at + 1]) + max(@sections[at].part.weight(), 0)
 
   max(@top_tension(at), @bottom_tension(at))
 }

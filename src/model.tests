@@ -1,7 +1,7 @@
 // A slow model of a mooring, for tests to compare with. It's written from NOTES.md, reads only the
 // design, and mustn't call the code that it checks.
 import ./design { Design }
-import ./parts { Connector, Kilograms, Meters }
+import ./parts { Connector, Kilograms, Meters, Part }
 import ./recovery { Fate, Piece }
 
 // The lightest whole number of hundredths that's no less than the rope's exact weight.
@@ -10,6 +10,13 @@ pub fn rope_weight(kilograms: Kilograms, per: Meters, length: Meters) -> Kilogra
   var hundredths = scaled / per.units - 1
   while hundredths * per.units < scaled { hundredths += 1 }
   Kilograms.units(hundredths)
+}
+
+pub fn part_weight(part: Part) -> Kilograms {
+  match part.given_weight {
+    :whole(kilograms) => kilograms
+    :quoted(quote) => rope_weight(quote.kilograms, quote.meters, part.length)
+  }
 }
 
 pub fn connector_above(design: Design, at: Int) -> Connector? {
@@ -43,7 +50,7 @@ pub fn height(design: Design, at: Int) -> Meters {
 pub fn tension_below(design: Design, at: Int) -> Kilograms {
   var total = Kilograms(0)
   for above in 0..=at {
-    total -= design.parts[above].weight + (connector_above(design, above)?.weight else 0)
+    total -= part_weight(design.parts[above]) + (connector_above(design, above)?.weight else 0)
   }
 
   total
@@ -57,7 +64,7 @@ fn walk(design: Design, broken: Int, is_released: Bool) -> List<Piece> {
     lets_go = is_released
       and part.kind is :release
       and design.parts[at + 1..].all(low => low.kind is not :release)
-    weight += part.weight
+    weight += part_weight(part)
     if not lets_go { weight += connector }
     if lets_go or broken == at + 1 or part.kind is :anchor {
       fate: Fate = if part.kind is :anchor {

@@ -8,9 +8,10 @@ pub type Kilograms = Decimal(2)
 
 // These ranges are far beyond any real mooring, and keep a whole line's sums from overflowing.
 pub type Length = Meters where 0 <= it <= 100_000
+pub type QuotedLength = Meters where 0 < it <= 100_000
 pub type Strength = Kilograms where 0 < it <= 10_000_000
 
-// The weight in water of a whole part. It's negative if the part floats.
+// A weight in water. It's negative for something that floats.
 pub type Weight = Kilograms where -10_000_000 <= it <= 10_000_000
 
 // A connector can't float, so that no recovery depends on which side of a break it stays.
@@ -27,7 +28,53 @@ fn is_name(text: Str) -> Bool {
 
 pub type Kind = float | rope | instrument | release | anchor
 
+// A rope's weight as its maker gives it: so many kilograms per so many meters.
+pub data Quote { kilograms: Weight, meters: QuotedLength }
+
+// What this much of the rope weighs, rounded to the heavier side even if it floats.
+pub fn Quote.weight_at(self, length: Length) -> Kilograms {
+  spec exact = @kilograms.units * length.units
+  claim (result.units - 1) * @meters.units < exact <= result.units * @meters.units
+
+  Kilograms.units((@kilograms.units * length.units).ceil_div(@meters.units))
+}
+
+pub type GivenWeight = whole(Weight) | quoted(Quote)
+
+// A rope's own weight isn't kept, here or in a file, so it can't fall behind its length.
 pub data Part {
+  kind: Kind,
+  name: Name,
+  length: Length,
+  strength: Strength,
+  given_weight: GivenWeight,
+  top: Fitting,
+  bottom: Fitting,
+}
+  where suits(given_weight, kind, length),
+    "a rope's weight must be quoted, and come to 10000000 kg at most, and any other's must be whole"
+
+// A rope of no length may have a whole weight, since there's no quote to upgrade one to.
+fn suits(given: GivenWeight, kind: Kind, length: Length) -> Bool {
+  match given {
+    :whole(_) => kind is not :rope or length == 0
+    :quoted(quote) => kind is :rope and Weight.of(quote.weight_at(length)) is not none
+  }
+}
+
+// The weight in water of the whole part, at its present length.
+pub fn Part.weight(self) -> Weight {
+  claim if @given_weight is :quoted(quote) { result == quote.weight_at(@length) }
+  claim if @given_weight is :whole(weight) { result == weight }
+
+  match @given_weight {
+    :whole(weight) => weight
+    :quoted(quote) => quote.weight_at(@length)
+  }
+}
+
+// A part as it was saved when a rope had a whole weight too.
+data PartV1 {
   kind: Kind,
   name: Name,
   length: Length,
@@ -47,7 +94,32 @@ pub data Connector {
   other_end: Fitting,
 }
 
-pub Part is Json
+pub Part is Json {
+  version = 2
+  given_weight as "weight"
+
+  fn upgrade(take saved: PartV1) -> Part {
+    claim result.weight() == old saved.weight and result.length == old saved.length
+
+    given_weight: GivenWeight = if saved.kind is :rope and saved.length > 0 {
+      :quoted(Quote { kilograms: saved.weight, meters: saved.length })
+    } else {
+      :whole(saved.weight)
+    }
+
+    Part {
+      kind: saved.kind,
+      name: saved.name,
+      length: saved.length,
+      strength: saved.strength,
+      given_weight,
+      top: saved.top,
+      bottom: saved.bottom,
+    }
+  }
+}
+
+pub PartV1 is Json
 pub Connector is Json
 
 expect is_name("Strömungsmesser 3")

@@ -25,8 +25,9 @@ test "backup floats bring the remainder up" {
 }
 
 test "a piece that's exactly neutral stays sunk" {
-  expect fates([buoy, meter, Part { ..spheres, weight: -50 }, release], 1)[1] == :sunk
-  expect fates([buoy, meter, Part { ..spheres, weight: -50.01 }, release], 1)[1] == :recovered
+  expect fates([buoy, meter, Part { ..spheres, given_weight: :whole(-50) }, release], 1)[1] == :sunk
+  expect fates([buoy, meter, Part { ..spheres, given_weight: :whole(-50.01) }, release], 1)[1]
+    == :recovered
 }
 
 test "the piece above a break can sink too" {
@@ -35,7 +36,7 @@ test "the piece above a break can sink too" {
 
 test "an instrument with no release below it is lost even without a break" {
   expect sinking_break(Line(design_of([buoy, release, spheres, meter])), 3) == no_cut
-  expect sinking_break(Line(design_of([Part { ..meter, weight: -50 }])), 0) == no_cut
+  expect sinking_break(Line(design_of([Part { ..meter, given_weight: :whole(-50) }])), 0) == no_cut
 }
 
 test "of two releases, the lower opens" {
@@ -48,7 +49,7 @@ test "a break below the release sets the whole line adrift" {
 }
 
 test "a heavy chain holds a broken line down until the release opens" {
-  chain = Part { ..wire, weight: 400 }
+  chain = sample_part(:rope, "Chain", 500, 400)
   expect fates([buoy, meter, release, chain], 4) == [:recovered, :sunk, :anchored]
 }
 

@@ -1,6 +1,6 @@
 // Hardware that several modules' tests share.
 import ./design { Design }
-import ./parts { Connector, Kind, Length, Part, Weight }
+import ./parts { Connector, GivenWeight, Kind, Length, Part, Quote, Weight }
 
 pub const shackle = Connector {
   name: "Shackle",
@@ -13,8 +13,15 @@ pub const shackle = Connector {
 
 pub const adapter = Connector { ..shackle, name: "Adapter", other_end: "pin" }
 
+// A rope is quoted at this weight for its own length.
 pub fn sample_part(kind: Kind, name: Str, length: Length, weight: Weight) -> Part {
-  Part { kind, name, length, strength: 2000, weight, top: "eye", bottom: "eye" }
+  given_weight: GivenWeight = if kind is :rope {
+    :quoted(Quote { kilograms: weight, meters: length })
+  } else {
+    :whole(weight)
+  }
+
+  Part { kind, name, length, strength: 2000, given_weight, top: "eye", bottom: "eye" }
 }
 
 pub const buoy = sample_part(:float, "Buoy", 1.2, -300)

@@ -1,6 +1,6 @@
 // Generated designs, with every sort of joint. The figures are small, so that ties are common.
 import ./design { Design }
-import ./parts { Connector, Kilograms, Kind, Meters, Part }
+import ./parts { Connector, GivenWeight, Kilograms, Kind, Meters, Part, Quote }
 import ./samples { design_of, shackle }
 
 type End = eye | pin | hook
@@ -16,6 +16,7 @@ data PartSketch {
   length: Steps,
   strength: Rating,
   weight: PartWeight,
+  quoted_length: Steps,  // For a rope. With 0, it's quoted for its own length.
   top: End,
   bottom: End,
 }
@@ -38,20 +39,24 @@ pub data Sketch {
 fn meters(steps: Int) -> Meters { Meters(1.001) * steps }
 fn kilograms(steps: Int) -> Kilograms { Kilograms(1.01) * steps }
 
+fn PartSketch.given_weight(self, kind: Kind) -> GivenWeight {
+  per = if @quoted_length > 0 { @quoted_length } else { @length }
+  if kind is not :rope or per == 0 { return :whole(kilograms(@weight)) }
+  :quoted(Quote { kilograms: kilograms(@weight), meters: meters(per) })
+}
+
 // Each part and connector has a name of its own, which is one word.
 pub fn Sketch.design(self) -> Design {
   var above_anchor = List<Part>()
   for at, part in @parts {
+    is_low_release = @release_at is some(low) and at == @parts.size - 1 - low % 3
+    kind: Kind = if is_low_release { :release } else { part.kind }
     above_anchor.push(Part {
-      kind: if @release_at is some(low) and at == @parts.size - 1 - low % 3 {
-        :release
-      } else {
-        part.kind
-      },
+      kind,
       name: "P{at + 1}",
       length: meters(part.length),
       strength: kilograms(part.strength),
-      weight: kilograms(part.weight),
+      given_weight: part.given_weight(kind),
       top: part.top.name,
       bottom: part.bottom.name,
     })
@@ -59,7 +64,7 @@ pub fn Sketch.design(self) -> Design {
 
   var design = design_of(above_anchor, @listed())
   last = above_anchor.size
-  anchor = Part { ..design.parts[last], weight: kilograms(@anchor_weight) }
+  anchor = Part { ..design.parts[last], given_weight: :whole(kilograms(@anchor_weight)) }
   design.replace_part(last, anchor) catch _ { panic("it's still an anchor") }
   design.water_depth = meters(@water_depth)
   design

@@ -46,7 +46,7 @@ spec fn is_due(hazard: Hazard, line: Line, at: Int) -> Bool {
     :weak_connector =>
       sections[at].joint is :through(connector) and -weight_of(sections[..at]) > connector.strength
     :could_stay_sunk => part.kind is :instrument and not survives_every_break(line, at)
-    :weak_part => bottom_tension > part.strength or bottom_tension + part.weight > part.strength
+    :weak_part => bottom_tension > part.strength or bottom_tension + part.weight() > part.strength
     :slack => not is_last and bottom_tension <= sections[at + 1].joint.weight()
     :above_surface => part.length + length_of(sections[at + 1..]) > line.design.water_depth
     :light_anchor => is_last and weight_of(sections) <= 0
@@ -118,7 +118,7 @@ pub fn Hazard.explain(self, line: Line, at: Size) -> Text {
     :weak_part => "{label} bears {line.peak_tension(at)} kg, but is rated {part.strength} kg."
     :slack => "The line goes slack below {label}, for lack of lift."
     :above_surface => "{label} reaches {-line.top_depth(at)} m above the surface."
-    :light_anchor => "{label} weighs {part.weight} kg, and can't hold {line.top_tension(at)} kg."
+    :light_anchor => "{label} weighs {part.weight()} kg, and can't hold {line.top_tension(at)} kg."
     :no_release => "There's no release to free the line from {label}."
   }
 }

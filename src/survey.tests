@@ -47,7 +47,7 @@ test "a line may reach the surface, but not pass it" {
 }
 
 test "the anchor has to outweigh the lift" {
-  expect warnings_of([Part { ..buoy, weight: -1029.99 }, release]) == []
-  expect warnings_of([Part { ..buoy, weight: -1030 }, release])
+  expect warnings_of([Part { ..buoy, given_weight: :whole(-1029.99) }, release]) == []
+  expect warnings_of([Part { ..buoy, given_weight: :whole(-1030) }, release])
     == ["#3 Anchor weighs 1000.00 kg, and can't hold 1000.00 kg."]
 }

@@ -23,7 +23,7 @@ fn fields(edit form: Form) -> Bool {
   var is_submitted = false
   for field in order {
     ui.row(() => {
-      style = if form.invalid == field { danger } else { plain }
+      style = if form.invalid?.field == field { danger } else { plain }
       ui.label(field.label, style: style, width: :fixed(22))
       if ui.text_input(field.name, edit form.texts[field]) { is_submitted = true }
     })
@@ -39,9 +39,7 @@ fn fields(edit form: Form) -> Bool {
     if ui.is_pressed(:down) { ui.focus(order[(at + 1) % order.size].name) }
   }
 
-  if form.invalid is some(field) {
-    ui.text("Check \"{field.label}\": {field.hint}.", style: danger)
-  }
+  if form.invalid is some(invalid) { ui.text(invalid.message(), style: danger) }
 
   is_submitted
 }

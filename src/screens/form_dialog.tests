@@ -5,7 +5,7 @@ import ../samples { buoy, design_of, meter, release, slope, wire }
 test "a line can be built up from a bare anchor" {
   var driver = Driver(none)
   driver.press("lRelease\t0.9\t2000\t30\r")
-  driver.press("rWire\t500\t2000\t60\r")
+  driver.press("rWire\t500\t2000\t60\t500\r")
   driver.press("iMeter\t.75\t2000\t20\r")
   driver.press("fBuoy\t1.2\t2000\t-300\r")
   expect driver.app.design() == design_of([buoy, meter, wire, release])

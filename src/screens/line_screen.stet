@@ -130,7 +130,7 @@ fn details(survey: Survey, at: Size) {
   part = line.sections[at].part
   ui.label("{part_label(line, at)}: {part.top} on top, {part.bottom} below", style: heading)
   ui.label(
-    "This {part.kind.name} weighs {part.weight} kg in water, and is rated {part.strength} kg."
+    "This {part.kind.name} weighs {part.weight()} kg in water, and is rated {part.strength} kg."
   )
   depths = "{line.top_depth(at)} to {line.depth(at)} m"
   to_bottom = if part.kind is :anchor { "" } else { " to {line.bottom_tension(at)}" }

@@ -30,14 +30,16 @@ test "the list scrolls, and the details follow the selection" {
 }
 
 test "a very wide figure is shown whole" {
-  driver =
-    Driver(design_of([Part { ..buoy, weight: -10_000_000 }, Part { ..wire, length: 100_000 }]))
+  driver = Driver(design_of([
+    Part { ..buoy, given_weight: :whole(-10_000_000) },
+    Part { ..wire, length: 100_000 },
+  ]))
   expect driver.shows("-99001.000 100001.000 10000000.00")
 }
 
 test "a part with many marks shows them all" {
   var design = design_of([buoy])
-  design.replace_part(1, Part { ..design.parts[1], strength: 100, weight: 100 })
+  design.replace_part(1, Part { ..design.parts[1], strength: 100, given_weight: :whole(100) })
   design.water_depth = 0
   expect Driver(design).shows("Anchor 1.000 0.000 0.000 300.00 !WEAK !DRY !LIFTS !STUCK")
 }
@@ -87,7 +89,7 @@ fn expected_part_row(design: Design, at: Size) -> Text {
   height = model.height(design, at)
   depth = design.water_depth - height
   below = model.tension_below(design, at)
-  peak = max(below, below + part.weight)
+  peak = max(below, below + model.part_weight(part))
   is_anchor = part.kind is :anchor
   marks: [(Str, Bool); 6] = [
     (" !SUNK", model.is_marked(design, at)),
@@ -125,7 +127,7 @@ test "the summary and any part's details have the model's figures" (sketch: Sket
   below = model.tension_below(design, at)
   to_bottom = if part.kind is :anchor { "" } else { " to {below}" }
   expect driver.shows(
-    "Depth {depth - part.length} to {depth} m, tension {below + part.weight}{to_bottom} kg."
+    "Depth {depth - part.length} to {depth} m, tension {below + model.part_weight(part)}{to_bottom} kg."
   )
   expect driver.shows("{part.name} stays sunk") == model.is_marked(design, at)
 }
