@@ -1,6 +1,7 @@
+import ../design { Design }
 import ../driver { Driver, clear_field, down, escape, up }
 import ../parts { Part }
-import ../samples { buoy, design_of, meter, release, slope, wire }
+import ../samples { buoy, design_of, meter, old_rope_json, release, slope, wire }
 
 test "a line can be built up from a bare anchor" {
   var driver = Driver(none)
@@ -30,4 +31,75 @@ test "Escape discards what was typed" {
   driver.press("exJu")
   driver.press(escape)
   expect driver.app.form is none and driver.app.design() == slope()
+}
+
+fn Driver.reopened(self) -> Driver { Driver(Design.from_json(@app.design().to_json())) }
+
+fn Driver.shows_rope(self, weight: Str, quote: Str) -> Bool {
+  @shows("This rope weighs {weight} kg in water") and @shows("It's quoted at {quote}.")
+}
+
+test "an old design's rope is quoted for its own length, and that isn't unsaved work" {
+  var driver = Driver(slope())
+  driver.press("{down}{down}e")
+  expect driver.shows("Weight in water, kg 45.5 ") and driver.shows("Per length, m 350 ")
+  driver.press("\rq")
+  expect driver.session.has_quit()
+}
+
+test "a rope that's cut short, saved and let out again has its old weight" {
+  var driver = Driver(slope())
+  driver.press("{down.repeat(4)}e\t{clear_field}0.1\r")
+  expect driver.shows_rope("0.01", "14.4 kg per 600 m")
+  driver = driver.reopened()
+  driver.press("{down.repeat(4)}e\t{clear_field}600\r")
+  expect driver.shows_rope("14.40", "14.4 kg per 600 m") and driver.app.design() == slope()
+}
+
+test "a rope is rounded to the heavier side, and its copy has a length of its own" {
+  var driver = Driver(design_of([]))
+  driver.press("rRope\t33.333\t2000\t-2.5\t100\r")
+  expect driver.shows_rope("-0.83", "-2.5 kg per 100 m")
+  driver.press("e\t\t\t{clear_field}2.5\r")
+  expect driver.shows_rope("0.84", "2.5 kg per 100 m")
+  driver.press("ce\t{clear_field}200\r")
+  expect driver.shows_rope("5.00", "2.5 kg per 100 m")
+  driver.press(down)
+  expect driver.shows_rope("0.84", "2.5 kg per 100 m")
+}
+
+test "a rope may weigh ten million kilograms either way" {
+  sign = each("", "-")
+  var driver = Driver(design_of([]))
+  driver.press("rRope\t1000\t2000\t{sign}10000\t1\r")
+  expect driver.shows_rope("{sign}10000000.00", "{sign}10000 kg per 1 m")
+}
+
+test "a rope that's too heavy or badly quoted is refused, and its form stays open" {
+  (length, kilograms, meters, reason): (Str, Str, Str, Str) = each(
+    ("1000.001", "10000", "1", "The whole rope would weigh more"),
+    ("1000.001", "-10000", "1", "The whole rope would weigh more"),
+    ("100000", "10000000", "0.001", "The whole rope would weigh more"),
+    ("1", "13", "0", `Check "Per length, m"`),
+    ("1", "13", "", `Check "Per length, m"`),
+    ("1", "13", "-100", `Check "Per length, m"`),
+    ("1", "13", "0.0005", `Check "Per length, m"`),
+    ("1", "13", "100000.001", `Check "Per length, m"`),
+    ("1", "", "100", `Check "Weight in water, kg"`),
+    ("1", "13.005", "100", `Check "Weight in water, kg"`),
+    ("1", "10000000.01", "100", `Check "Weight in water, kg"`),
+  )
+  var driver = Driver(slope())
+  driver.press("rRope\t{length}\t2000\t{kilograms}\t{meters}\r")
+  expect driver.shows("Add rope above #1") and driver.shows(reason)
+  expect driver.app.design() == slope()
+}
+
+test "an old rope of no length keeps its weight until its form is given the meters" {
+  var driver = Driver(Design.from_json(old_rope_json(0, 3))).reopened()
+  expect driver.shows("This rope weighs 3.00 kg in water")
+  driver.press("e\t{clear_field}10\r")
+  expect driver.shows(`Check "Per length, m"`) and not driver.app.has_unsaved_work()
+  driver.press("\t\t\t2\r")
+  expect driver.shows_rope("15.00", "3 kg per 2 m")
 }

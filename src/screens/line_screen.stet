@@ -132,6 +132,11 @@ fn details(survey: Survey, at: Size) {
   ui.label(
     "This {part.kind.name} weighs {part.weight()} kg in water, and is rated {part.strength} kg."
   )
+  if part.given_weight is :quoted(quote) {
+    kilograms = quote.kilograms.text().without_trailing_zeros()
+    ui.label("It's quoted at {kilograms} kg per {quote.meters.text().without_trailing_zeros()} m.")
+  }
+
   depths = "{line.top_depth(at)} to {line.depth(at)} m"
   to_bottom = if part.kind is :anchor { "" } else { " to {line.bottom_tension(at)}" }
   ui.label("Depth {depths}, tension {line.top_tension(at)}{to_bottom} kg.")

@@ -129,6 +129,8 @@ test "the summary and any part's details have the model's figures" (sketch: Sket
   expect driver.shows(
     "Depth {depth - part.length} to {depth} m, tension {below + model.part_weight(part)}{to_bottom} kg."
   )
+  expect driver.shows("weighs {model.part_weight(part)} kg in water")
+  expect driver.shows("quoted at") == (part.given_weight is :quoted(_))
   expect driver.shows("{part.name} stays sunk") == model.is_marked(design, at)
 }
 
@@ -136,6 +138,7 @@ test "a wire that's ten times as long weighs ten times as much, and sinks the li
   var driver = Driver(slope(), roomy)
   driver.press("{down.repeat(6)}Kw{clear_field}4250\r{up.repeat(3)}e\t{clear_field}3500\r")
   expect driver.shows("This rope weighs 455.00 kg in water")
+  expect driver.shows("It's quoted at 45.5 kg per 350 m.")
   expect driver.shows("o Shackle 12 0.048 -181.85")
   expect driver.shows("10 warnings") and driver.screen.count("!SUNK") == 3
 
