@@ -179,3 +179,9 @@ test "a design with no anchor is refused, with the reason" {
   io.save("m/design.json", slope_json.replace(`"anchor"`, `"rope"`))
   expect main() == 1 and Log.lines.any(line => line.contains("must end in an anchor"))
 }
+
+test "a new folder can't be saved before its water and anchor are given" {
+  io.remove_tree("m")
+  _ = run_with("s\x03")
+  expect not io.exists("m")
+}
