@@ -6,6 +6,7 @@ import unix { FakeTerminal }
 import extra/tui
 import ./deck_list { deck_list }
 import ./design { Design }
+import ./parts { Length, Strength, Weight }
 import ./samples { slope, slope_json }
 import ./sketch { Sketch }
 import ./survey { Survey }
@@ -184,4 +185,28 @@ test "a new folder can't be saved before its water and anchor are given" {
   io.remove_tree("m")
   _ = run_with("s\x03")
   expect not io.exists("m")
+}
+
+test "whatever is pressed in a new folder, nothing is written unless a figure is typed" (
+  choices: [u8; 12],
+) {
+  io.remove_tree("m")
+  keys = "sqynuUewcxfrila.-\r\t\x15".char_list()
+  _ = run_with(choices.map(choice => "{keys[choice % keys.size]}").join("") + "s\x03")
+  expect not io.exists("m")
+}
+
+test "a new design has just the figures that were typed, however far it's undone" (
+  depth: Length,
+  length: Length,
+  strength: Strength,
+  weight: Weight,
+) {
+  io.remove_tree("m")
+  Stdin.after(2s, "\x03")  // This ends a run in which the q was taken for something else.
+  expect run_with("{depth}\r\t{length}\t{strength}\t{weight}\ruuusq") == 0
+  design = storage.load("m") else panic("it was saved")
+  [anchor] = design.parts else panic("there's just an anchor")
+  expect design.water_depth == depth and design.connectors.is_empty()
+  expect (anchor.length, anchor.strength, anchor.weight()) == (length, strength, weight)
 }
