@@ -1,7 +1,7 @@
 # Notes
 
 ## Open questions
-- **Should a new design ask for its water depth and anchor?** It starts with 1000 m of water and a 1000 kg anchor, and those reach the deck list with no warning if nobody edits them. It could open with their forms instead.
+None.
 
 ## Rules that must always hold
 1. Each part's height is the exact sum of the lengths below it, and its depth is the rest of the water.
@@ -11,6 +11,7 @@
 5. Reordering the line never loses, repeats or alters a part.
 6. My saved design is never damaged, and a save never leaves a deck list for some other line beside it.
 7. A rope's weight always goes with its present length, however it came by that length.
+8. No figure in my design is one that I didn't give, or that doesn't follow from those I gave.
 
 ## Other rules
 - An instrument that would drift away above a break gets no mark, and no line on the deck list. Its piece is shown as "adrift" on the breaks screen.
@@ -32,6 +33,7 @@
 - A rope that would weigh more than 10,000,000 kg either way, once it's rounded, is refused in a form or a file.
 - A file holds a rope's quote and not its weight, so a length that's edited there changes the weight too. One that gives a part two weights is refused.
 - A rope that was saved with a whole weight is quoted at that weight per its own length, and that isn't unsaved work. If it has no length, it keeps its weight until it's edited, and its form then needs the meters.
+- Esc or an interrupt in either of a new folder's two forms ends the program and writes nothing. Once both are accepted, that's an unsaved design, and undo goes back no further.
 - A part's row shows all of its marks, even if they take room from its name.
 - A save waits up to 5 seconds for another in the same folder, and then fails without changing anything.
 - A save keeps both files' permissions. It changes nothing if there's no room for them, or if either is write-protected or a symbolic link.

@@ -6,7 +6,7 @@ A full-screen terminal program for designing an ocean mooring. Put floats, ropes
     cp -r examples/slope tmp/
     tmp/main tmp/slope
 
-The example's sediment trap hangs below its backup floats, so it's marked `!SUNK`. Press ↓ six times to select it, `K` to move it above them, and `s` to save. Name a folder that doesn't exist yet to start from a bare anchor.
+The example's sediment trap hangs below its backup floats, so it's marked `!SUNK`. Press ↓ six times to select it, `K` to move it above them, and `s` to save. Name a folder that has no design, or doesn't exist yet, and it starts by asking for the water depth and the anchor.
 
 The folder holds `design.json` and `deck-list.txt`. If the program is interrupted, or someone else has saved there meanwhile, your work goes to `unsaved-1.json` (or 2, and so on). To use it, rename it to `design.json`, open the folder and save. Whenever you open a folder whose deck list doesn't match its design, the screen says so until you save.
 

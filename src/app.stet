@@ -15,6 +15,7 @@ pub type App {
   pub has_doubtful_list: Bool = false,  // The deck list that's on the disk may be another line's.
   // The design as it was last read or saved, and any whose save has failed since, perhaps halfway.
   pub readonly maybe_saved: List<Design>,
+  is_new: Bool = false,  // No design was read, and no save has succeeded yet.
   past: List<Version> = [],
   undone: List<Version> = [],
 }
@@ -28,19 +29,25 @@ pub table Screen | key: Char | title: Str {
 
 type Version { design: Frozen<Design>, selected_part: Size }
 
-pub fn App.new(saved: Design?) -> App {
-  design = saved else Design.new()
-  App { survey: Frozen.of(Survey(design)), maybe_saved: [design] }
+pub fn App.new(saved: Design) -> App {
+  App { survey: Frozen.of(Survey(saved)), maybe_saved: [saved] }
+}
+
+pub fn App.unsaved(design: Design) -> App {
+  App { survey: Frozen.of(Survey(design)), maybe_saved: [], is_new: true }
 }
 
 pub fn App.design(self) -> read Design { @survey.line.design }
 
-pub fn App.has_unsaved_work(self) -> Bool { @maybe_saved.size != 1 or @maybe_saved[0] != @design() }
+pub fn App.has_unsaved_work(self) -> Bool {
+  @is_new or @maybe_saved.size != 1 or @maybe_saved[0] != @design()
+}
 
 pub fn App.begin_save(edit self) { @maybe_saved.push(@design()) }
 
 pub fn App.finish_save(edit self) {
   @maybe_saved = [@design()]
+  @is_new = false
   @has_doubtful_list = false
 }
 

@@ -21,19 +21,12 @@ pub table Refusal | message: Str {
   already_at_top  | "That part is already at the top."
 }
 
-// A bare anchor, whose figures are there to be edited.
-pub fn Design.new() -> Design {
-  anchor = Part {
-    kind: :anchor,
-    name: "Anchor",
-    length: 1,
-    strength: 5000,
-    given_weight: :whole(1000),
-    top: "eye",
-    bottom: "seabed",
-  }
+// A bare anchor.
+pub fn Design.new(water_depth: Length, anchor: Part) -> Design {
+  require anchor.kind is :anchor
+  claim result.water_depth == water_depth and result.parts == [anchor] and result.connectors == []
 
-  Design { water_depth: 1000, parts: [anchor], connectors: [] }
+  Design { water_depth, parts: [anchor], connectors: [] }
 }
 
 pub fn Design.to_json(self) -> Text {

@@ -17,7 +17,7 @@ pub const roomy: (Int, Int) = (100, 44)
 
 pub data Driver { app: App, session: ui.Session, screen: Text = "" }
 
-pub fn Driver.new(saved: Design?, size: (Int, Int) = (80, 24)) -> Driver {
+pub fn Driver.new(saved: Design, size: (Int, Int) = (80, 24)) -> Driver {
   var driver = Driver { app: App(saved), session: ui.Session.new(size) }
   driver.press("")
   driver

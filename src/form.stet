@@ -75,6 +75,15 @@ pub fn Form.for_new_part(kind: Kind, above: Size, fitting: Str) -> Form {
   Form(:new_part(kind, above), texts)
 }
 
+pub fn Form.for_new_anchor() -> Form {
+  var texts = Map<Field, Text>()
+  texts[:name] = "Anchor"
+  for field in [Field.length, :strength, :weight] { texts[field] = "" }
+  texts[:top] = "eye"
+  texts[:bottom] = "seabed"
+  Form(:part(:anchor, 0), texts)
+}
+
 pub fn Form.for_part(part: Part, at: Size) -> Form {
   var texts = Map<Field, Text>()
   texts[:name] = part.name
@@ -114,6 +123,12 @@ pub fn Form.for_connector(connector: Connector, at: Size) -> Form {
   texts[:one_end] = connector.one_end
   texts[:other_end] = connector.other_end
   Form(:connector(at), texts)
+}
+
+pub fn Form.for_new_water() -> Form {
+  var texts = Map<Field, Text>()
+  texts[:water_depth] = ""
+  Form(:water, texts)
 }
 
 pub fn Form.for_water(depth: Length) -> Form {

@@ -8,6 +8,8 @@ import terminal
 import extra/term_ui as ui
 import ./app { App }
 import ./deck_list { can_assemble }
+import ./screens/start_screen
+import ./start { Start }
 import ./storage { ChangedElsewhere, deck_list_file, design_file }
 import ./view
 
@@ -15,6 +17,8 @@ import ./view
 data Options { folder: cli.File }
 
 Options is cli.Cli { folder as "FOLDER" }
+
+type Stage = starting(Start) | designing(App)
 
 // How long the program has to finish after a signal such as SIGTERM.
 const time_to_stop = 5s
@@ -47,11 +51,25 @@ fn set_aside(folder: Path, app: App) -> Text {
   "Your work is in {name}."
 }
 
+fn begin_designing(folder: Path, take app: App) -> Stage {
+  app.has_doubtful_list = storage.has_doubtful_list(folder, app.survey)
+  :designing(app)
+}
+
+fn show(folder: Path, edit stage: Stage) {
+  match edit stage {
+    :starting(start) => if start_screen.show(edit start) is some(design) {
+      stage = begin_designing(folder, App.unsaved(design))
+    }
+    :designing(app) => view.show(edit app, (edit current) => save(folder, edit current))
+  }
+}
+
 // Takes over the terminal, runs the view until it ends, and then puts the terminal back.
-fn run_on_screen(folder: Path, edit app: App) -> ui.Ending {
+fn run_on_screen(folder: Path, edit stage: Stage) -> ui.Ending {
   (ending, received) = terminal.full_screen(time_to_stop, screen => with ScreenIo = screen.io() {
-    ui.run(edit app, (edit draft, edit provider) => with ui.View = edit provider {
-      view.show(edit draft, (edit current) => save(folder, edit current))
+    ui.run(edit stage, (edit draft, edit provider) => with ui.View = edit provider {
+      show(folder, edit draft)
     })
   })
 
@@ -67,14 +85,18 @@ fn main() -> u8 {
     return io.report(1, "mooring: can't read the design: {e}")
   }
 
-  var app = App(saved)
-  app.has_doubtful_list = storage.has_doubtful_list(folder, app.survey)
-  ending = run_on_screen(folder, edit app) catch e {
+  var stage: Stage = if saved is some(design) {
+    begin_designing(folder, App(design))
+  } else {
+    :starting(Start())
+  }
+
+  ending = run_on_screen(folder, edit stage) catch e {
     return io.report(1, "mooring: can't use the terminal: {e}")
   }
 
   if ending is :quit { return 0 }
-  if app.has_unsaved_work() {
+  if stage is :designing(app) and app.has_unsaved_work() {
     io.print_error("mooring: interrupted. {set_aside(folder, app)}")
   }
 

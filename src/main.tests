@@ -7,7 +7,7 @@ import extra/tui
 import ./deck_list { deck_list }
 import ./design { Design }
 import ./parts { Length, Strength, Weight }
-import ./samples { slope, slope_json }
+import ./samples { design_of, slope, slope_json, squeezed }
 import ./sketch { Sketch }
 import ./survey { Survey }
 
@@ -81,14 +81,18 @@ test "Ctrl-C sets unsaved work aside, and leaves the design alone" {
   expect Design.from_json(Fs.files["m/unsaved-1.json"]).parts.size == 11
 }
 
-// Whether the last screen that these keys bring up casts doubt on the saved deck list.
-fn doubts_list_after(keys: Str) -> Bool {
+// The last screen that these keys bring up, with one space between its words.
+fn screen_after(keys: Str) -> Text {
   Stdin.after(2s, "\x03")
   _ = run_with(keys)
   (drawn, _) = Stdout.out.cut_bytes("\x1b[?1049l")  // This puts the shell's screen back.
   var pane = tui.Pane.new(80, 24, 0)
   _ = pane.push(drawn)
-  screen = pane.frame(0).text()
+  squeezed(pane.frame(0).text())
+}
+
+fn doubts_list_after(keys: Str) -> Bool {
+  screen = screen_after(keys)
   expect screen.contains("q quit")
   screen.contains("deck-list.txt may be for another line")
 }
@@ -102,6 +106,9 @@ test "a deck list that's left over from the old design is pointed out" {
   expect doubts_list_after("")
 }
 
+// These fill in the two forms of a new folder, to give `design_of([])`.
+const bare_anchor_keys = "1000\r\t1\t5000\t1000\r"
+
 type ListOnDisk = missing | its_own | another_lines | cut_short | unreadable
 
 test "any deck list but the design's own is doubted, on every screen, until a save" (
@@ -112,7 +119,7 @@ test "any deck list but the design's own is doubted, on every screen, until a sa
   saves: Bool,
   screen: app.Screen,
 ) {
-  design = if has_design { opened.design() } else { Design.new() }
+  design = if has_design { opened.design() } else { design_of([]) }
   if has_design { io.save("m/design.json", design.to_json()) } else { io.remove("m/design.json") }
 
   own = deck_list(Survey(design))
@@ -126,7 +133,8 @@ test "any deck list but the design's own is doubted, on every screen, until a sa
   if on_disk is :unreadable { file_details.chmod("m/deck-list.txt", 0o200) }
 
   is_doubtful = list != own or on_disk is :unreadable
-  keys = "{screen.key}{if saves { "s" } else { "" }}"
+  first_forms: Str = if has_design { "" } else { bare_anchor_keys }
+  keys = "{first_forms}{screen.key}{if saves { "s" } else { "" }}"
   expect doubts_list_after(keys) == (is_doubtful and not saves)
 }
 
@@ -151,7 +159,7 @@ test "a save that fails says so, and doesn't quit" {
 }
 
 test "if someone else has saved meanwhile, both designs are kept" {
-  var app = App(none)
+  var app = App.unsaved(design_of([]))
   expect not save("m", edit app)
   expect app.notice == "Someone else has changed design.json. Your work is in unsaved-1.json."
   expect storage.load("m") == slope()
@@ -209,4 +217,57 @@ test "a new design has just the figures that were typed, however far it's undone
   [anchor] = design.parts else panic("there's just an anchor")
   expect design.water_depth == depth and design.connectors.is_empty()
   expect (anchor.length, anchor.strength, anchor.weight()) == (length, strength, weight)
+}
+
+test "a new folder asks for its water and then its anchor, with every figure blank" {
+  io.remove_tree("m")
+  (keys, expected): (Str, Str) = each(
+    ("", "│ Water depth, m │"),
+    ("\r", `Check "Water depth, m"`),
+    ("250\r", "Name Anchor │ │ Length, m │ │ Strength, kg │ │ Weight in water, kg │"),
+    ("250\r\r", `Check "Length, m"`),
+    ("250\r\t0.5\t4000\r", `Check "Weight in water, kg"`),
+  )
+  expect screen_after(keys).contains(expected)
+}
+
+test "once both forms are accepted, that's an unsaved design, and undo goes back no further" {
+  io.remove_tree("m")
+  screen = screen_after("\r250\r\t0.5\t4000\t600\r" + each("", "u"))
+  expect screen.contains("Water 250.000 m Top at 249.500 m 600.00 kg on the seabed")
+  expect screen.contains("q quit unsaved")
+}
+
+test "Esc or an interrupt in either form ends the program, and writes nothing" {
+  io.remove_tree("m")
+  typed = each("", "250", "250\r", "250\r\t0.5\t4000\t600")
+  match each("Esc", "Ctrl-C", "SIGTERM") {
+    "Esc" => {
+      Stdin.after(2s, "\x1b")
+      expect run_with(typed) == 0
+    }
+    "Ctrl-C" => expect run_with(typed + "\x03") == 130
+    else => {
+      Signals.after(2s, :term)
+      _ = run_with(typed)
+      expect Signals.exit_signal == :term
+    }
+  }
+
+  expect not io.exists("m") and Terminal.mode is :normal
+}
+
+test "a new design that's interrupted is set aside, even with no edits" {
+  io.remove_tree("m")
+  expect run_with(bare_anchor_keys + "\x03") == 130
+  expect Design.from_json(Fs.files["m/unsaved-1.json"]) == design_of([])
+}
+
+test "a new design is unsaved until a save succeeds" {
+  io.remove_tree("m")
+  var app = App.unsaved(design_of([]))
+  Fs.free_bytes = 0
+  expect not save("m", edit app) and app.has_unsaved_work()
+  Fs.free_bytes = 1_000_000
+  expect save("m", edit app) and not app.has_unsaved_work()
 }

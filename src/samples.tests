@@ -30,9 +30,10 @@ pub const wire = sample_part(:rope, "Wire", 500, 60)
 pub const spheres = sample_part(:float, "Spheres", 4, -120)
 pub const release = sample_part(:release, "Release", 0.9, 30)
 
-// Puts these parts above a new design's anchor, which is 1 m long and weighs 1000 kg.
+// Puts these parts above an anchor that's 1 m long and weighs 1000 kg, in 1000 m of water.
 pub fn design_of(above_anchor: [Part], connectors: [Connector] = []) -> Design {
-  var design = Design.new()
+  anchor = Part { ..sample_part(:anchor, "Anchor", 1, 1000), strength: 5000, bottom: "seabed" }
+  var design = Design(1000, anchor)
   design.connectors.extend(connectors)
   for at, part in above_anchor {
     design.insert_above(at, part) catch _ { panic("a sample has a second anchor") }

@@ -15,9 +15,9 @@ fn wait_for(terminal: net.Conn, edit screen: tui.Pane, text: Str) {
   }
 }
 
-// Runs the program on the folder "mooring". Each step has keys, and the text that they should
-// bring.
-fn run(steps: [(Str, Str)]) {
+// Runs the program on the folder "mooring", and waits for the text that it should open with. Each
+// step has keys, and the text that they should bring.
+fn run(opening: Str, steps: [(Str, Str)]) {
   program = settings.program("PROGRAM") else panic("PROGRAM isn't set")
   options = exec.Start {
     input: :terminal,
@@ -30,7 +30,7 @@ fn run(steps: [(Str, Str)]) {
   :started(child) = exec.start("{program} mooring", options) else panic("it didn't start")
   terminal = Exec.stream(child, :input) else panic("it has no terminal")
   var screen = tui.Pane.new(80, 24, 0)
-  wait_for(terminal, edit screen, "q quit")
+  wait_for(terminal, edit screen, opening)
   for (keys, expected) in steps {
     terminal.add(keys.bytes)
     wait_for(terminal, edit screen, expected)
@@ -48,7 +48,9 @@ fn check_deck_list(text: Str) {
 }
 
 fn build_and_reopen() {
-  run([
+  run("Set the water depth", [
+    ("1000\r", "Edit anchor"),
+    ("\t1\t5000\t1000\r", "1000.00 kg on the seabed"),
     ("lRelease\t0.9\t2000\t30\r", "!SLACK"),
     ("iMeter\t0.75\t2000\t20\r", "!SUNK"),
     ("fBuoy\t1.2\t2000\t-300\r", "Top at 996.150 m"),
@@ -58,7 +60,7 @@ fn build_and_reopen() {
   check_deck_list("3 x  Shackle")
   check_deck_list("MAY STAY SUNK")
 
-  run([("cJJ", "0 warnings"), ("s", "Saved")])
+  run("q quit", [("cJJ", "0 warnings"), ("s", "Saved")])
   check_deck_list("No warnings.")
 }
 
@@ -75,7 +77,12 @@ fn ten_thousand_instruments() {
     "mooring/design.json",
     `{"water_depth":1000,"connectors":[],"parts":[` + parts.join(",") + "]}",
   )
-  run([("c", "Top at 499.850 m"), ("3", "No break"), ("4", "No warnings."), ("s", "Saved")])
+  run("q quit", [
+    ("c", "Top at 499.850 m"),
+    ("3", "No break"),
+    ("4", "No warnings."),
+    ("s", "Saved"),
+  ])
   check_deck_list("10003  anchor")
 }
 

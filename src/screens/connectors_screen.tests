@@ -37,7 +37,7 @@ test "a connector can be added and edited, but can't float" {
 }
 
 test "with no connectors, there's nothing to edit or remove" {
-  var driver = Driver(none)
+  var driver = Driver(design_of([]))
   driver.press("2ex")
   expect driver.shows("None is listed") and driver.app.form is none
 }

@@ -4,8 +4,19 @@ import ../app { App }
 import ../form { Form }
 import ./styles { danger, muted, plain }
 
+pub type Answer = submitted | canceled
+
 pub fn show(edit app: App) {
   edit form = app.form else return
+  answer = ask(edit form) else return
+  match answer {
+    :submitted => app.submit_form()
+    :canceled => app.form = none
+  }
+}
+
+// Returns none until Enter or Esc is pressed.
+pub fn ask(edit form: Form) -> Answer? {
   var is_submitted = false, is_canceled = false
   ui.dialog("form", form.title(), width: :fixed(66), () => {
     is_submitted = fields(edit form)
@@ -13,8 +24,7 @@ pub fn show(edit app: App) {
     ui.label("Tab/↑↓ next field  Enter accept  Esc cancel", style: muted)
   })
 
-  if is_submitted { app.submit_form() }
-  if is_canceled { app.form = none }
+  if is_submitted { :submitted } else if is_canceled { :canceled } else { none }
 }
 
 // Returns true when Enter is pressed.

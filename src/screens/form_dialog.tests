@@ -4,7 +4,7 @@ import ../parts { Part }
 import ../samples { buoy, design_of, meter, old_rope_json, release, slope, wire }
 
 test "a line can be built up from a bare anchor" {
-  var driver = Driver(none)
+  var driver = Driver(design_of([]))
   driver.press("lRelease\t0.9\t2000\t30\r")
   driver.press("rWire\t500\t2000\t60\t500\r")
   driver.press("iMeter\t.75\t2000\t20\r")
