@@ -42,7 +42,7 @@ Lengths are in meters. Weights, strengths and tensions are in kilograms of force
 - **Breaks.** After any break, each part is in exactly one piece, and each piece has the right lift and the right fate: rises, adrift, sinks or anchored. Every instrument that a break lists as sunk is marked, and every marked one is listed under the break that its warning names.
 - **The deck list.** A line with an open joint gets no assembly steps, and any other line gets them. Their rows have every part and joint in order, with each part's name, length, depth, height and mark, and each joint's connector with the two fittings that it joins. The count of each connector needed is the number of joints that use it.
 - **Edits.** Moving a part swaps it with its neighbor, and the selection follows it. Adding, replacing or removing one affects just that one. The other parts, the listed connectors and the water depth stay as they were, and a refused edit changes nothing. The only anchor stays at the bottom.
-- **Saving.** The text that's written for any design reads back as that same design. A save takes the folder's lock before it reads what's there, and leaves the design and the deck list alone if it finds a design that it wasn't told to expect. It succeeds only if both of its writes do.
+- **Saving.** The text that's written for any design reads back as that same design. A save takes the folder's lock before it reads what's there, and leaves the design and the deck list alone if it finds a design that it wasn't told to expect. It removes the old deck list before it replaces the design, puts the new list in place only after that, and succeeds only if both files are in place.
 
 ## What's only tested
 The proofs stop at the figures, the warnings that are due and the deck list's rows. They cover calls that return, and don't rule out a panic.
@@ -50,7 +50,7 @@ The proofs stop at the figures, the warnings that are due and the deck list's ro
 - The keys, the edits that they ask for, and undo and redo are compared with a plain list of versions.
 - The forms, the connectors screen, the wording of warnings and the refusal of bad files are tried on examples, and the forms on generated parts and connectors too.
 - Noticing a deck list that doesn't match its design is tried on generated folders.
-- That a save never damages the design, or leaves another line's deck list beside it, is tried under simulated crashes, power cuts and disk failures, and with several saves at once. Which text goes in which file, the order in which the files are replaced, which designs a save expects, and that it keeps the lock to the end are only tested too.
-- That a full disk, a protected file or a link leaves the folder untouched is tried on a simulated disk. Setting work aside is tried under disk failures and after signals.
+- That a save never damages the design, or leaves another line's deck list beside it, is tried under simulated crashes, power cuts and disk failures, and with several saves at once. Which text goes in which file, which designs a save expects, and that it keeps the lock to the end are only tested too.
+- That a full disk, a protected file or a link leaves the folder untouched is tried on a simulated disk, and so is a save that's interrupted. Setting work aside is tried under disk failures and after signals.
 
 The ranges of figures are checked as they're typed or read. Positions in the line, and sums that might overflow, are checked at run time.

@@ -1,7 +1,8 @@
 // A mooring's folder, which holds its design and its deck list.
-import file_changes { Writer }
+import file_changes { PendingFile }
 import io
 import json
+import system { OpenFile }
 import ./deck_list { deck_list }
 import ./design { Design }
 import ./survey { Survey }
@@ -51,31 +52,67 @@ pub fn save(folder: Path, survey: Survey, expected: [Design], patience: Duration
 }
 
 // Both files are written under temporary names first, so a full disk or a protected file changes
-// nothing. Then the old list goes, and each file takes its name as its closure ends: the design,
-// and last the list. So a crash may leave no list, but never one for another design.
-fn replace_files(folder: Path, design: Str, list: Str) {
-  claim before io.remove(_, is_durable) {
-    is_durable and Writer.sync.calls.size == 2 and Writer.sync never failed
+// nothing. Then the old list goes, and the design and the list take their names, in that order. So
+// a crash may leave no list, but never one for another design.
+fn replace_files(path: Path, design: Str, list: Str) {
+  claim before io.Folder.remove(_, name, is_durable) {
+    name == deck_list_file
+      and is_durable
+      and OpenFile.sync.calls.size == 2
+      and OpenFile.sync never failed
   }
 
-  claim before file_changes.save_by_writer(_, is_durable, _) { is_durable }
-  claim if succeeds {
-    file_changes.save_by_writer.calls.size == 2
-      and file_changes.save_by_writer never failed
-      and io.remove returned _
-  }
+  claim before PendingFile.commit(_) { io.Folder.remove returned _ }
+  claim before Draft.commit(draft) { draft.name == design_file or is_committed(design_file) }
+  claim if succeeds { is_committed(design_file) and is_committed(deck_list_file) }
+  claim never uses files except [
+    io.Folder.open_to_edit,
+    file_changes.with_uncommitted_file_in,
+    OpenFile.write_at,
+    OpenFile.sync,
+    io.Folder.remove,
+    Draft.commit,
+  ]
 
-  claim never uses files except [file_changes.save_by_writer, Writer.add, Writer.sync, io.remove]
-
-  list_path: Path = "{folder}/{deck_list_file}"
-  file_changes.save_by_writer(list_path, (edit new_list) => {
-    new_list.add(list)
-    new_list.sync()
-    file_changes.save_by_writer("{folder}/{design_file}", (edit new_design) => {
-      new_design.add(design)
-      new_design.sync()
-      io.remove(list_path)
+  folder = io.Folder.open_to_edit(path)
+  with_draft(folder, deck_list_file, list, new_list => {
+    with_draft(folder, design_file, design, new_design => {
+      // A signal mustn't stop the save between these steps.
+      as_cleanup(() => {
+        folder.remove(deck_list_file)
+        new_design.commit()
+        new_list.commit()
+      })
     })
+  })
+}
+
+spec fn is_committed(name: Str) -> Bool {
+  any Draft.commit(draft) returned _ { draft.name == name }
+}
+
+// A file's next version, which is on the disk under a temporary name.
+type Draft { name: Str, pending: read PendingFile }
+
+fn Draft.commit(self) {
+  claim if succeeds { PendingFile.commit returned _ }
+  claim never uses files except [PendingFile.commit]
+
+  @pending.commit()
+}
+
+// The draft is dropped unless `use` commits it.
+fn with_draft(folder: io.Folder, name: Str, contents: Str, use: fn(Draft) fails io.Error) {
+  options = file_changes.SaveOptions { mode: 0o666 }  // A new file's usual mode, less the umask.
+  file_changes.with_uncommitted_file_in(folder, name, options, pending => {
+    {
+      pending.file.write_at(0, contents)
+      pending.file.sync()
+    } catch reason {
+      fail folder.error(name, reason)
+    }
+
+    use(Draft { name, pending })
   })
 }
 

@@ -45,6 +45,11 @@ test "a deck list that's private stays private" {
   expect file_details.metadata("m/deck-list.txt", follow: false)?.mode == 0o600
 }
 
+test "new files get the usual permissions" {
+  save("m", Survey(first), [])
+  expect entries() == ["deck-list.txt file {0o644}", "design.json file {0o644}"]
+}
+
 fn is_saved_over_first(design: Design, patience: Duration = 5s) -> Bool {
   save("m", Survey(design), [first, design], patience) catch _ { return false }
   true
@@ -98,6 +103,17 @@ test "however little room there is, a save rewrites both files or changes nothin
   room = needed * each(0..=20) / 20
   Fs.free_bytes = room
   expect is_saved_or_untouched() or room < needed
+}
+
+test "wherever a save is canceled, it rewrites both files or changes nothing" {
+  save("m", Survey(first), [])
+  before = entries()
+  simulate(only: [:cancel], () => {
+    _ = tasks.isolated(() => is_saved_over_first(second)) catch _ { false }
+  })
+
+  kept = load("m") else panic("a design is there")
+  expect entries() == before and has_list_for(kept)
 }
 
 // The folder has one of these designs whole, and either its deck list or none.
