@@ -67,6 +67,7 @@ fn replace_files(path: Path, design: Str, list: Str) {
   claim if succeeds { is_committed(design_file) and is_committed(deck_list_file) }
   claim never uses files except [
     io.Folder.open_to_edit,
+    io.Folder.stat,
     file_changes.with_uncommitted_file_in,
     OpenFile.write_at,
     OpenFile.sync,
@@ -103,6 +104,9 @@ fn Draft.commit(self) {
 
 // The draft is dropped unless `use` commits it.
 fn with_draft(folder: io.Folder, name: Str, contents: Str, use: fn(Draft) fails io.Error) {
+  // The library refuses a link too, but only says that access is denied.
+  if folder.stat(name)?.kind == :link { fail folder.error(name, :link) }
+
   options = file_changes.SaveOptions { mode: 0o666 }  // A new file's usual mode, less the umask.
   file_changes.with_uncommitted_file_in(folder, name, options, pending => {
     {

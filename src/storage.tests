@@ -97,6 +97,12 @@ test "however the two files are set up, a save rewrites both or changes nothing"
   expect is_saved_or_untouched() == setups.all(setup => setup is not :write_protected | :link)
 }
 
+test "a save that's stopped by a link says so" {
+  save("m", Survey(first), [])
+  set_up(each(design_file, deck_list_file), :link)
+  expect save("m", Survey(second), [first]) fails io.Error { reason: :link, .. }
+}
+
 test "however little room there is, a save rewrites both files or changes nothing" {
   save("m", Survey(first), [])
   needed = second.to_json().size + deck_list(Survey(second)).size
@@ -170,8 +176,8 @@ test "whatever fails, the design is whole, and any deck list is its own" {
   check_save_under_faults(except: [])
 }
 
-// The test above runs out of tries just short of every single fault. This one and the next share
-// them out, so that none is missed.
+// The test above runs out of tries before it has had every single fault. This one and the next
+// share them out, so that none is missed.
 test "wherever the disk fails, the design is whole, and any deck list is its own" {
   check_save_under_faults(except: [:crash])
 }
