@@ -9,7 +9,8 @@ pub type Design {
 }
   // This only words a file's refusal. A message on the claims would stop `stet check` from
   // comparing the saved types, now that Part has an upgrade.
-  where parts.size > 0 and parts.find_where(part => part.kind is :anchor) == parts.size - 1,
+  where parts.size > 0
+      and every at in 0..parts.size { (parts[at].kind is :anchor) == (at == parts.size - 1) },
     "the parts must end in an anchor, and have no other"
   claim @parts.size > 0
   claim every at in 0..@parts.size { (@parts[at].kind is :anchor) == (at == @parts.size - 1) }
