@@ -8,7 +8,7 @@ A full-screen terminal program for designing an ocean mooring. Put floats, ropes
 
 The example's sediment trap hangs below its backup floats, so it's marked `!SUNK`. Press ↓ six times to select it, `K` to move it above them, and `s` to save. Name a folder that has no design, or doesn't exist yet, and it starts by asking for the water depth and the anchor.
 
-The folder holds `design.json` and `deck-list.txt`. If the program is interrupted, or someone else has saved there meanwhile, your work goes to `unsaved-1.json` (or 2, and so on). To use it, rename it to `design.json`, open the folder and save. Whenever you open a folder whose deck list doesn't match its design, the screen says so until you save.
+The folder holds `design.json` and `deck-list.txt`. A design from before ropes had quotes opens with the same figures, but once it's saved, those older versions of the program can't read it. If the program is interrupted, or someone else has saved there meanwhile, your work goes to `unsaved-1.json` (or 2, and so on). To use it, rename it to `design.json`, open the folder and save. Whenever you open a folder whose deck list doesn't match its design, the screen says so until you save.
 
 ## Keys
 | Key | What it does |
@@ -37,6 +37,7 @@ Lengths are in meters. Weights, strengths and tensions are in kilograms of force
 
 ## What's proved
 - **Figures.** Each part's height is the exact sum of the lengths of the parts and connectors below it, and the depths of its two ends follow from that. The tension at each joint, and at each end of a part, is the net lift of everything above. A part's peak is the greater of its two, and the weight on the seabed is the whole line's.
+- **Ropes.** A quoted rope weighs its kilograms, times its present length, divided by its meters, rounded to the heavier hundredth. That's the weight in every tension, break and mark. A part from a file that was saved before ropes had quotes keeps its length and its weight.
 - **Joints.** A joint takes the strongest listed connector that fits, or the first of equals. Only if none fits are like fittings joined directly, and unlike ones left open.
 - **Marks.** An instrument is marked exactly when opening the lowest release, after one break or none, could leave it joined to the anchor or in a piece with no lift. Each other warning in the table is raised wherever it's due, and nowhere else.
 - **Breaks.** After any break, each part is in exactly one piece, and each piece has the right lift and the right fate: rises, adrift, sinks or anchored. Every instrument that a break lists as sunk is marked, and every marked one is listed under the break that its warning names.
@@ -49,8 +50,10 @@ The proofs stop at the figures, the warnings that are due and the deck list's ro
 - Drawing the line and breaks screens, and laying out the deck list's text with its warnings and its table of connectors, are compared with a slow model on generated lines. Those have direct, open and mixed joints.
 - The keys, the edits that they ask for, and undo and redo are compared with a plain list of versions.
 - The forms, the connectors screen, the wording of warnings and the refusal of bad files are tried on examples, and the forms on generated parts and connectors too.
+- That a rope keeps its quote through edits, copies, moves, undo and reopening is tried on generated ropes.
+- That a new design has just the figures that were typed, and that nothing is written before then, is tried on generated figures and keys.
 - Noticing a deck list that doesn't match its design is tried on generated folders.
 - That a save never damages the design, or leaves another line's deck list beside it, is tried under simulated crashes, power cuts and disk failures, and with several saves at once. Which text goes in which file, which designs a save expects, and that it keeps the lock to the end are only tested too.
 - That a full disk, a protected file or a link leaves the folder untouched is tried on a simulated disk, and so is a save that's interrupted. Setting work aside is tried under disk failures and after signals.
 
-The ranges of figures are checked as they're typed or read. Positions in the line, and sums that might overflow, are checked at run time.
+The ranges of figures are checked as they're typed or read. That a rope with a length has a quote, and isn't too heavy, is checked whenever a part is made or read. Positions in the line, and sums that might overflow, are checked at run time.
