@@ -12,6 +12,9 @@ None.
 6. My saved design is never damaged, and a save never leaves a deck list for some other line beside it.
 7. A rope's weight always goes with its present length, however it came by that length.
 8. No figure in my design is one that I didn't give, or that doesn't follow from those I gave.
+9. After a fit, every part with a target is within its allowance. A refused fit changes nothing.
+10. A fit alters only the lengths of variable ropes, and the weights that follow.
+11. A part is marked `!OFF` exactly when it's beyond its allowance.
 
 ## Other rules
 - An instrument that would drift away above a break gets no mark, and no line on the deck list. Its piece is shown as "adrift" on the breaks screen.
@@ -33,10 +36,21 @@ None.
 - A rope that would weigh more than 10,000,000 kg either way, once it's rounded, is refused in a form or a file.
 - A file holds a rope's quote and not its weight, so a length that's edited there changes the weight too. One that gives a part two weights is refused.
 - A rope that was saved with a whole weight is quoted at that weight per its own length, and that isn't unsaved work. If it has no length, it keeps its weight until it's edited, and its form then needs the meters.
+- A target is a depth or a height for the lower end of a float, an instrument or a release, with an allowance. Each has a length's range and decimals, and the target may lie beyond the water.
+- A target's form starts blank, or with the target that the part has. All three fields blank remove the target, and any other incomplete form is refused.
+- A rope is fixed until it's made variable, and only a rope with a quote can be. Its row then says "variable", and a fixed one's says nothing.
+- A part keeps its target, and a rope stays variable, when it's moved or edited. A copy goes above its original, has no target and is fixed.
+- Only `g` fits the ropes. It takes the targets from the bottom up, each with the lengths that are already settled below it.
+- A target's rope is the lowest variable rope below its part, and above the next part down that has a target.
+- A part that's within its allowance leaves its rope alone. Otherwise the rope gets the length that would put the part on target, rounded to the nearest 0.1 m, or the shorter of two as near. No other lengths are tried.
+- A fit is refused while a joint is open, or if there are no targets. It's also refused if a part that's off has no rope, if the rounded length is under 0.1 m, over 100,000 m or too heavy, or if the part would still be off. The message names the lowest such part, and gives the first of these reasons that applies.
+- A fit is one step of undo. One that changes nothing is no step, and keeps what can be redone. Either says how many ropes changed, and how many warnings there were before and after.
+- A deck list with steps ends with a table of targets and one of variable ropes to cut, each left out if it's empty. That has every variable rope at its present length, whether or not a fit has changed it.
+- A design that was saved before there were targets opens with none, and with every rope fixed. That isn't unsaved work, and its deck list still matches.
 - Esc or an interrupt in either of a new folder's two forms ends the program and writes nothing. Once both are accepted, that's an unsaved design, and undo goes back no further.
 - A part's row shows all of its marks, even if they take room from its name.
 - A save waits up to 5 seconds for another in the same folder, and then fails without changing anything.
 - A save keeps both files' permissions. It changes nothing if there's no room for them, or if either is write-protected or a symbolic link.
 - A crash or a disk error during a save may leave no deck list. Saving again writes it.
 - A deck list that's been edited by hand, or can't be read, counts as not matching its design. A save replaces it, edits and all.
-- A design file that's invalid, or has an unknown field, is refused and left as it is.
+- A design file that's invalid, or has an unknown field, is refused and left as it is. That includes one with a target on a rope or the anchor, or with a variable part that isn't a quoted rope.
