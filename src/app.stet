@@ -125,7 +125,16 @@ pub fn App.move_part_down(edit self) {
 
 pub fn App.copy_part(edit self) {
   at = @selected_part
-  _ = @change((edit design) => design.insert_above(at, design.parts[at]))
+  _ = @change((edit design) => design.copy_part(at))
+}
+
+pub fn App.open_target_form(edit self) {
+  part = @design().parts[@selected_part]
+  if part.kind.takes_target() {
+    @form = Form.for_target(part.target, @selected_part)
+  } else {
+    @notice = Refusal.takes_no_target.message
+  }
 }
 
 pub fn App.remove_part(edit self) {
@@ -150,9 +159,13 @@ fn App.apply_form(edit self, form: Form) {
       part = form.read_part(kind)
       _ = @change((edit design) => design.insert_above(above, part))
     }
-    :part(kind, at) => {
-      part = form.read_part(kind)
+    :part(_, at) => {
+      part = form.read_edit_of(@design().parts[at])
       _ = @change((edit design) => design.replace_part(at, part))
+    }
+    :target(at) => {
+      target = form.read_target()
+      _ = @change((edit design) => design.set_target(at, target))
     }
     :new_connector => {
       connector = form.read_connector()

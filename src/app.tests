@@ -1,8 +1,10 @@
 // Runs generated edits through the keys, beside a plain list of every version of the design.
-import ./driver { Driver, clear_field, down, escape, home, up }
+import ./driver { Driver, clear_field, down, escape, home, target_keys, up }
 import ./model { rope_weight }
 import ./parts { Connector, Length, Part, Weight }
-import ./samples { adapter, buoy, design_of, meter, old_rope_json, release, shackle, wire }
+import ./samples {
+  adapter, at_depth, at_height, buoy, design_of, meter, old_rope_json, release, shackle, wire,
+}
 
 type Action =
   | select_above
@@ -13,6 +15,9 @@ type Action =
   | remove
   | add_rope
   | rename
+  | set_depth
+  | set_height
+  | remove_target
   | set_water
   | add_connector
   | rename_first_connector
@@ -42,6 +47,9 @@ fn keys_for(action: Action, step: Size) -> Text {
     :remove => "x"
     :add_rope => "rWire\t500\t2000\t60\t500\r"
     :rename => "e{clear_field}Part {step}\r"
+    :set_depth => target_keys("{step}", "", "1")
+    :set_height => target_keys("", "{step}", "0.5")
+    :remove_target => target_keys("", "", "")
     :set_water => "w{clear_field}{step}\r"
     :add_connector => "2aShackle {step}\t0.1\t2000\t1\teye\teye\r1"
     :rename_first_connector => "2{home}e{clear_field}Ring {step}\r1"
@@ -67,10 +75,15 @@ fn Model.apply(edit self, action: Action, step: Size) {
       selected += 1
       draft.parts.swap(at, selected)
     }
-    :duplicate => if at < anchor { draft.parts.insert(at, before.parts[at]) }
+    :duplicate => if at < anchor {
+      draft.parts.insert(at, Part { ..before.parts[at], target: none })
+    }
     :remove => if at < anchor { draft.parts.remove(at) }
     :add_rope => draft.parts.insert(at, wire)
     :rename => draft.parts[at].name = "Part {step}"
+    :set_depth => draft.parts[at].target = at_depth(Length(step), 1)
+    :set_height => draft.parts[at].target = at_height(Length(step), 0.5)
+    :remove_target => draft.parts[at].target = none
     :set_water => draft.water_depth = Length(step)
     :add_connector => draft.connectors.push(Connector { ..shackle, name: "Shackle {step}" })
     :rename_first_connector => if edit draft.connectors.first() is some(first) {
@@ -103,8 +116,15 @@ fn check_actions(actions: [Action]) {
   for step, action in actions {
     // With no connector to edit, no form would open, and the name would be typed as commands.
     if action is :rename_first_connector and driver.app.design().connectors.is_empty() { continue }
-    driver.press(keys_for(action, step))
-    model.apply(action, step)
+    kind = driver.app.design().parts[driver.app.selected_part].kind
+    if action is :set_depth | :set_height | :remove_target and kind is :rope | :anchor {
+      driver.press("t")
+      expect driver.app.form is none and driver.shows("can have a target")
+    } else {
+      driver.press(keys_for(action, step))
+      model.apply(action, step)
+    }
+
     (draft, selected) = model.versions[model.current]
     expect draft_of(driver.app.design()) == draft
     expect driver.app.selected_part == selected

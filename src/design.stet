@@ -1,6 +1,6 @@
 // What the technician enters: the water's depth, the parts in order, and the connectors on hand.
 import json { Json }
-import ./parts { Connector, Length, Part }
+import ./parts { Connector, Length, Part, Target }
 
 pub type Design {
   pub water_depth: Length,
@@ -20,6 +20,7 @@ pub Design is Json { is_saved = true }
 pub table Refusal | message: Str {
   anchor_stays    | "The line has one anchor, which stays at the bottom."
   already_at_top  | "That part is already at the top."
+  takes_no_target | "Only a float, an instrument or a release can have a target."
 }
 
 // A bare anchor.
@@ -71,6 +72,20 @@ pub fn Design.insert_above(edit self, at: Size, take part: Part) {
   @parts.insert(at, part)
 }
 
+// The copy goes above the original, which keeps its target to itself.
+pub fn Design.copy_part(edit self, at: Size) {
+  require at < @parts.size
+  spec before = old @parts
+  claim fails == (at == before.size - 1)
+  claim if succeeds {
+    @parts == before[..at] + [Part { ..before[at], target: none }] + before[at..]
+  }
+
+  claim if fails { self == old self } else { differs_only_in_parts(self, old self) }
+
+  @insert_above(at, Part { ..@parts[at], target: none })
+}
+
 pub fn Design.replace_part(edit self, at: Size, take part: Part) {
   require at < @parts.size
   claim succeeds == ((part.kind is :anchor) == (at == (old @parts).size - 1))
@@ -82,6 +97,20 @@ pub fn Design.replace_part(edit self, at: Size, take part: Part) {
 
   if (part.kind is :anchor) != (@parts[at].kind is :anchor) { fail Refusal.anchor_stays }
   @parts[at] = part
+}
+
+pub fn Design.set_target(edit self, at: Size, target: Target?) {
+  require at < @parts.size
+  spec before = old @parts
+  claim fails == (before[at].kind is :rope | :anchor)
+  claim if succeeds {
+    @parts == before[..at] + [Part { ..before[at], target }] + before[at + 1..]
+  }
+
+  claim if fails { self == old self } else { differs_only_in_parts(self, old self) }
+
+  if not @parts[at].kind.takes_target() { fail Refusal.takes_no_target }
+  @parts[at].target = target
 }
 
 pub fn Design.remove_part(edit self, at: Size) {

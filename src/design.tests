@@ -1,5 +1,5 @@
 import ./parts { Quote, Weight }
-import ./samples { buoy, design_of, meter, old_rope_json, release, shackle, slope, wire }
+import ./samples { at_depth, buoy, design_of, meter, old_rope_json, release, shackle, slope, wire }
 
 fn Design.names(self) -> Text { @parts.map(part => part.name).join(" ") }
 
@@ -93,4 +93,27 @@ test "an old file that gives a rope two weights is refused too" {
 test "a rope's weight follows a length that's been changed in the file" {
   edited = design_of([wire]).to_json().replace(`"length": 500.000`, `"length": 5000`)
   expect Design.from_json(edited).parts[0].weight() == 600
+}
+
+test "a rope or an anchor is refused a target" {
+  var design = design_of([wire])
+  expect design.set_target(each(0, 1), at_depth(100, 1)) fails :takes_no_target
+  expect design == design_of([wire])
+}
+
+test "a file is refused if a target is incomplete, out of range or on the wrong kind of part" {
+  (kind, target) = each(
+    ("rope", `{"measure":"depth","meters":100,"allowance":1}`),
+    ("anchor", `{"measure":"depth","meters":100,"allowance":1}`),
+    ("float", `{"measure":"depth","meters":100}`),
+    ("float", `{"meters":100,"allowance":1}`),
+    ("float", `{"measure":"depth","measure":"height","meters":100,"allowance":1}`),
+    ("float", `{"measure":"depth","meters":100,"allowance":-1}`),
+    ("float", `{"measure":"depth","meters":100000.001,"allowance":1}`),
+  )
+  saved = json.encode(design_of([buoy, wire]))
+  good = saved.replace(`"float"`, `"float","target":{"measure":"depth","meters":100,"allowance":1}`)
+  expect Design.from_json(good).parts[0].target == at_depth(100, 1)
+  damaged = saved.replace("\"{kind}\"", "\"{kind}\",\"target\":{target}")
+  expect Design.from_json(damaged) fails json.Error { .. }
 }

@@ -12,6 +12,11 @@ pub const clear_field = "\x15"
 pub const home = "\x1b[H"
 pub const end = "\x1b[F"
 
+// Opens the selected part's target, and replaces all three of its fields.
+pub fn target_keys(depth: Str, height: Str, allowance: Str) -> Text {
+  "t{clear_field}{depth}\t{clear_field}{height}\t{clear_field}{allowance}\r"
+}
+
 // A screen with room for the whole of any sketch.
 pub const roomy: (Int, Int) = (100, 44)
 

@@ -2,13 +2,14 @@
 import unicode
 import ./parts {
   Connector, ConnectorWeight, Kilograms, Kind, Length, Meters, Name, Part, Quote, QuotedLength,
-  Strength, Weight,
+  Strength, Target, Weight,
 }
 
 // What a form is for. A position is that of the row that was selected.
 pub type Subject =
   | new_part(Kind, above: Size)
   | part(Kind, at: Size)
+  | target(at: Size)
   | new_connector
   | connector(at: Size)
   | water
@@ -26,11 +27,15 @@ pub table Field    | label: Str            | hint: Str {
   one_end          | "One end fits"        | fitting_hint
   other_end        | "Other end fits"      | fitting_hint
   water_depth      | "Water depth, m"      | "0 to 100000, to 3 decimals"
+  target_depth     | "Depth, m"            | "of its lower end; 0 to 100000, to 3 decimals"
+  target_height    | "Or height, m"        | height_hint
+  allowance        | "Allowance, m"        | "how far off it may be; 0 to 100000, to 3 decimals"
 }
 
 const weight_hint = "the whole part's, and negative if it floats; ±10000000, to 2 decimals"
 const quoted_kilograms_hint = "as quoted, and negative if it floats; ±10000000, to 2 decimals"
 const quoted_meters_hint = "the length that weighs that much; 0.001 to 100000, to 3 decimals"
+const height_hint = "of its lower end above the seabed; 0 to 100000, to 3 decimals"
 const fitting_hint = "a kind and size, such as eye 16"
 
 pub data Form {
@@ -40,11 +45,17 @@ pub data Form {
   invalid: Invalid? = none,
 }
 
-pub data Invalid { field: Field, is_rope_too_heavy: Bool = false }
+pub type Problem = bad_entry | rope_too_heavy | depth_and_height | no_depth_or_height
+
+pub data Invalid { field: Field, problem: Problem = :bad_entry }
 
 pub fn Invalid.message(self) -> Text {
-  if @is_rope_too_heavy { return "The whole rope would weigh more than ±10000000 kg." }
-  "Check \"{@field.label}\": {@field.hint}."
+  match @problem {
+    :bad_entry => "Check \"{@field.label}\": {@field.hint}."
+    :rope_too_heavy => "The whole rope would weigh more than ±10000000 kg."
+    :depth_and_height => "Give a depth or a height, but not both."
+    :no_depth_or_height => "Give a depth or a height, or blank all three for no target."
+  }
 }
 
 fn Form.new(subject: Subject, texts: Map<Field, Text>) -> Form {
@@ -55,6 +66,7 @@ pub fn Form.title(self) -> Text {
   match @subject {
     :new_part(kind, above) => "Add {kind.name} above #{above + 1}"
     :part(kind, at) => "Edit {kind.name} #{at + 1}"
+    :target(at) => "Set the target of #{at + 1}"
     :new_connector => "List a connector"
     :connector(_) => "Edit a connector"
     :water => "Set the water depth"
@@ -106,6 +118,18 @@ pub fn Form.for_part(part: Part, at: Size) -> Form {
   Form(:part(part.kind, at), texts)
 }
 
+pub fn Form.for_target(present: Target?, at: Size) -> Form {
+  var texts = Map<Field, Text>()
+  for field in [Field.target_depth, :target_height, :allowance] { texts[field] = "" }
+  if present is some(target) {
+    field: Field = if target.measure is :depth { :target_depth } else { :target_height }
+    texts[field] = target.meters.text().without_trailing_zeros()
+    texts[:allowance] = target.allowance.text().without_trailing_zeros()
+  }
+
+  Form(:target(at), texts)
+}
+
 pub fn Form.for_new_connector(one_end: Str, other_end: Str) -> Form {
   var texts = Map<Field, Text>()
   for field in [Field.name, :length, :strength, :connector_weight] { texts[field] = "" }
@@ -155,6 +179,37 @@ pub fn Form.read_part(self, kind: Kind) -> Part {
   }
 }
 
+// A part keeps what its form has no field for.
+pub fn Form.read_edit_of(self, part: Part) -> Part {
+  claim if succeeds { result.target == part.target }
+
+  Part { ..@read_part(part.kind), target: part.target }
+}
+
+// Returns none if all three fields are blank.
+pub fn Form.read_target(self) -> Target? {
+  (has_depth, has_height) = (@is_filled(:target_depth), @is_filled(:target_height))
+  if has_depth and has_height {
+    fail Invalid { field: :target_height, problem: :depth_and_height }
+  }
+
+  if not has_depth and not has_height {
+    if @is_filled(:allowance) {
+      fail Invalid { field: :target_depth, problem: :no_depth_or_height }
+    }
+
+    return none
+  }
+
+  Target {
+    measure: if has_depth { :depth } else { :height },
+    meters: @read_length(if has_depth { :target_depth } else { :target_height }),
+    allowance: @read_length(:allowance),
+  }
+}
+
+fn Form.is_filled(self, field: Field) -> Bool { not unicode.trim(@texts[field]).is_empty() }
+
 pub fn Form.read_connector(self) -> Connector {
   Connector {
     name: @read_name(:name),
@@ -191,7 +246,7 @@ fn Form.read_quote(self, length: Length) -> Quote {
   }
 
   if Weight.of(quote.weight_at(length)) is none {
-    fail Invalid { field: :quoted_kilograms, is_rope_too_heavy: true }
+    fail Invalid { field: :quoted_kilograms, problem: :rope_too_heavy }
   }
 
   quote

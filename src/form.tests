@@ -3,10 +3,14 @@ import ./samples { buoy }
 test "any part comes back from its form unchanged, unless it's a rope with no quote" (part: Part) {
   form = Form.for_part(part, 0)
   if part.kind is :rope and part.given_weight is :whole(_) {
-    expect form.read_part(:rope) fails Invalid { field: :quoted_meters, .. }
+    expect form.read_edit_of(part) fails Invalid { field: :quoted_meters, .. }
   } else {
-    expect form.read_part(part.kind) == part
+    expect form.read_edit_of(part) == part
   }
+}
+
+test "any target, or none, comes back from its form unchanged" (target: Target?) {
+  expect Form.for_target(target, 0).read_target() == target
 }
 
 test "any connector and water depth come back from their forms unchanged" (

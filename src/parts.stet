@@ -28,6 +28,14 @@ fn is_name(text: Str) -> Bool {
 
 pub type Kind = float | rope | instrument | release | anchor
 
+pub fn Kind.takes_target(self) -> Bool { self is :float | :instrument | :release }
+
+// A depth is measured down from the surface, and a height up from the seabed.
+pub type Measure = depth | height
+
+// Where a part's lower end should be, and how far from there it may be either way.
+pub data Target { measure: Measure, meters: Length, allowance: Length }
+
 // A rope's weight as its maker gives it: so many kilograms per so many meters.
 pub data Quote { kilograms: Weight, meters: QuotedLength }
 
@@ -50,9 +58,11 @@ pub data Part {
   given_weight: GivenWeight,
   top: Fitting,
   bottom: Fitting,
+  target: Target? = none,
 }
   where suits(given_weight, kind, length),
-    "a rope's weight must be quoted, and come to 10000000 kg at most, and any other's must be whole"
+    "a rope's weight must be quoted, and come to 10000000 kg at most, and any other's must be whole",
+    target is none or kind.takes_target(), "a rope or an anchor can't have a target"
 
 // A rope of no length may have a whole weight, since there's no quote to upgrade one to.
 fn suits(given: GivenWeight, kind: Kind, length: Length) -> Bool {

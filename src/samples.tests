@@ -1,6 +1,6 @@
 // Hardware that several modules' tests share.
 import ./design { Design }
-import ./parts { Connector, GivenWeight, Kind, Length, Part, Quote, Weight }
+import ./parts { Connector, GivenWeight, Kind, Length, Part, Quote, Target, Weight }
 
 pub const shackle = Connector {
   name: "Shackle",
@@ -29,6 +29,14 @@ pub const meter = sample_part(:instrument, "Meter", 0.75, 20)
 pub const wire = sample_part(:rope, "Wire", 500, 60)
 pub const spheres = sample_part(:float, "Spheres", 4, -120)
 pub const release = sample_part(:release, "Release", 0.9, 30)
+
+pub fn at_depth(meters: Length, allowance: Length) -> Target {
+  Target { measure: :depth, meters, allowance }
+}
+
+pub fn at_height(meters: Length, allowance: Length) -> Target {
+  Target { measure: :height, meters, allowance }
+}
 
 // Puts these parts above an anchor that's 1 m long and weighs 1000 kg, in 1000 m of water.
 pub fn design_of(above_anchor: [Part], connectors: [Connector] = []) -> Design {

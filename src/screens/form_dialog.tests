@@ -1,7 +1,7 @@
 import ../design { Design }
-import ../driver { Driver, clear_field, down, escape, up }
+import ../driver { Driver, clear_field, down, escape, target_keys, up }
 import ../parts { Part }
-import ../samples { buoy, design_of, meter, old_rope_json, release, slope, wire }
+import ../samples { at_height, buoy, design_of, meter, old_rope_json, release, slope, wire }
 
 test "a line can be built up from a bare anchor" {
   var driver = Driver(design_of([]))
@@ -102,4 +102,43 @@ test "an old rope of no length keeps its weight until its form is given the mete
   expect driver.shows(`Check "Per length, m"`) and not driver.app.has_unsaved_work()
   driver.press("\t\t\t2\r")
   expect driver.shows_rope("15.00", "3 kg per 2 m")
+}
+
+test "a target's form starts blank, and takes a target beyond the water, which is saved" {
+  at = each(0, 1, 7)
+  var driver = Driver(slope())
+  driver.press(down.repeat(at) + "t")
+  expect ["Depth, m", "Or height, m", "Allowance, m"].all(label => driver.shows("│ {label} │"))
+  driver.press("\t100000\t0\r")
+  expect driver.reopened().app.design().parts[at].target == at_height(100_000, 0)
+}
+
+test "a target that's shown in its form can be blanked" {
+  var driver = Driver(design_of([Part { ..buoy, target: at_height(10, 0.5) }]))
+  driver.press("t")
+  expect driver.shows("Or height, m 10 ") and driver.shows("Allowance, m 0.5 ")
+  driver.press(escape)
+  driver.press(target_keys(each("", " "), "", each("", " ")))
+  expect driver.app.form is none and driver.app.design() == design_of([buoy])
+}
+
+test "a target that's incomplete or out of range is refused, and its form stays open" {
+  (depth, height, allowance, reason): (Str, Str, Str, Str) = each(
+    ("100", "10", "1", "not both"),
+    ("100", "10", "", "not both"),
+    ("100", "", "", `Check "Allowance, m"`),
+    ("", "10", "", `Check "Allowance, m"`),
+    ("", "", "1", "Give a depth or a height, or blank all three for no target."),
+    ("-1", "", "1", `Check "Depth, m"`),
+    ("100.0005", "", "1", `Check "Depth, m"`),
+    ("", "100000.001", "1", `Check "Or height, m"`),
+    ("", "ten", "1", `Check "Or height, m"`),
+    ("100", "", "-1", `Check "Allowance, m"`),
+    ("100", "", "0.0005", `Check "Allowance, m"`),
+    ("100", "", "100000.001", `Check "Allowance, m"`),
+  )
+  var driver = Driver(slope())
+  driver.press(down + target_keys(depth, height, allowance))
+  expect driver.shows("Set the target of #2") and driver.shows(reason)
+  expect driver.app.design() == slope()
 }

@@ -11,6 +11,7 @@ import ./styles { aligned_with_list, columns, danger, fate_style, good, heading,
 pub const keys = """
   ↑↓ select  K/J move up/down  e edit  c copy  x remove  w water depth
   Add above: f float  r rope  i instrument  l release  a adapter or connector
+  t target depth or height
   """
 
 const adding_keys: [(Char, Kind); 4] = [
@@ -53,6 +54,7 @@ fn handle_keys(edit app: App) {
   if ui.is_pressed(:char('J')) or ui.is_pressed(:down, mods: :shift) { app.move_part_down() }
   if ui.is_pressed(:char('c')) { app.copy_part() }
   if ui.is_pressed(:char('x')) or ui.is_pressed(:delete) { app.remove_part() }
+  if ui.is_pressed(:char('t')) { app.open_target_form() }
 
   at = app.selected_part
   if ui.is_pressed(:char('w')) { app.form = Form.for_water(app.design().water_depth) }
