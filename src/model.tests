@@ -46,6 +46,22 @@ pub fn height(design: Design, at: Int) -> Meters {
   total
 }
 
+// The depth that a part should be at, whichever way its target was given.
+pub fn wanted_depth(design: Design, at: Int) -> Meters? {
+  target = try design.parts[at].target
+  if target.measure is :depth { target.meters } else { design.water_depth - target.meters }
+}
+
+pub fn too_deep_by(design: Design, at: Int) -> Meters? {
+  design.water_depth - height(design, at) - (try wanted_depth(design, at))
+}
+
+pub fn is_off(design: Design, at: Int) -> Bool {
+  too_deep_by(design, at) is some(distance)
+    and design.parts[at].target is some(target)
+    and (distance > target.allowance or -distance > target.allowance)
+}
+
 // The tension just below a part.
 pub fn tension_below(design: Design, at: Int) -> Kilograms {
   var total = Kilograms(0)

@@ -1,6 +1,6 @@
 // Generated designs, with every sort of joint. The figures are small, so that ties are common.
 import ./design { Design }
-import ./parts { Connector, GivenWeight, Kilograms, Kind, Meters, Part, Quote }
+import ./parts { Connector, GivenWeight, Kilograms, Kind, Measure, Meters, Part, Quote, Target }
 import ./samples { design_of, shackle }
 
 type End = eye | pin | hook
@@ -11,6 +11,8 @@ type PartWeight = Int where -12 <= it <= 4
 type AnchorWeight = Int where 0 <= it <= 20
 type WaterDepth = Int where 0 <= it <= 30
 
+data TargetSketch { measure: Measure, meters: WaterDepth, allowance: Steps }
+
 data PartSketch {
   kind: LineKind,
   length: Steps,
@@ -19,6 +21,7 @@ data PartSketch {
   quoted_length: Steps,  // For a rope. With 0, it's quoted for its own length.
   top: End,
   bottom: End,
+  target: TargetSketch?,  // For any part but a rope.
 }
 
 data ConnectorSketch { length: Steps, strength: Rating, weight: Steps, ends: (End, End) }
@@ -45,6 +48,10 @@ fn PartSketch.given_weight(self, kind: Kind) -> GivenWeight {
   :quoted(Quote { kilograms: kilograms(@weight), meters: meters(per) })
 }
 
+fn TargetSketch.target(self) -> Target {
+  Target { measure: @measure, meters: meters(@meters), allowance: meters(@allowance) }
+}
+
 // Each part and connector has a name of its own, which is one word.
 pub fn Sketch.design(self) -> Design {
   var above_anchor = List<Part>()
@@ -59,6 +66,7 @@ pub fn Sketch.design(self) -> Design {
       given_weight: part.given_weight(kind),
       top: part.top.name,
       bottom: part.bottom.name,
+      target: if kind is :rope { none } else { part.target?.target() },
     })
   }
 

@@ -3,6 +3,7 @@ import ./design { Design }
 import ./joints { has_ends }
 import ./line { Line, length_of, weight_of }
 import ./recovery { lost_instruments, no_cut, released_joint, sinking_break, survives_every_break }
+import ./targets { describe_excess, excess_depth, is_within }
 
 // A joint's hazards are listed with the part below it.
 pub table Hazard  | is_on_joint: Bool | tag: Str {
@@ -14,6 +15,7 @@ pub table Hazard  | is_on_joint: Bool | tag: Str {
   above_surface   | false             | "DRY"
   light_anchor    | false             | "LIFTS"
   no_release      | false             | "STUCK"
+  off_target      | false             | "OFF"
 }
 
 // Trying every break for every instrument is the slow step, so it's done once for each design.
@@ -51,6 +53,8 @@ spec fn is_due(hazard: Hazard, line: Line, at: Int) -> Bool {
     :above_surface => part.length + length_of(sections[at + 1..]) > line.design.water_depth
     :light_anchor => is_last and weight_of(sections) <= 0
     :no_release => is_last and every section in sections { section.part.kind is not :release }
+    :off_target => part.target is some(target)
+      and not is_within(target, length_of(sections[at + 1..]), line.design.water_depth)
   }
 }
 
@@ -97,6 +101,8 @@ fn Hazard.applies(self, line: Line, at: Size) -> Bool {
     :above_surface => line.top_depth(at) < 0
     :light_anchor => part.kind is :anchor and line.weight_on_seabed() <= 0
     :no_release => part.kind is :anchor and released_joint(line) == no_cut
+    :off_target => part.target is some(target)
+      and excess_depth(target, line.height(at), line.design.water_depth).abs() > target.allowance
   }
 }
 
@@ -120,6 +126,11 @@ pub fn Hazard.explain(self, line: Line, at: Size) -> Text {
     :above_surface => "{label} reaches {-line.top_depth(at)} m above the surface."
     :light_anchor => "{label} weighs {part.weight()} kg, and can't hold {line.top_tension(at)} kg."
     :no_release => "There's no release to free the line from {label}."
+    :off_target => {
+      target = part.target else panic("a marked part has a target")
+      miss = describe_excess(excess_depth(target, line.height(at), line.design.water_depth))
+      "{label} is {miss} for its target {target.measure.name} of {target.meters} m."
+    }
   }
 }
 

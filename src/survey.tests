@@ -1,5 +1,5 @@
-import ./parts { Connector, Part }
-import ./samples { buoy, design_of, meter, release, shackle, spheres, wire }
+import ./parts { Connector, Part, Target }
+import ./samples { at_depth, at_height, buoy, design_of, meter, release, shackle, spheres, wire }
 
 fn warnings_of(above_anchor: [Part], connectors: [Connector] = []) -> List<Text> {
   Survey(design_of(above_anchor, connectors)).warnings()
@@ -50,4 +50,20 @@ test "the anchor has to outweigh the lift" {
   expect warnings_of([Part { ..buoy, given_weight: :whole(-1029.99) }, release]) == []
   expect warnings_of([Part { ..buoy, given_weight: :whole(-1030) }, release])
     == ["#3 Anchor weighs 1000.00 kg, and can't hold 1000.00 kg."]
+}
+
+test "a part may be as far from its target as its allowance, either way, but no farther" {
+  (target, miss): (Target, Str) = each(
+    (at_depth(999, 0), ""),
+    (at_depth(998.5, 0.5), ""),
+    (at_depth(999.5, 0.5), ""),
+    (at_height(1.5, 0.5), ""),
+    (at_height(0.5, 0.5), ""),
+    (at_depth(998.499, 0.5), "0.501 m too deep for its target depth of 998.499 m"),
+    (at_depth(1200, 0.5), "201.000 m too shallow for its target depth of 1200.000 m"),
+    (at_height(1.501, 0.5), "0.501 m too deep for its target height of 1.501 m"),
+    (at_height(0.499, 0.5), "0.501 m too shallow for its target height of 0.499 m"),
+  )
+  expected: List<Text> = if miss.is_empty() { [] } else { ["#2 Release is {miss}."] }
+  expect warnings_of([buoy, Part { ..release, target }]) == expected
 }

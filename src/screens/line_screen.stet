@@ -6,6 +6,7 @@ import ../form { Form }
 import ../parts { Kind }
 import ../recovery { remainder }
 import ../survey { Survey, part_label }
+import ../targets { describe_excess, excess_depth }
 import ./styles { aligned_with_list, columns, danger, fate_style, good, heading, muted, plain }
 
 pub const keys = """
@@ -142,6 +143,10 @@ fn details(survey: Survey, at: Size) {
   depths = "{line.top_depth(at)} to {line.depth(at)} m"
   to_bottom = if part.kind is :anchor { "" } else { " to {line.bottom_tension(at)}" }
   ui.label("Depth {depths}, tension {line.top_tension(at)}{to_bottom} kg.")
+  if part.target is some(target) {
+    miss = describe_excess(excess_depth(target, line.height(at), line.design.water_depth))
+    ui.text("Target {target.measure.name} {target.meters} ± {target.allowance} m. It's {miss}.")
+  }
 
   warnings = survey.warnings_at(at)
   if warnings.is_empty() { ui.label("No warnings for this part.", style: good) }

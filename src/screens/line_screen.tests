@@ -1,5 +1,5 @@
 import ../design { Design }
-import ../driver { Driver, clear_field, down, end, roomy, up }
+import ../driver { Driver, clear_field, down, end, roomy, target_keys, up }
 import ../model
 import ../parts { Part }
 import ../samples { buoy, design_of, meter, release, shackle, slope, spheres, wire }
@@ -91,13 +91,14 @@ fn expected_part_row(design: Design, at: Size) -> Text {
   below = model.tension_below(design, at)
   peak = max(below, below + model.part_weight(part))
   is_anchor = part.kind is :anchor
-  marks: [(Str, Bool); 6] = [
+  marks: [(Str, Bool); 7] = [
     (" !SUNK", model.is_marked(design, at)),
     (" !WEAK", peak > part.strength),
     (" !SLACK", not is_anchor and below <= (model.connector_above(design, at + 1)?.weight else 0)),
     (" !DRY", depth < part.length),
     (" !LIFTS", is_anchor and below >= 0),
     (" !STUCK", is_anchor and design.parts.all(other => other.kind is not :release)),
+    (" !OFF", model.is_off(design, at)),
   ]
   due = marks.filter(mark => mark.1).map(mark => mark.0).join("")
   "{at + 1} {picture(part.kind).0.trim()} {part.name} {part.length} {depth} {height} {peak}{due}"
@@ -132,6 +133,16 @@ test "the summary and any part's details have the model's figures" (sketch: Sket
   expect driver.shows("weighs {model.part_weight(part)} kg in water")
   expect driver.shows("quoted at") == (part.given_weight is :quoted(_))
   expect driver.shows("{part.name} stays sunk") == model.is_marked(design, at)
+  expect driver.shows("for its target") == model.is_off(design, at)
+  if part.target is some(target) and model.too_deep_by(design, at) is some(distance) {
+    side = if distance > 0 { "deep" } else { "shallow" }
+    miss: Text = if distance == 0 { "exactly on target" } else { "{distance.abs()} m too {side}" }
+    expect driver.shows(
+      "{target.measure.name} {target.meters} ± {target.allowance} m. It's {miss}."
+    )
+  } else {
+    expect not driver.shows("Target")
+  }
 }
 
 test "a wire that's ten times as long weighs ten times as much, and sinks the line" {
@@ -145,4 +156,19 @@ test "a wire that's ten times as long weighs ten times as much, and sinks the li
   driver.press("u")
   expect driver.shows("Wire rope 350.000") and driver.shows("This rope weighs 45.50 kg in water")
   expect driver.shows(" 0 warnings")
+}
+
+test "the profiler is marked once it's a millimeter beyond its allowance" {
+  var driver = Driver(slope())
+  driver.press(down + target_keys("131.148", "", "1"))
+  expect driver.shows("Target depth 131.148 ± 1.000 m. It's 1.000 m too deep.")
+  expect driver.shows("1 warning") and not driver.shows("!OFF")
+
+  driver.press(target_keys("131.147", "", "1"))
+  expect driver.shows("Current profiler 1.500 132.148 967.852 319.45 !OFF")
+  expect driver.shows("Target depth 131.147 ± 1.000 m. It's 1.001 m too deep.")
+  expect driver.shows("2 warnings")
+
+  driver.press(target_keys("", "", ""))
+  expect driver.app.design() == slope() and not driver.shows("!OFF")
 }
