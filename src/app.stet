@@ -137,6 +137,11 @@ pub fn App.open_target_form(edit self) {
   }
 }
 
+pub fn App.toggle_variable(edit self) {
+  at = @selected_part
+  _ = @change((edit design) => design.toggle_variable(at))
+}
+
 pub fn App.remove_part(edit self) {
   at = @selected_part
   _ = @change((edit design) => design.remove_part(at))

@@ -18,6 +18,7 @@ type Action =
   | set_depth
   | set_height
   | remove_target
+  | toggle_variable
   | set_water
   | add_connector
   | rename_first_connector
@@ -50,6 +51,7 @@ fn keys_for(action: Action, step: Size) -> Text {
     :set_depth => target_keys("{step}", "", "1")
     :set_height => target_keys("", "{step}", "0.5")
     :remove_target => target_keys("", "", "")
+    :toggle_variable => "v"
     :set_water => "w{clear_field}{step}\r"
     :add_connector => "2aShackle {step}\t0.1\t2000\t1\teye\teye\r1"
     :rename_first_connector => "2{home}e{clear_field}Ring {step}\r1"
@@ -76,7 +78,7 @@ fn Model.apply(edit self, action: Action, step: Size) {
       draft.parts.swap(at, selected)
     }
     :duplicate => if at < anchor {
-      draft.parts.insert(at, Part { ..before.parts[at], target: none })
+      draft.parts.insert(at, Part { ..before.parts[at], target: none, is_variable: false })
     }
     :remove => if at < anchor { draft.parts.remove(at) }
     :add_rope => draft.parts.insert(at, wire)
@@ -84,6 +86,9 @@ fn Model.apply(edit self, action: Action, step: Size) {
     :set_depth => draft.parts[at].target = at_depth(Length(step), 1)
     :set_height => draft.parts[at].target = at_height(Length(step), 0.5)
     :remove_target => draft.parts[at].target = none
+    :toggle_variable => if before.parts[at].kind is :rope {
+      draft.parts[at].is_variable = not before.parts[at].is_variable
+    }
     :set_water => draft.water_depth = Length(step)
     :add_connector => draft.connectors.push(Connector { ..shackle, name: "Shackle {step}" })
     :rename_first_connector => if edit draft.connectors.first() is some(first) {
@@ -143,6 +148,10 @@ type HistoryAction = Action where it is :set_water | :undo | :redo
 test "a long history agrees with that list too" (actions: [HistoryAction; 24]) {
   set_time_limit(120s)
   check_actions(actions.map(action => action))
+}
+
+test "a rope stays variable when it's edited or moved, but its copy is fixed" {
+  check_actions([:add_rope, :toggle_variable, :rename, :move_down, :duplicate, :undo, :redo])
 }
 
 test "an edit forgets all that was undone" {

@@ -21,6 +21,8 @@ pub table Refusal | message: Str {
   anchor_stays    | "The line has one anchor, which stays at the bottom."
   already_at_top  | "That part is already at the top."
   takes_no_target | "Only a float, an instrument or a release can have a target."
+  not_a_rope      | "Only a rope can be variable."
+  has_no_quote    | "This rope can't be variable until it has a quote. Edit it to give one."
 }
 
 // A bare anchor.
@@ -72,18 +74,19 @@ pub fn Design.insert_above(edit self, at: Size, take part: Part) {
   @parts.insert(at, part)
 }
 
-// The copy goes above the original, which keeps its target to itself.
+// The copy goes above the original, and is fixed and has no target.
 pub fn Design.copy_part(edit self, at: Size) {
   require at < @parts.size
   spec before = old @parts
   claim fails == (at == before.size - 1)
   claim if succeeds {
-    @parts == before[..at] + [Part { ..before[at], target: none }] + before[at..]
+    @parts
+      == before[..at] + [Part { ..before[at], target: none, is_variable: false }] + before[at..]
   }
 
   claim if fails { self == old self } else { differs_only_in_parts(self, old self) }
 
-  @insert_above(at, Part { ..@parts[at], target: none })
+  @insert_above(at, Part { ..@parts[at], target: none, is_variable: false })
 }
 
 pub fn Design.replace_part(edit self, at: Size, take part: Part) {
@@ -111,6 +114,24 @@ pub fn Design.set_target(edit self, at: Size, target: Target?) {
 
   if not @parts[at].kind.takes_target() { fail Refusal.takes_no_target }
   @parts[at].target = target
+}
+
+pub fn Design.toggle_variable(edit self, at: Size) {
+  require at < @parts.size
+  spec before = old @parts
+  claim succeeds == (before[at].kind is :rope and before[at].given_weight is :quoted(_))
+  claim if succeeds {
+    @parts
+      == before[..at]
+        + [Part { ..before[at], is_variable: not before[at].is_variable }]
+        + before[at + 1..]
+  }
+
+  claim if fails { self == old self } else { differs_only_in_parts(self, old self) }
+
+  if @parts[at].kind is not :rope { fail Refusal.not_a_rope }
+  if @parts[at].given_weight is :whole(_) { fail Refusal.has_no_quote }
+  @parts[at].is_variable = not @parts[at].is_variable
 }
 
 pub fn Design.remove_part(edit self, at: Size) {

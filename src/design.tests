@@ -117,3 +117,9 @@ test "a file is refused if a target is incomplete, out of range or on the wrong 
   damaged = saved.replace("\"{kind}\"", "\"{kind}\",\"target\":{target}")
   expect Design.from_json(damaged) fails json.Error { .. }
 }
+
+test "a file is refused if a variable part isn't a quoted rope" {
+  saved = json.encode(each(design_of([buoy]), Design.from_json(old_rope_json(0, 3))))
+  (above, some(below)) = saved.cut_text(`"is_variable":false`) else panic("it's written")
+  expect Design.from_json(above + `"is_variable":true` + below) fails json.Error { .. }
+}

@@ -181,9 +181,11 @@ pub fn Form.read_part(self, kind: Kind) -> Part {
 
 // A part keeps what its form has no field for.
 pub fn Form.read_edit_of(self, part: Part) -> Part {
-  claim if succeeds { result.target == part.target }
+  claim if succeeds {
+    result.target == part.target and result.is_variable == part.is_variable
+  }
 
-  Part { ..@read_part(part.kind), target: part.target }
+  Part { ..@read_part(part.kind), target: part.target, is_variable: part.is_variable }
 }
 
 // Returns none if all three fields are blank.

@@ -59,10 +59,12 @@ pub data Part {
   top: Fitting,
   bottom: Fitting,
   target: Target? = none,
+  is_variable: Bool = false,  // A fit may change this rope's length.
 }
   where suits(given_weight, kind, length),
     "a rope's weight must be quoted, and come to 10000000 kg at most, and any other's must be whole",
-    target is none or kind.takes_target(), "a rope or an anchor can't have a target"
+    target is none or kind.takes_target(), "a rope or an anchor can't have a target",
+    not is_variable or given_weight is :quoted(_), "only a quoted rope can be variable"
 
 // A rope of no length may have a whole weight, since there's no quote to upgrade one to.
 fn suits(given: GivenWeight, kind: Kind, length: Length) -> Bool {

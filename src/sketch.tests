@@ -22,6 +22,7 @@ data PartSketch {
   top: End,
   bottom: End,
   target: TargetSketch?,  // For any part but a rope.
+  is_variable: Bool,      // For a quoted rope.
 }
 
 data ConnectorSketch { length: Steps, strength: Rating, weight: Steps, ends: (End, End) }
@@ -67,6 +68,7 @@ pub fn Sketch.design(self) -> Design {
       top: part.top.name,
       bottom: part.bottom.name,
       target: if kind is :rope { none } else { part.target?.target() },
+      is_variable: part.is_variable and part.given_weight(kind) is :quoted(_),
     })
   }
 

@@ -12,7 +12,7 @@ import ./styles { aligned_with_list, columns, danger, fate_style, good, heading,
 pub const keys = """
   ↑↓ select  K/J move up/down  e edit  c copy  x remove  w water depth
   Add above: f float  r rope  i instrument  l release  a adapter or connector
-  t target depth or height
+  t target depth or height  v variable or fixed rope
   """
 
 const adding_keys: [(Char, Kind); 4] = [
@@ -56,6 +56,7 @@ fn handle_keys(edit app: App) {
   if ui.is_pressed(:char('c')) { app.copy_part() }
   if ui.is_pressed(:char('x')) or ui.is_pressed(:delete) { app.remove_part() }
   if ui.is_pressed(:char('t')) { app.open_target_form() }
+  if ui.is_pressed(:char('v')) { app.toggle_variable() }
 
   at = app.selected_part
   if ui.is_pressed(:char('w')) { app.form = Form.for_water(app.design().water_depth) }
@@ -113,13 +114,15 @@ fn part_row(survey: Survey, at: Size) {
   tags = hazard_tags(survey, at, is_on_joint: false)
   (shape, color) = picture(part.kind)
   figures = ["{part.length}", "{line.depth(at)}", "{line.height(at)}", "{line.peak_tension(at)}"]
+  notes: Text = if part.is_variable { "{tags} variable".trim() } else { tags }
+  style = if tags.is_empty() { plain } else { danger }
   ui.row(gap: 1, () => {
     ui.label("{at + 1} {shape}".pad_start(picture_width), style: Style { color })
-    ui.label(part.name, style: if tags.is_empty() { plain } else { danger }, width: :fill)
+    ui.label(part.name, style: style, width: :fill)
     ui.label(columns(figures))
 
     // Like a wide figure, a long run of marks takes room from the name, and isn't cut short.
-    ui.label(tags, style: danger, width: :fixed(max(notes_width, tags.size)))
+    ui.label(notes, style: style, width: :fixed(max(notes_width, notes.size)))
   })
 }
 

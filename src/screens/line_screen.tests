@@ -2,7 +2,7 @@ import ../design { Design }
 import ../driver { Driver, clear_field, down, end, roomy, target_keys, up }
 import ../model
 import ../parts { Part }
-import ../samples { buoy, design_of, meter, release, shackle, slope, spheres, wire }
+import ../samples { buoy, design_of, meter, old_rope_json, release, shackle, slope, spheres, wire }
 import ../sketch { Sketch }
 
 test "each part shows its figures, and each joint what a break would leave" {
@@ -91,7 +91,7 @@ fn expected_part_row(design: Design, at: Size) -> Text {
   below = model.tension_below(design, at)
   peak = max(below, below + model.part_weight(part))
   is_anchor = part.kind is :anchor
-  marks: [(Str, Bool); 7] = [
+  marks: [(Str, Bool); 8] = [
     (" !SUNK", model.is_marked(design, at)),
     (" !WEAK", peak > part.strength),
     (" !SLACK", not is_anchor and below <= (model.connector_above(design, at + 1)?.weight else 0)),
@@ -99,6 +99,7 @@ fn expected_part_row(design: Design, at: Size) -> Text {
     (" !LIFTS", is_anchor and below >= 0),
     (" !STUCK", is_anchor and design.parts.all(other => other.kind is not :release)),
     (" !OFF", model.is_off(design, at)),
+    (" variable", part.is_variable),
   ]
   due = marks.filter(mark => mark.1).map(mark => mark.0).join("")
   "{at + 1} {picture(part.kind).0.trim()} {part.name} {part.length} {depth} {height} {peak}{due}"
@@ -171,4 +172,19 @@ test "the profiler is marked once it's a millimeter beyond its allowance" {
 
   driver.press(target_keys("", "", ""))
   expect driver.app.design() == slope() and not driver.shows("!OFF")
+}
+
+test "v makes a rope variable, which is saved, and another v fixes it" {
+  var driver = Driver(slope())
+  driver.press("{down}{down}v")
+  expect driver.shows("Wire rope 350.000 482.338 617.662 273.15 variable")
+  expect Design.from_json(driver.app.design().to_json()).parts[2].is_variable
+  driver.press("v")
+  expect driver.app.design() == slope() and not driver.shows("273.15 variable")
+}
+
+test "an old rope with no quote can't be variable" {
+  var driver = Driver(Design.from_json(old_rope_json(0, 3)))
+  driver.press("v")
+  expect driver.shows("until it has a quote") and not driver.app.has_unsaved_work()
 }
