@@ -134,6 +134,16 @@ pub fn Design.toggle_variable(edit self, at: Size) {
   @parts[at].is_variable = not @parts[at].is_variable
 }
 
+// The caller has to know that the rope wouldn't be too heavy.
+pub fn Design.set_length(edit self, at: Size, length: Length) {
+  require at < @parts.size
+  spec before = old @parts
+  claim @parts == before[..at] + [Part { ..before[at], length }] + before[at + 1..]
+  claim differs_only_in_parts(self, old self)
+
+  @parts[at].length = length
+}
+
 pub fn Design.remove_part(edit self, at: Size) {
   require at < @parts.size
   claim fails == (at == (old @parts).size - 1)

@@ -123,3 +123,50 @@ pub fn lost_instruments(design: Design, broken: Int) -> List<Size> {
 pub fn is_marked(design: Design, at: Size) -> Bool {
   positions(design).any(broken => lost_instruments(design, broken).has(at))
 }
+
+pub type Fit =
+  | fitted(Design)
+  | open_joint
+  | no_targets
+  | no_rope(Size)
+  | too_short(Size)
+  | too_long(Size)
+  | too_heavy(Size)
+  | still_off(Size)
+
+fn rope_of(design: Design, at: Int) -> Size? {
+  var lowest: Size? = none
+  for below in positions(design)[at + 1..] {
+    if design.parts[below].target is not none { break }
+    if design.parts[below].is_variable { lowest = below }
+  }
+
+  lowest
+}
+
+// Measures the whole line again for each target.
+pub fn fit(take design: Design) -> Fit {
+  if positions(design).any(at => is_open_above(design, at)) { return :open_joint }
+  if not design.parts.any(part => part.target is not none) { return :no_targets }
+  for at in positions(design).reversed() {
+    if not is_off(design, at) { continue }
+    rope = rope_of(design, at) else return :no_rope(at)
+    exact = design.parts[rope].length + (too_deep_by(design, at) else panic("it has a target"))
+    shorter = Meters.units(exact.units - exact.units.floor_mod(100))
+    length = if exact - shorter <= shorter + 0.1 - exact { shorter } else { shorter + 0.1 }
+    if length < 0.1 { return :too_short(at) }
+    if length > 100_000 { return :too_long(at) }
+    :quoted(quote) = design.parts[rope].given_weight else panic("it's variable")
+    if rope_weight(quote.kilograms, quote.meters, length).abs() > 10_000_000 {
+      return :too_heavy(at)
+    }
+
+    design.replace_part(rope, Part { ..design.parts[rope], length }) catch _ {
+      panic("it's a rope")
+    }
+
+    if is_off(design, at) { return :still_off(at) }
+  }
+
+  :fitted(design)
+}
