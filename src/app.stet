@@ -1,5 +1,6 @@
 // The state of the interface, and what the user can do to it. It knows nothing about the screen.
 import ./design { Design, Refusal, is_swapped }
+import ./fit { describe_fit, differs_only_in_cuts, fit }
 import ./form { Form }
 import ./survey { Survey }
 
@@ -145,6 +146,27 @@ pub fn App.toggle_variable(edit self) {
 pub fn App.remove_part(edit self) {
   at = @selected_part
   _ = @change((edit design) => design.remove_part(at))
+}
+
+// Returns false if the fit is refused.
+pub fn App.fit_ropes(edit self) -> Bool {
+  spec start = old self
+  claim if result {
+    differs_only_in_cuts(@design(), start.design())
+      and every hazards in @survey.hazards { not hazards.has(:off_target) }
+  } else {
+    identical(self, App { ..start, notice: @notice })
+  }
+
+  before = @survey
+  fitted = fit(before.line) catch unfit {
+    @notice = "Not fitted. {unfit.explain(before.line)}"
+    return false
+  }
+
+  _ = @change((edit design) => design = fitted)
+  @notice = describe_fit(before, @survey)
+  true
 }
 
 pub fn App.remove_connector(edit self) {

@@ -42,6 +42,8 @@ pub fn Driver.press(edit self, keys: Str) {
   @screen = frame.text()
 }
 
+pub fn Driver.reopened(self) -> Driver { Driver(Design.from_json(@app.design().to_json())) }
+
 pub fn Driver.rows(self) -> List<Text> { @screen.lines().map(row => squeezed(row)) }
 
 // Whether a row of the screen has these words, however they're spaced.

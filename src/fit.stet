@@ -2,7 +2,7 @@
 import ./design { Design }
 import ./line { Line, length_of }
 import ./parts { Length, Meters, Part, Weight }
-import ./survey { part_label }
+import ./survey { Survey, part_label }
 import ./targets { describe_excess, excess_depth, is_within }
 
 // Nobody cuts finer than this on deck.
@@ -91,6 +91,17 @@ fn flaw_of(rope: Part, length: Meters, excess: Meters, allowance: Length) -> Fla
   if Weight.of(quote.weight_at(cut)) is none { return :too_heavy }
   left = excess - (length - rope.length)
   if left.abs() > allowance { :still_off(left) } else { none }
+}
+
+pub fn describe_fit(before: Survey, after: Survey) -> Text {
+  var changed = 0
+  for at, part in before.line.design.parts {
+    if after.line.design.parts[at] != part { changed += 1 }
+  }
+
+  ropes = changed.with_noun("rope", "ropes")
+  warnings = before.warning_count().with_noun("warning", "warnings")
+  "{ropes} changed. {warnings} before, and {after.warning_count()} after."
 }
 
 pub fn Unfit.explain(self, line: Line) -> Text {

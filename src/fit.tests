@@ -1,6 +1,7 @@
+import ./driver { Driver, clear_field, down, home, target_keys }
 import ./model
-import ./parts { Measure, Quote, Target }
-import ./samples { at_depth, at_height, buoy, design_of, meter, shackle, wire }
+import ./parts { Measure, Name, Quote, Target }
+import ./samples { at_depth, at_height, buoy, design_of, meter, shackle, slope, wire }
 import ./sketch { Sketch }
 
 const variable_wire = Part { ..wire, is_variable: true }
@@ -113,4 +114,180 @@ test "a line with several reachable targets is fitted as the model says" (spans:
   }
 
   check_against_model(design)
+}
+
+// The rest press the keys at 80 by 24, in the example. These are its parts' positions.
+const profiler = 1
+const wire_rope = 2
+const logger = 3
+const aramid = 4
+const trap = 6
+const chain = 8
+
+fn Driver.press_on(edit self, at: Size, keys: Str) { @press(home + down.repeat(at) + keys) }
+
+fn Driver.set_water(edit self, depth: Str) { @press("w{clear_field}{depth}\r") }
+
+fn Driver.rope(self, at: Size) -> Text {
+  part = @app.design().parts[at]
+  "{part.length} m, {part.weight()} kg"
+}
+
+fn Driver.marked(self, tag: Str) -> List<Size> {
+  model.positions(@app.design()).filter(at => @app.survey.hazards[at].any(due => due.tag == tag))
+}
+
+// Whether the screen has this message, which may have wrapped.
+fn Driver.says(self, message: Str) -> Bool { @rows().join(" ").contains(message) }
+
+// Presses g, and expects this reason and no change.
+fn Driver.expect_refusal(edit self, reason: Str) {
+  before: Design = @app.design()
+  @press("g")
+  expect @says("Not fitted. {reason}") and @app.design() == before
+}
+
+fn unfitted_example() -> Driver {
+  var driver = Driver(slope())
+  driver.press_on(profiler, target_keys("100", "", "1"))
+  driver.press_on(logger, target_keys("500", "", "1"))
+  driver.press_on(wire_rope, "v")
+  driver.press_on(aramid, "v")
+  driver
+}
+
+fn fitted_example() -> Driver {
+  var driver = unfitted_example()
+  driver.press("g")
+  driver
+}
+
+test "a fit is one step of undo, and a second changes nothing" {
+  var driver = fitted_example()
+  expect driver.shows("2 ropes changed. 3 warnings before, and 1 after.")
+  expect driver.rope(aramid) == "582.900 m, 13.99 kg"
+  expect driver.rope(wire_rope) == "399.200 m, 51.90 kg"
+  expect driver.shows("CTD logger 0.560 500.046") and driver.shows("profiler 1.500 100.048")
+  expect driver.shows("590.19 kg on the seabed")
+
+  driver.press("g")
+  expect driver.shows("0 ropes changed. 1 warning before, and 1 after.")
+  driver.press("u")
+  expect driver.app.design() == unfitted_example().app.design()
+  expect driver.shows("Wire rope 350.000") and driver.shows("Aramid rope 600.000")
+}
+
+test "a fit that's refused or changes nothing keeps what can be redone" {
+  var driver = if each(true, false) { fitted_example() } else { Driver(slope()) }
+  driver.set_water("1200")
+  driver.press("ugU")
+  expect driver.shows("Water 1200.000 m")
+}
+
+test "new water moves the parts, and leaves the ropes until g" {
+  var driver = fitted_example().reopened()
+  fitted: List<Part> = driver.app.design().parts
+  driver.set_water("1100.9")
+  expect driver.marked("OFF") == []
+  driver.press("g")
+  expect driver.shows("0 ropes changed.") and driver.app.design().parts == fitted
+
+  driver.set_water("1250")
+  expect driver.marked("OFF") == [profiler, logger] and driver.app.design().parts == fitted
+  driver.press("g")
+  expect driver.shows("1 rope changed.") and driver.rope(aramid) == "732.900 m, 17.59 kg"
+}
+
+test "a height goes with the seabed, and a fit may bring other warnings" {
+  var driver = fitted_example()
+  driver.press_on(logger, target_keys("", "600", "1"))
+  driver.set_water("1250")
+  expect driver.marked("OFF") == [profiler]
+  driver.press("g")
+  expect driver.shows("1 rope changed. 2 warnings before, and 3 after.")
+  expect driver.rope(wire_rope) == "549.200 m, 71.40 kg"
+  expect driver.marked("SUNK") == [profiler, logger, trap]
+}
+
+test "a part that's off needs a variable rope" {
+  var driver = unfitted_example()
+  driver.press_on(trap, target_keys("", "10", "0.5"))
+  driver.expect_refusal("#7 Sediment trap is off target, and has no variable rope")
+  driver.press_on(chain, "vg")
+  expect [chain, aramid, wire_rope].map(at => driver.app.design().parts[at].length)
+    == [7.9, 580, 399.2]
+  expect driver.app.survey.line.height(trap) == 10.016
+}
+
+test "only the lowest variable rope is cut, and no finer than a tenth" {
+  var driver = Driver(slope())
+  driver.press_on(wire_rope, "v")
+  driver.press_on(aramid, "v")
+  driver.press_on(profiler, target_keys("100.098", "", "0.01"))
+  driver.expect_refusal(
+    "#2 Current profiler needs 632.000 m of #5 Aramid rope, to the nearest 0.1 m, and would still be 0.050 m too deep."
+  )
+  driver.press(target_keys("100.098", "", "1") + "g")
+  expect driver.shows("Aramid rope 632.000") and driver.shows("Wire rope 350.000")
+  expect driver.shows("profiler 1.500 100.148")
+}
+
+test "a fit is refused whole, for a rope that's too short or a joint that's open" {
+  var driver = unfitted_example()
+  driver.press_on(profiler, target_keys("505", "", "1"))
+  driver.expect_refusal("#2 Current profiler needs -5.800 m of #3 Wire rope, which is too short.")
+  expect driver.rope(aramid) == "600.000 m, 14.40 kg"
+
+  driver.press(target_keys("100", "", "1") + "2{down.repeat(3)}x1")
+  driver.expect_refusal("The joint above #9 Anchor chain is open.")
+}
+
+test "a fit is refused with no targets, or for a rope that's too heavy" {
+  var driver = Driver(slope())
+  driver.expect_refusal("No part has a target.")
+  driver = unfitted_example()
+  driver.press_on(wire_rope, "e\t\t\t{clear_field}10000000\r")
+  driver.expect_refusal("#2 Current profiler needs 399.200 m of #3 Wire rope, which is too heavy.")
+}
+
+test "a target stays with its part, and a copy has none and is fixed" {
+  var driver = fitted_example()
+  driver.press_on(logger, "e{clear_field}Renamed\rK")
+  expect driver.shows("Target depth 500.000 ± 1.000 m.") and driver.marked("OFF") == [2]
+  driver.press_on(3, "c")
+  driver.press_on(2, "c")
+  parts = driver.app.design().parts[2..6]
+  expect parts.map(part => part.name) == ["Renamed", "Renamed", "Wire rope", "Wire rope"]
+  expect parts.map(part => part.target) == [none, at_depth(500, 1), none, none]
+  expect parts.map(part => part.is_variable) == [false, false, false, true]
+
+  before: Design = driver.app.design()
+  driver.press_on(4, "t")
+  expect driver.shows("Only a float, an instrument or a release can have a target.")
+  driver.press_on(0, "v")
+  expect driver.shows("Only a rope can be variable.") and driver.app.design() == before
+}
+
+// The selected part has every warning that it can have, and a fit has just been refused.
+fn crowded_screen(name: Name) -> Driver {
+  troubled = Part { ..meter, name, strength: 1, top: "pin", target: at_depth(100, 1) }
+  var design = design_of([buoy, Part { ..troubled, given_weight: :whole(400) }, variable_wire])
+  design.water_depth = 10
+  var driver = Driver(design)
+  driver.app.has_doubtful_list = true
+  driver.press(down + "g")
+  driver
+}
+
+test "all of a part's marks and warnings fit at 80 by 24, beside a refusal" {
+  driver = crowded_screen("Current profiler")
+  expect driver.shows("!SUNK !WEAK !SLACK !DRY !OFF")
+  expect driver.app.survey.warnings_at(1).all(warning => driver.says(warning))
+}
+
+test "a long name doesn't crowd out the target, a refusal or the help" {
+  driver = crowded_screen("Acoustic Doppler current profiler, 75 kHz, serial 24601")
+  expect driver.shows("Target depth 100.000 ± 1.000 m. It's 591.000 m too shallow.")
+  expect driver.says(driver.app.notice)
+  expect driver.shows("t target depth or height v variable or fixed rope g fit ropes to targets")
 }

@@ -138,6 +138,8 @@ pub fn Survey.warnings_at(self, at: Size) -> List<Text> {
   @hazards[at].map(hazard => hazard.explain(@line, at))
 }
 
+pub fn Survey.warning_count(self) -> Int { @hazards.sum(hazards => hazards.size) }
+
 // Every warning, from the top of the line down.
 pub fn Survey.warnings(self) -> List<Text> {
   claim result.size == @hazards.sum(hazards => hazards.size)

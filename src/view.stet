@@ -86,7 +86,7 @@ fn tabs(edit app: App) {
 
 fn summary(app: App) {
   line = app.survey.line
-  count = app.survey.hazards.sum(hazards => hazards.size)
+  count = app.survey.warning_count()
   ui.row(gap: 3, () => {
     ui.label("Water {line.design.water_depth} m")
     ui.label("Top at {line.top_depth(0)} m")

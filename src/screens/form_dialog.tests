@@ -33,8 +33,6 @@ test "Escape discards what was typed" {
   expect driver.app.form is none and driver.app.design() == slope()
 }
 
-fn Driver.reopened(self) -> Driver { Driver(Design.from_json(@app.design().to_json())) }
-
 fn Driver.shows_rope(self, weight: Str, quote: Str) -> Bool {
   @shows("This rope weighs {weight} kg in water") and @shows("It's quoted at {quote}.")
 }

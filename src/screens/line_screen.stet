@@ -12,7 +12,7 @@ import ./styles { aligned_with_list, columns, danger, fate_style, good, heading,
 pub const keys = """
   ↑↓ select  K/J move up/down  e edit  c copy  x remove  w water depth
   Add above: f float  r rope  i instrument  l release  a adapter or connector
-  t target depth or height  v variable or fixed rope
+  t target depth or height  v variable or fixed rope  g fit ropes to targets
   """
 
 const adding_keys: [(Char, Kind); 4] = [
@@ -40,13 +40,17 @@ pub fn show(edit app: App) {
     header("at its lower end", ["m", "m", "m", "peak kg"], "or a warning", muted)
   })
 
-  app.selected_part = ui.list("parts", survey.line.sections.size, app.selected_part, at => {
-    if at > 0 { joint_row(survey, at) }
-    part_row(survey, at)
+  // If a part's warnings overflow, they're cut short before a notice or the help is.
+  ui.column(height: :fill, () => {
+    app.selected_part = ui.list("parts", survey.line.sections.size, app.selected_part, at => {
+      if at > 0 { joint_row(survey, at) }
+      part_row(survey, at)
+    })
+
+    ui.separator()
+    details(survey, app.selected_part)
   })
 
-  ui.separator()
-  details(survey, app.selected_part)
   handle_keys(edit app)
 }
 
@@ -57,6 +61,7 @@ fn handle_keys(edit app: App) {
   if ui.is_pressed(:char('x')) or ui.is_pressed(:delete) { app.remove_part() }
   if ui.is_pressed(:char('t')) { app.open_target_form() }
   if ui.is_pressed(:char('v')) { app.toggle_variable() }
+  if ui.is_pressed(:char('g')) { _ = app.fit_ropes() }
 
   at = app.selected_part
   if ui.is_pressed(:char('w')) { app.form = Form.for_water(app.design().water_depth) }
