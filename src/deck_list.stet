@@ -27,7 +27,7 @@ pub fn deck_list(survey: Survey) -> Text {
     ASSEMBLY, TOP TO BOTTOM
     {assembly_table(survey)}
     CONNECTORS NEEDED
-    {connector_table(line)}
+    {connector_table(line)}{target_table(line)}{cut_table(line)}
     """
 }
 
@@ -135,4 +135,34 @@ fn connector_table(line: Line) -> Text {
   }
 
   if rows.is_empty() { "None.\n" } else { unicode.format_table(rows, [:right]) }
+}
+
+fn target_table(line: Line) -> Text {
+  var rows: List<List<Text>> = [["#", "Item", "Given as", "Target m", "Allowance m", "Actual m"]]
+  for at, part in line.design.parts {
+    target = part.target else continue
+    actual = if target.measure is :depth { line.depth(at) } else { line.height(at) }
+    rows.push([
+      "{at + 1}",
+      part.name,
+      target.measure.name,
+      "{target.meters}",
+      "{target.allowance}",
+      "{actual}",
+    ])
+  }
+
+  if rows.size == 1 { return "" }
+  "\nTARGETS, TOP TO BOTTOM\n"
+    + unicode.format_table(rows, [:right, :left, :left, :right, :right, :right])
+}
+
+fn cut_table(line: Line) -> Text {
+  var rows: List<List<Text>> = [["", "#", "Rope", "Cut to m"]]
+  for at, part in line.design.parts {
+    if part.is_variable { rows.push(["[ ]", "{at + 1}", part.name, "{part.length}"]) }
+  }
+
+  if rows.size == 1 { return "" }
+  "\nROPES TO CUT, TOP TO BOTTOM\n" + unicode.format_table(rows, [:left, :right, :left, :right])
 }

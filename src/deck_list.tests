@@ -1,7 +1,9 @@
 import ./design { Design }
 import ./model
 import ./parts { Connector, Part }
-import ./samples { adapter, buoy, design_of, meter, release, shackle, squeezed }
+import ./samples {
+  adapter, at_depth, at_height, buoy, design_of, meter, release, shackle, squeezed, wire,
+}
 import ./sketch { Sketch }
 
 test "the sheet lists the warnings, each part and joint in order, and the connectors" {
@@ -29,6 +31,28 @@ test "the sheet lists the warnings, each part and joint in order, and the connec
     1 x  Adapter  eye to pin  rated 2000.00 kg
 
     """
+}
+
+test "the sheet ends with the targets and the ropes to cut" {
+  design = design_of([
+    Part { ..buoy, target: at_depth(100, 1) },
+    Part { ..wire, is_variable: true },
+    Part { ..release, target: at_height(1.25, 0.5) },
+  ])
+  expect deck_list(Survey(design)).ends_with("""
+    CONNECTORS NEEDED
+    None.
+
+    TARGETS, TOP TO BOTTOM
+    #  Item     Given as  Target m  Allowance m  Actual m
+    1  Buoy     depth      100.000        1.000   498.100
+    3  Release  height       1.250        0.500     1.000
+
+    ROPES TO CUT, TOP TO BOTTOM
+         #  Rope  Cut to m
+    [ ]  2  Wire   500.000
+
+    """)
 }
 
 test "a sound line that needs no connectors says so" {
@@ -105,6 +129,30 @@ fn expected_connectors(design: Design) -> List<Text> {
   rows
 }
 
+fn expected_targets(design: Design) -> List<Text> {
+  var rows: List<Text> = ["TARGETS, TOP TO BOTTOM", "# Item Given as Target m Allowance m Actual m"]
+  for at, part in design.parts {
+    target = part.target else continue
+    height = model.height(design, at)
+    figures = "{target.meters} {target.allowance}"
+    rows.push(match target.measure {
+      :depth => "{at + 1} {part.name} depth {figures} {design.water_depth - height}"
+      :height => "{at + 1} {part.name} height {figures} {height}"
+    })
+  }
+
+  rows
+}
+
+fn expected_cuts(design: Design) -> List<Text> {
+  var rows: List<Text> = ["ROPES TO CUT, TOP TO BOTTOM", "# Rope Cut to m"]
+  for at in model.positions(design).filter(at => design.parts[at].is_variable) {
+    rows.push("[ ] {at + 1} {design.parts[at].name} {design.parts[at].length}")
+  }
+
+  rows
+}
+
 test "any line's sheet agrees with the model, row for row" (sketch: Sketch) {
   design = sketch.design()
   survey = Survey(design)
@@ -123,6 +171,8 @@ test "any line's sheet agrees with the model, row for row" (sketch: Sketch) {
       == [["NOT READY TO ASSEMBLE", "List an adapter for each open joint."], warnings]
   } else {
     expect paragraphs[0][1].starts_with("Water depth {design.water_depth} m.")
-    expect paragraphs[1..] == [warnings, expected_steps(design), expected_connectors(design)]
+    tables = [expected_targets(design), expected_cuts(design)].filter(rows => rows.size > 2)
+    expect paragraphs[1..]
+      == [warnings, expected_steps(design), expected_connectors(design)] + tables
   }
 }

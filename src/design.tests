@@ -123,3 +123,10 @@ test "a file is refused if a variable part isn't a quoted rope" {
   (above, some(below)) = saved.cut_text(`"is_variable":false`) else panic("it's written")
   expect Design.from_json(above + `"is_variable":true` + below) fails json.Error { .. }
 }
+
+test "a file from before there were targets opens with none, and with every rope fixed" {
+  saved = json.encode(slope()).replace(`,"is_variable":false`, "")
+  expect saved.contains(`"stet_version":2`) and not saved.contains("variable")
+  expect Design.from_json(saved) == slope()
+  expect slope().parts.all(part => part.target is none and not part.is_variable)
+}

@@ -1,4 +1,4 @@
-import ./driver { Driver, clear_field, down, home, target_keys }
+import ./driver { Driver, clear_field, down, end, home, target_keys }
 import ./model
 import ./parts { Measure, Name, Quote, Target }
 import ./samples { at_depth, at_height, buoy, design_of, meter, shackle, slope, wire }
@@ -175,6 +175,14 @@ test "a fit is one step of undo, and a second changes nothing" {
   driver.press("u")
   expect driver.app.design() == unfitted_example().app.design()
   expect driver.shows("Wire rope 350.000") and driver.shows("Aramid rope 600.000")
+}
+
+test "the deck list has the targets and the lengths to cut" {
+  var driver = fitted_example()
+  driver.press("4" + end)
+  expect driver.shows("2 Current profiler depth 100.000 1.000 100.048")
+  expect driver.shows("4 CTD logger depth 500.000 1.000 500.046")
+  expect driver.shows("[ ] 3 Wire rope 399.200") and driver.shows("[ ] 5 Aramid rope 582.900")
 }
 
 test "a fit that's refused or changes nothing keeps what can be redone" {

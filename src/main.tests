@@ -70,6 +70,16 @@ test "saving writes the design and its deck list" {
   expect io.read_text("m/deck-list.txt").count("Top float") == 2
 }
 
+test "a part that's off its target is a warning on the saved deck list, which keeps its steps" {
+  expect run_with("\x1b[Bt131.147\t\t1\rsq") == 0
+  list = squeezed(io.read_text("m/deck-list.txt"))
+  expect list.contains(
+    "! #2 Current profiler is 1.001 m too deep for its target depth of 131.147 m."
+  )
+  expect list.contains("[ ] 2 Current profiler 1.500 132.148 967.852")
+  expect list.ends_with("Actual m 2 Current profiler depth 131.147 1.000 132.148")
+}
+
 test "work that's discarded isn't written" {
   expect run_with("cqn") == 0
   expect storage.load("m") == slope() and Fs.files.size == 1
