@@ -86,7 +86,29 @@ fn ten_thousand_instruments() {
   check_deck_list("10003  anchor")
 }
 
+// Each instrument should be 0.5 m above the last, and its rope is 0.05 m until it's fitted.
+fn ten_thousand_targets() {
+  ends = `"stet_version":2,"length":0.05,"strength":50000,"top":"eye","bottom":"eye"`
+  rope = `{"kind":"rope","name":"rope","weight":{"quoted":{"kilograms":1,"meters":100}},`
+    + "\"is_variable\":true,{ends}}"
+  var parts = List<Text>()
+  for step in reverse 1..=10_000 {
+    target = `"target":{"measure":"height","allowance":0.05,"meters":` + "{F64(step) / 2.0}}"
+    parts.push(`{"kind":"instrument","name":"meter","weight":{"whole":-2},` + "{target},{ends}}")
+    parts.push(rope)
+  }
+
+  parts.extend([part_json("release", 1), part_json("anchor", 30_000)])
+  io.save(
+    "mooring/design.json",
+    `{"water_depth":6000,"connectors":[],"parts":[` + parts.join(",") + "]}",
+  )
+  run("!OFF", [("g", "10,000 ropes changed. 10,000 warnings before, and 0 after."), ("s", "Saved")])
+  check_deck_list("ROPES TO CUT")
+}
+
 fn main() {
   build_and_reopen()
   ten_thousand_instruments()
+  ten_thousand_targets()
 }
