@@ -1,5 +1,6 @@
 // Works out the lengths of the variable ropes that put each part at its target.
 import ./design { Design }
+import ./joints { only_one_joint_is_right }
 import ./line { Line, length_of }
 import ./parts { Length, Meters, Part, Weight }
 import ./survey { Survey, part_label }
@@ -18,8 +19,18 @@ pub type Unfit =
 pub type Flaw = too_short | too_long | too_heavy | still_off(excess: Meters)
 
 pub fn fit(line: Line) -> Design {
-  claim if succeeds { is_on_target(Line(result)) }
+  claim if succeeds {
+    every fitted: Line {
+      if fitted.design == result { is_on_target(fitted) }
+    }
+  }
+
   claim if succeeds { differs_only_in_cuts(result, line.design) }
+
+  // A line that needs no fitting is left as it is, and one that can't be measured is refused.
+  spec can_try = (every section in line.sections { section.joint is not :open })
+    and any part in line.design.parts { part.target is not none }
+  claim if not can_try { fails } else if is_on_target(line) { succeeds and result == line.design }
 
   if line.sections.find_last_where(section => section.joint is :open) is some(above) {
     fail Unfit.open_joint(above)
@@ -32,6 +43,17 @@ pub fn fit(line: Line) -> Design {
   var gained = Meters(0)       // How much longer the ropes below this part have become.
   var next_rope: Size? = none  // The lowest variable rope above the last target.
   for at, part in reverse parts {
+    invariant differs_only_in_cuts(design, line.design)
+    invariant if is_on_target(line) { design == line.design }
+    invariant every above in 0..at { design.parts[above] == parts[above] }
+    invariant gained == gain_from(at, design.parts, parts)
+    invariant are_settled_from(at, design.parts, line)
+    invariant if next_rope is some(rope) {
+      at <= rope < parts.size and parts[rope].is_variable and every between in at..rope + 1 {
+        parts[between].target is none and design.parts[between] == parts[between]
+      }
+    }
+
     if part.is_variable and next_rope is none { next_rope = at }
     target = part.target else continue
     own_rope = next_rope.take()
@@ -44,11 +66,80 @@ pub fn fit(line: Line) -> Design {
       fail Unfit.bad_cut(at, rope, length, flaw)
     }
 
+    spec uncut = design.parts
     design.set_length(rope, length)
+    proof cut_raises_only_those_above(design.parts, uncut, rope)
     gained += length - parts[rope].length
   }
 
+  prove every fitted: Line {
+    if fitted.design == design { is_on_target(fitted) }
+  } by {
+    heights_follow_lengths(fitted, line)
+  }
+
   design
+}
+
+// How much longer the parts from this one down have become.
+spec fn gain_from(at: Int, after: [Part], before: [Part]) -> Meters {
+  require 0 <= at <= before.size, after.size == before.size
+
+  after[at..].sum(part => part.length) - before[at..].sum(part => part.length)
+}
+
+// With these lengths, the parts from `first` down are within their allowances.
+spec fn are_settled_from(first: Int, parts: [Part], line: Line) -> Bool {
+  require 0 <= first, parts.size == line.sections.size
+
+  every at in first..parts.size {
+    if line.design.parts[at].target is some(target) {
+      height = length_of(line.sections[at + 1..]) + gain_from(at + 1, parts, line.design.parts)
+      is_within(target, height, line.design.water_depth)
+    }
+  }
+}
+
+proof fn cut_raises_only_those_above(after: [Part], before: [Part], rope: Int) {
+  require 0 <= rope < before.size, after.size == before.size
+  require every other in 0..before.size { other == rope or after[other] == before[other] }
+  claim every at in 0..before.size + 1 {
+    gain_from(at, after, before)
+      == if at <= rope { after[rope].length - before[rope].length } else { 0 }
+  }
+}
+
+// Cutting ropes changes no joint, so each height changes by just what the ropes below have gained.
+proof fn heights_follow_lengths(after: Line, before: Line) {
+  require differs_only_in_cuts(after.design, before.design)
+  claim every at in 0..before.sections.size + 1 {
+    length_of(after.sections[at..])
+      == length_of(before.sections[at..]) + gain_from(at, after.design.parts, before.design.parts)
+  } by {
+    height_follows_lengths(after, before, at)
+  }
+}
+
+proof fn height_follows_lengths(after: Line, before: Line, at: Int) {
+  require differs_only_in_cuts(after.design, before.design), 0 <= at <= before.sections.size
+  claim length_of(after.sections[at..])
+    == length_of(before.sections[at..]) + gain_from(at, after.design.parts, before.design.parts)
+  decreases before.sections.size - at
+
+  if at < before.sections.size {
+    parts = before.design.parts
+    if at > 0 {
+      only_one_joint_is_right(
+        after.sections[at].joint,
+        before.sections[at].joint,
+        parts[at - 1].bottom,
+        parts[at].top,
+        before.design.connectors,
+      )
+    }
+
+    height_follows_lengths(after, before, at + 1)
+  }
 }
 
 pub spec fn is_on_target(line: Line) -> Bool {

@@ -1,5 +1,5 @@
 // How far a part is from its target.
-import ./parts { Meters, Target }
+import ./parts { Length, Meters, Target }
 
 // The rule: a part whose lower end is at this height is no farther off than its allowance.
 pub spec fn is_within(target: Target, height: Meters, water_depth: Meters) -> Bool {
@@ -8,7 +8,7 @@ pub spec fn is_within(target: Target, height: Meters, water_depth: Meters) -> Bo
 }
 
 // How far below its target a part is. That's negative if it's too shallow.
-pub fn excess_depth(target: Target, height: Meters, water_depth: Meters) -> Meters {
+pub fn excess_depth(target: Target, height: Meters, water_depth: Length) -> Meters {
   claim (result.abs() <= target.allowance) == is_within(target, height, water_depth)
 
   // Raising the part by that much would put it exactly on target.
