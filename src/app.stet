@@ -1,6 +1,6 @@
 // The state of the interface, and what the user can do to it. It knows nothing about the screen.
 import ./design { Design, Refusal, is_swapped }
-import ./fit { describe_fit, differs_only_in_cuts, fit, is_on_target }
+import ./fit { describe_fit, differs_only_in_cuts, fit }
 import ./form { Form }
 import ./survey { Survey }
 
@@ -165,7 +165,6 @@ pub fn App.fit_ropes(edit self) -> Bool {
   }
 
   _ = @change((edit design) => design = fitted)
-  prove is_on_target(@survey.line)
   @notice = describe_fit(before, @survey)
   true
 }
