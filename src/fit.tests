@@ -185,6 +185,13 @@ test "the deck list has the targets and the lengths to cut" {
   expect driver.shows("[ ] 3 Wire rope 399.200") and driver.shows("[ ] 5 Aramid rope 582.900")
 }
 
+test "one variable rope is enough for one target, as README.md shows" {
+  var driver = Driver(slope())
+  driver.press_on(profiler, target_keys("100", "", "1"))
+  driver.press_on(wire_rope, "vg")
+  expect driver.shows("Wire rope 382.100")
+}
+
 test "a fit that's refused or changes nothing keeps what can be redone" {
   var driver = if each(true, false) { fitted_example() } else { Driver(slope()) }
   driver.set_water("1200")
