@@ -1,7 +1,8 @@
 # Notes
 
 ## Open questions
-None.
+- What should a joint take when its chosen connector no longer fits, after a move or an edit? For now it takes what it would with no choice, and the choice waits until it fits again. The line screen says so, but that isn't a warning, so the deck list doesn't.
+- Should removing a chosen connector be refused? For now it's allowed, and its joints lose their choice.
 
 ## Rules that must always hold
 1. Each part's height is the exact sum of the lengths below it, and its depth is the rest of the water.
@@ -15,6 +16,8 @@ None.
 9. After a fit, every part with a target is within its allowance. A refused fit changes nothing.
 10. A fit alters only the lengths of variable ropes, and the weights that follow.
 11. A part is marked `!OFF` exactly when it's beyond its allowance.
+12. A joint with no choice takes the strongest listed connector that fits, or the first listed of equals.
+13. Choosing for one joint changes no other joint, and no part's length, weight or fittings.
 
 ## Other rules
 - An instrument that would drift away above a break gets no mark, and no line on the deck list. Its piece is shown as "adrift" on the breaks screen.
@@ -27,7 +30,13 @@ None.
 - "The rest", beside a joint, is the piece just below that break once the release has opened.
 - Fittings are alike only if they're spelled exactly alike, capitals and spaces included.
 - A form drops the spaces around what's typed, and leaves a field that isn't changed exactly as it was.
-- A joint takes one connector, either way up: the strongest that fits, or the first listed of equals. Adapters aren't chained, and there's no limit to how often one is used.
+- A joint takes one connector, either way up. Adapters aren't chained, and there's no limit to how often one is used.
+- `o` chooses the first listed connector that fits the joint above the part, then each next one, and after the last, none. Each press is one step of undo. It's refused on the top part, and where none fits.
+- A choice belongs to the part below the joint, and stays with it when it's moved or edited. A copy has none.
+- A choice is of one entry in the list of connectors, whatever that's called, and even if another is identical. It follows that entry through edits, and as others are listed or removed. Removing the entry itself removes the choice.
+- A choice that doesn't fit its joint, or is the top part's, is kept but unused. The joint then counts as having none, for `o` too, and its row says "choice unused" in place of "chosen".
+- If a line uses different connectors with the same name and fittings, the deck list gives all their figures, in their steps and among the connectors needed.
+- A design that was saved before there were choices opens with none. That isn't unsaved work, and its deck list still matches.
 - A connector can't float. Enter one that does as a part.
 - An edit that opens a joint is allowed, so that a part can be moved past others. The figures count that joint as having no length or weight.
 - A slack line, or one that passes the surface, is still worked out as straight and wholly under water. Such warnings head the deck list, but only an open joint withholds its steps.
@@ -53,4 +62,4 @@ None.
 - A save keeps both files' permissions. It changes nothing if there's no room for them, or if either is write-protected or a symbolic link.
 - A crash or a disk error during a save may leave no deck list. Saving again writes it.
 - A deck list that's been edited by hand, or can't be read, counts as not matching its design. A save replaces it, edits and all.
-- A design file that's invalid, or has an unknown field, is refused and left as it is. That includes one with a target on a rope or the anchor, or with a variable part that isn't a quoted rope.
+- A design file that's invalid, or has an unknown field, is refused and left as it is. That includes one with a target on a rope or the anchor, with a variable part that isn't a quoted rope, or with a choice of a connector that isn't listed.
