@@ -171,7 +171,7 @@ pub fn App.fit_ropes(edit self) -> Bool {
 
 pub fn App.remove_connector(edit self) {
   at = @selected_connector
-  _ = @change((edit design) => { design.connectors.remove(at) })
+  _ = @change((edit design) => design.remove_connector(at))
 }
 
 // Applies the open form and closes it, unless one of its fields can't be read.
@@ -197,11 +197,11 @@ fn App.apply_form(edit self, form: Form) {
     :new_connector => {
       connector = form.read_connector()
       @selected_connector = @design().connectors.size
-      _ = @change((edit design) => design.connectors.push(connector))
+      _ = @change((edit design) => design.add_connector(connector))
     }
     :connector(at) => {
       connector = form.read_connector()
-      _ = @change((edit design) => design.connectors[at] = connector)
+      _ = @change((edit design) => design.replace_connector(at, connector))
     }
     :water => {
       depth = form.read_length(:water_depth)

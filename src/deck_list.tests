@@ -85,7 +85,13 @@ test "two connectors with one name can be told apart in the steps" {
 
 test "steps that read alike take the same connector, the same way up" (sketch: Sketch) {
   var design = Sketch { ..sketch, has_every_adapter: true }.design()
-  for edit connector in design.connectors { (connector.name, connector.length) = ("Link", 1) }
+  for entry in 0..design.connectors.size {
+    design.replace_connector(entry, Connector {
+      ..design.connectors[entry],
+      name: "Link",
+      length: 1,
+    })
+  }
 
   steps = deck_list(Survey(design)).lines().filter(row => row.contains("+ Link"))
   fitted = model.positions(design).filter_map(at => {

@@ -5,7 +5,7 @@ import ./parts { Connector, Length, Part, Target }
 pub type Design {
   pub water_depth: Length,
   pub readonly parts: List<Part>,  // From top to bottom.
-  pub connectors: List<Connector>,
+  pub readonly connectors: List<Connector>,
 }
   // This only words a file's refusal. A message on the claims would stop `stet check` from
   // comparing the saved types, now that Part has an upgrade.
@@ -175,4 +175,28 @@ pub fn Design.move_down(edit self, at: Size) {
 
   if @parts[at].kind is :anchor { fail Refusal.anchor_stays }
   @move_up(at + 1)
+}
+
+pub fn Design.add_connector(edit self, take connector: Connector) {
+  claim @connectors == old @connectors + [connector]
+  claim @parts == old @parts and @water_depth == old @water_depth
+
+  @connectors.push(connector)
+}
+
+pub fn Design.replace_connector(edit self, entry: Size, take connector: Connector) {
+  require entry < @connectors.size
+  spec before = old @connectors
+  claim @connectors == before[..entry] + [connector] + before[entry + 1..]
+  claim @parts == old @parts and @water_depth == old @water_depth
+
+  @connectors[entry] = connector
+}
+
+pub fn Design.remove_connector(edit self, entry: Size) {
+  require entry < @connectors.size
+  claim @connectors == (old @connectors)[..entry] + (old @connectors)[entry + 1..]
+  claim @parts == old @parts and @water_depth == old @water_depth
+
+  @connectors.remove(entry)
 }

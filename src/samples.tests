@@ -42,7 +42,7 @@ pub fn at_height(meters: Length, allowance: Length) -> Target {
 pub fn design_of(above_anchor: [Part], connectors: [Connector] = []) -> Design {
   anchor = Part { ..sample_part(:anchor, "Anchor", 1, 1000), strength: 5000, bottom: "seabed" }
   var design = Design(1000, anchor)
-  design.connectors.extend(connectors)
+  for connector in connectors { design.add_connector(connector) }
   for at, part in above_anchor {
     design.insert_above(at, part) catch _ { panic("a sample has a second anchor") }
   }
