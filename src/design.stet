@@ -1,5 +1,6 @@
 // What the technician enters: the water's depth, the parts in order, and the connectors on hand.
 import json { Json }
+import ./joints { is_listed }
 import ./parts { Connector, Length, Part, Target }
 
 pub type Design {
@@ -11,9 +12,15 @@ pub type Design {
   // comparing the saved types, now that Part has an upgrade.
   where parts.size > 0
       and every at in 0..parts.size { (parts[at].kind is :anchor) == (at == parts.size - 1) },
-    "the parts must end in an anchor, and have no other"
+    "the parts must end in an anchor, and have no other",
+    every at in 0..parts.size {
+      not (parts[at].choice is some(entry) and entry >= connectors.size)
+    }, "a part's choice must be one of the listed connectors, counting from 0"
   claim @parts.size > 0
   claim every at in 0..@parts.size { (@parts[at].kind is :anchor) == (at == @parts.size - 1) }
+  claim every at in 0..@parts.size {
+    not (@parts[at].choice is some(entry) and entry >= @connectors.size)
+  }
 
 pub Design is Json { is_saved = true }
 
@@ -27,7 +34,7 @@ pub table Refusal | message: Str {
 
 // A bare anchor.
 pub fn Design.new(water_depth: Length, anchor: Part) -> Design {
-  require anchor.kind is :anchor
+  require anchor.kind is :anchor, anchor.choice is none
   claim result.water_depth == water_depth and result.parts == [anchor] and result.connectors == []
 
   Design { water_depth, parts: [anchor], connectors: [] }
@@ -65,7 +72,7 @@ pub spec fn is_swapped(after: Design, before: Design, upper: Int) -> Bool {
 }
 
 pub fn Design.insert_above(edit self, at: Size, take part: Part) {
-  require at < @parts.size
+  require at < @parts.size, is_listed(part.choice, @connectors)
   claim fails == (part.kind is :anchor)
   claim if succeeds { @parts == (old @parts)[..at] + [part] + (old @parts)[at..] }
   claim if fails { self == old self } else { differs_only_in_parts(self, old self) }
@@ -74,23 +81,25 @@ pub fn Design.insert_above(edit self, at: Size, take part: Part) {
   @parts.insert(at, part)
 }
 
-// The copy goes above the original, and is fixed and has no target.
+// The copy goes above the original, and is fixed and has no target or choice.
 pub fn Design.copy_part(edit self, at: Size) {
   require at < @parts.size
   spec before = old @parts
   claim fails == (at == before.size - 1)
   claim if succeeds {
     @parts
-      == before[..at] + [Part { ..before[at], target: none, is_variable: false }] + before[at..]
+      == before[..at]
+        + [Part { ..before[at], target: none, is_variable: false, choice: none }]
+        + before[at..]
   }
 
   claim if fails { self == old self } else { differs_only_in_parts(self, old self) }
 
-  @insert_above(at, Part { ..@parts[at], target: none, is_variable: false })
+  @insert_above(at, Part { ..@parts[at], target: none, is_variable: false, choice: none })
 }
 
 pub fn Design.replace_part(edit self, at: Size, take part: Part) {
-  require at < @parts.size
+  require at < @parts.size, is_listed(part.choice, @connectors)
   claim succeeds == ((part.kind is :anchor) == (at == (old @parts).size - 1))
   claim if succeeds {
     @parts == (old @parts)[..at] + [part] + (old @parts)[at + 1..]
@@ -193,10 +202,28 @@ pub fn Design.replace_connector(edit self, entry: Size, take connector: Connecto
   @connectors[entry] = connector
 }
 
+// A choice of this entry goes with it, and those of later ones move up with theirs.
 pub fn Design.remove_connector(edit self, entry: Size) {
   require entry < @connectors.size
-  claim @connectors == (old @connectors)[..entry] + (old @connectors)[entry + 1..]
-  claim @parts == old @parts and @water_depth == old @water_depth
+  spec before = old self
+  claim @connectors == before.connectors[..entry] + before.connectors[entry + 1..]
+  claim @parts.size == before.parts.size and @water_depth == before.water_depth
+  claim every at in 0..@parts.size {
+    @parts[at] == Part { ..before.parts[at], choice: @parts[at].choice }
+      and choice_is_kept(@parts[at].choice, before.parts[at].choice, entry)
+  }
+
+  for edit part in @parts {
+    if part.choice is some(chosen) and chosen >= entry {
+      part.choice = if chosen == entry { none } else { chosen - 1 }
+    }
+  }
 
   @connectors.remove(entry)
+}
+
+// Putting the removed entry back would give the choice that there was, unless it was of that entry.
+spec fn choice_is_kept(after: Size?, before: Size?, removed: Int) -> Bool {
+  now = after else return before is none or before == removed
+  before is some(earlier) and earlier == if now < removed { now } else { now + 1 }
 }

@@ -1,5 +1,7 @@
 import ./parts { Quote, Weight }
-import ./samples { at_depth, buoy, design_of, meter, old_rope_json, release, shackle, slope, wire }
+import ./samples {
+  at_depth, buoy, design_of, meter, old_rope_json, release, shackle, slope, swivel, wire,
+}
 
 fn Design.names(self) -> Text { @parts.map(part => part.name).join(" ") }
 
@@ -34,7 +36,12 @@ test "the top part can't go higher" {
 }
 
 test "a design reads back as it was written" (drawn: List<Part>, connectors: List<Connector>) {
-  design = design_of(drawn.filter(part => part.kind is not :anchor), connectors)
+  above_anchor = drawn.filter(part => part.kind is not :anchor).map(part => {
+    entry = part.choice else return part
+    Part { ..part, choice: if connectors.is_empty() { none } else { entry % connectors.size } }
+  })
+
+  design = design_of(above_anchor, connectors)
   expect Design.from_json(design.to_json()) == design
 }
 
@@ -129,4 +136,24 @@ test "a file from before there were targets opens with none, and with every rope
   expect saved.contains(`"stet_version":2`) and not saved.contains("variable")
   expect Design.from_json(saved) == slope()
   expect slope().parts.all(part => part.target is none and not part.is_variable)
+}
+
+test "a choice stays on its entry as others are removed, even identical ones, and goes with it" {
+  chosen = [Part { ..meter, choice: 1 }, Part { ..release, choice: 2 }]
+  var design = design_of([buoy] + chosen, [swivel, swivel, shackle])
+  (removed, choices): (Size, List<Size?>) =
+    each((0, [none, 0, 1, none]), (1, [none, none, 1, none]), (2, [none, 1, none, none]))
+  design.remove_connector(removed)
+  expect design.parts.map(part => part.choice) == choices
+}
+
+test "a file is refused if a choice isn't of a listed connector" {
+  saved = json.encode(design_of([buoy, Part { ..release, choice: 1 }], [shackle, swivel]))
+  expect Design.from_json(saved).parts[1].choice == 1
+  damaged = saved.replace(`"choice":1`, `"choice":` + each("2", "-1", "0.5", `"Swivel"`))
+  expect Design.from_json(damaged) fails json.Error { .. }
+}
+
+test "a file from before there were choices opens with none" {
+  expect slope().parts.all(part => part.choice is none)
 }

@@ -135,6 +135,7 @@ proof fn height_follows_lengths(after: Line, before: Line, at: Int) {
         parts[at - 1].bottom,
         parts[at].top,
         before.design.connectors,
+        parts[at].choice,
       )
     }
 
@@ -161,8 +162,8 @@ pub spec fn differs_only_in_cuts(after: Design, before: Design) -> Bool {
 spec fn is_same_or_cut(after: Part, before: Part) -> Bool {
   (after.kind, after.name, after.strength, after.given_weight)
       == (before.kind, before.name, before.strength, before.given_weight)
-    and (after.top, after.bottom, after.target, after.is_variable)
-      == (before.top, before.bottom, before.target, before.is_variable)
+    and (after.top, after.bottom, after.target, after.is_variable, after.choice)
+      == (before.top, before.bottom, before.target, before.is_variable, before.choice)
     and (after.length == before.length
       or (before.is_variable and after.length >= 0.1 and after.length.units % 100 == 0))
 }

@@ -182,10 +182,17 @@ pub fn Form.read_part(self, kind: Kind) -> Part {
 // A part keeps what its form has no field for.
 pub fn Form.read_edit_of(self, part: Part) -> Part {
   claim if succeeds {
-    result.target == part.target and result.is_variable == part.is_variable
+    result.target == part.target
+      and result.is_variable == part.is_variable
+      and result.choice == part.choice
   }
 
-  Part { ..@read_part(part.kind), target: part.target, is_variable: part.is_variable }
+  Part {
+    ..@read_part(part.kind),
+    target: part.target,
+    is_variable: part.is_variable,
+    choice: part.choice,
+  }
 }
 
 // Returns none if all three fields are blank.

@@ -6,14 +6,17 @@ pub type Joint =
   | through(Connector)
   | open  // The fittings are unlike and no adapter is listed, so they aren't joined.
 
-// Uses the strongest of the listed connectors that fit.
-pub fn Joint.between(upper: Str, lower: Str, listed: [Connector]) -> Joint {
-  claim is_right_joint(result, upper, lower, listed)
+// Uses the chosen connector if it fits, or else the strongest of the listed ones that do.
+pub fn Joint.between(upper: Str, lower: Str, listed: [Connector], choice: Size? = none) -> Joint {
+  require is_listed(choice, listed)
+  claim is_right_joint(result, upper, lower, listed, choice)
 
   // Unlike fittings are never joined, except by a listed adapter that has both of those ends.
   claim upper == lower
     or result is :open
     or (result is :through(adapter) and listed.has(adapter) and has_ends(adapter, upper, lower))
+
+  if fitting_choice(upper, lower, listed, choice) is some(entry) { return :through(listed[entry]) }
 
   candidates = listed.filter(connector => fits(connector, upper, lower))
   if candidates.max_by(connector => connector.strength) is some(strongest) {
@@ -23,13 +26,34 @@ pub fn Joint.between(upper: Str, lower: Str, listed: [Connector]) -> Joint {
   if upper == lower { :direct } else { :open }
 }
 
+pub fn is_listed(choice: Size?, listed: [Connector]) -> Bool {
+  not (choice is some(entry) and entry >= listed.size)
+}
+
+// A choice that doesn't fit counts as none. That happens once a move or an edit changes a fitting.
+pub fn fitting_choice(upper: Str, lower: Str, listed: [Connector], choice: Size?) -> Size? {
+  require is_listed(choice, listed)
+
+  if fits(listed[try choice], upper, lower) { choice } else { none }
+}
+
 fn fits(connector: Connector, upper: Str, lower: Str) -> Bool {
   if connector.one_end == upper { return connector.other_end == lower }
   connector.one_end == lower and connector.other_end == upper
 }
 
 // A connector is used whenever one fits, even between like fittings.
-pub spec fn is_right_joint(joint: Joint, upper: Str, lower: Str, listed: [Connector]) -> Bool {
+pub spec fn is_right_joint(
+  joint: Joint,
+  upper: Str,
+  lower: Str,
+  listed: [Connector],
+  choice: Size?,
+) -> Bool {
+  if choice is some(entry) and entry < listed.size and has_ends(listed[entry], upper, lower) {
+    return joint == :through(listed[entry])
+  }
+
   none_fits = every connector in listed { not has_ends(connector, upper, lower) }
   match joint {
     :direct => none_fits and upper == lower
@@ -55,8 +79,10 @@ pub proof fn only_one_joint_is_right(
   upper: Str,
   lower: Str,
   listed: [Connector],
+  choice: Size?,
 ) {
-  require is_right_joint(a, upper, lower, listed), is_right_joint(b, upper, lower, listed)
+  require is_right_joint(a, upper, lower, listed, choice)
+  require is_right_joint(b, upper, lower, listed, choice)
   claim a == b
 }
 

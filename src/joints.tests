@@ -1,4 +1,4 @@
-import ./samples { adapter, shackle }
+import ./samples { adapter, shackle, swivel }
 
 test "like fittings use a connector if one is listed, and otherwise join directly" {
   expect Joint.between("eye", "eye", [adapter, shackle]) == :through(shackle)
@@ -19,4 +19,14 @@ test "the strongest connector is used, or the first of equals" {
   stronger = Connector { ..shackle, strength: 3000 }
   twin = Connector { ..stronger, name: "Twin" }
   expect Joint.between("eye", "eye", [shackle, stronger, twin]) == :through(stronger)
+}
+
+test "a chosen connector is used, even if another is stronger" {
+  expect Joint.between("eye", "eye", [shackle, swivel], choice: 1) == :through(swivel)
+}
+
+test "a chosen connector that doesn't fit is never used" {
+  expect Joint.between("pin", "eye", [swivel, adapter], choice: 0) == :through(adapter)
+  expect Joint.between("pin", "pin", [swivel, adapter], choice: 0) == :direct
+  expect Joint.between("hook", "eye", [swivel, adapter], choice: 0) == :open
 }

@@ -30,7 +30,8 @@ spec fn is_right_joint_above(joint: Joint, design: Design, at: Int) -> Bool {
   require 0 <= at < design.parts.size
 
   if at == 0 { return joint is :direct }
-  is_right_joint(joint, design.parts[at - 1].bottom, design.parts[at].top, design.connectors)
+  part = design.parts[at]
+  is_right_joint(joint, design.parts[at - 1].bottom, part.top, design.connectors, part.choice)
 }
 
 spec fn are_heights_of(heights: [Meters], sections: [Section]) -> Bool {
@@ -75,7 +76,8 @@ fn joint_above(design: Design, at: Size) -> Joint {
   claim is_right_joint_above(result, design, at)
 
   if at == 0 { return :direct }
-  Joint.between(design.parts[at - 1].bottom, design.parts[at].top, design.connectors)
+  part = design.parts[at]
+  Joint.between(design.parts[at - 1].bottom, part.top, design.connectors, part.choice)
 }
 
 fn heights_of(sections: [Section]) -> List<Meters> {

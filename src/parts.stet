@@ -60,6 +60,8 @@ pub data Part {
   bottom: Fitting,
   target: Target? = none,
   is_variable: Bool = false,  // A fit may change this rope's length.
+  // The entry among the design's connectors that's chosen for the joint above.
+  choice: Size? = none,
 }
   where suits(given_weight, kind, length),
     "a rope's weight must be quoted, and come to 10000000 kg at most, and any other's must be whole",

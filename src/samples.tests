@@ -12,6 +12,7 @@ pub const shackle = Connector {
 }
 
 pub const adapter = Connector { ..shackle, name: "Adapter", other_end: "pin" }
+pub const swivel = Connector { ..shackle, name: "Swivel", length: 0.2, strength: 1500, weight: 2 }
 
 // A rope is quoted at this weight for its own length.
 pub fn sample_part(kind: Kind, name: Str, length: Length, weight: Weight) -> Part {
