@@ -10,7 +10,7 @@ pub fn deck_list(survey: Survey) -> Text {
   claim if any section in survey.line.sections { section.joint is :open } {
     assembly_rows never called
   } else {
-    any assembly_table(_) returned steps { result.contains(steps) }
+    any assembly_table(_, _) returned steps { result.contains(steps) }
   }
 
   line = survey.line
@@ -18,6 +18,8 @@ pub fn deck_list(survey: Survey) -> Text {
     return "NOT READY TO ASSEMBLE\nList an adapter for each open joint.\n\n{warning_list(survey)}"
   }
 
+  needed = connectors_needed(line)
+  namesakes = namesakes_among(needed.keys())
   """
     DECK ASSEMBLY LIST
     Water depth {line.design.water_depth} m. Depths and heights are of each part's lower end.
@@ -25,9 +27,9 @@ pub fn deck_list(survey: Survey) -> Text {
 
     {warning_list(survey)}
     ASSEMBLY, TOP TO BOTTOM
-    {assembly_table(survey)}
+    {assembly_table(survey, namesakes)}
     CONNECTORS NEEDED
-    {connector_table(line)}{target_table(line)}{cut_table(line)}
+    {connector_table(needed, namesakes)}{target_table(line)}{cut_table(line)}
     """
 }
 
@@ -39,30 +41,45 @@ fn warning_list(survey: Survey) -> Text {
   "WARNINGS\n" + warnings.map(warning => "! {warning}\n").join("")
 }
 
-fn assembly_table(survey: Survey) -> Text {
-  unicode.format_table(assembly_rows(survey), [:left, :right, :left, :right, :right, :right])
+fn assembly_table(survey: Survey, namesakes: Set<Connector>) -> Text {
+  unicode.format_table(assembly_rows(survey, namesakes), [
+    :left,
+    :right,
+    :left,
+    :right,
+    :right,
+    :right,
+  ])
 }
 
 // After the heading, parts and joints take turns from the top down.
-fn assembly_rows(survey: Survey) -> List<List<Text>> {
+fn assembly_rows(survey: Survey, namesakes: Set<Connector>) -> List<List<Text>> {
   claim result.size == 2 * survey.line.sections.size
   claim every at in 0..survey.line.sections.size {
     is_part_row(result[2 * at + 1], survey.line, at)
   }
 
-  claim every at in 1..survey.line.sections.size { is_joint_row(result[2 * at], survey.line, at) }
+  claim every at in 1..survey.line.sections.size {
+    is_joint_row(result[2 * at], survey.line, at, namesakes)
+  }
 
   line = survey.line
   var rows: List<List<Text>> = [["", "#", "Item", "Length m", "Depth m", "Height m"]]
   for at, section in line.sections {
     invariant rows.size == max(2 * at, 1)
     invariant every done in 0..at { is_part_row(rows[2 * done + 1], line, done) }
-    invariant every done in 1..at { is_joint_row(rows[2 * done], line, done) }
+    invariant every done in 1..at { is_joint_row(rows[2 * done], line, done, namesakes) }
 
     match section.joint {
       :through(connector) => {
         fittings = "{line.sections[at - 1].part.bottom} to {section.part.top}"
-        rows.push(["[ ]", "", "  + {connector.name}", "{connector.length}", "", "", fittings])
+        note: Text = if namesakes.has(connector) {
+          "{fittings}, {full_figures(connector)}"
+        } else {
+          fittings
+        }
+
+        rows.push(["[ ]", "", "  + {connector.name}", "{connector.length}", "", "", note])
       }
       :direct => if at > 0 { rows.push(["[ ]", "", "  + join directly"]) }
       :open => panic("a line with an open joint isn't assembled")
@@ -96,15 +113,17 @@ spec fn is_part_row(row: [Text], line: Line, at: Size) -> Bool {
     and row[6] == if is_marked { "MAY STAY SUNK" } else { "" }
 }
 
-// Connectors may share a name, but only one is right for two fittings, so those say which it is.
-spec fn is_joint_row(row: [Text], line: Line, at: Size) -> Bool {
+// Connectors may share a name, so a row has the fittings, and the figures if those are shared too.
+spec fn is_joint_row(row: [Text], line: Line, at: Size, namesakes: Set<Connector>) -> Bool {
   require 0 < at < line.sections.size
 
+  fittings = "{line.design.parts[at - 1].bottom} to {line.design.parts[at].top}"
   match line.sections[at].joint {
     :through(connector) => row.size == 7
       and row[2] == "  + {connector.name}"
       and row[3] == "{connector.length}"
-      and row[6] == "{line.design.parts[at - 1].bottom} to {line.design.parts[at].top}"
+      and row[6]
+        == if namesakes.has(connector) { "{fittings}, {full_figures(connector)}" } else { fittings }
     :direct => row.size == 3 and row[2] == "  + join directly"
     :open => false
   }
@@ -127,11 +146,35 @@ pub fn connectors_needed(line: Line) -> Map<Connector, Int> {
   needed
 }
 
-fn connector_table(line: Line) -> Text {
+// Those that share both their name and their fittings with another. It takes a choice to have any.
+fn namesakes_among(used: [Connector]) -> Set<Connector> {
+  groups = used.group_by(connector => {
+    (connector.name, [connector.one_end, connector.other_end].sorted())
+  })
+
+  var namesakes = Set<Connector>()
+  for _, group in groups {
+    if group.size > 1 { namesakes.extend(group) }
+  }
+
+  namesakes
+}
+
+fn full_figures(connector: Connector) -> Text {
+  "rated {connector.strength} kg, {connector.length} m long, weighs {connector.weight} kg"
+}
+
+fn connector_table(needed: Map<Connector, Int>, namesakes: Set<Connector>) -> Text {
   var rows = List<List<Text>>()
-  for connector, count in connectors_needed(line) {
+  for connector, count in needed {
     ends = "{connector.one_end} to {connector.other_end}"
-    rows.push(["{count} x", connector.name, ends, "rated {connector.strength} kg"])
+    figures = if namesakes.has(connector) {
+      full_figures(connector)
+    } else {
+      "rated {connector.strength} kg"
+    }
+
+    rows.push(["{count} x", connector.name, ends, figures])
   }
 
   if rows.is_empty() { "None.\n" } else { unicode.format_table(rows, [:right]) }

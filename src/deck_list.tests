@@ -83,6 +83,24 @@ test "two connectors with one name can be told apart in the steps" {
   expect steps.size == 2 and steps[0] != steps[1]
 }
 
+test "two connectors with one name and the same fittings are told apart by their figures" {
+  lighter = Connector { ..adapter, weight: 0.5, one_end: "pin", other_end: "eye" }
+  design =
+    design_of([buoy, Part { ..release, top: "pin", bottom: "pin", choice: 1 }], [adapter, lighter])
+  rows = deck_list(Survey(design)).lines().map(row => squeezed(row))
+  expect rows.filter(row => row.contains("Adapter")) == [
+    "[ ] + Adapter 0.100 eye to pin, rated 2000.00 kg, 0.100 m long, weighs 0.50 kg",
+    "[ ] + Adapter 0.100 pin to eye, rated 2000.00 kg, 0.100 m long, weighs 1.00 kg",
+    "1 x Adapter pin to eye rated 2000.00 kg, 0.100 m long, weighs 0.50 kg",
+    "1 x Adapter eye to pin rated 2000.00 kg, 0.100 m long, weighs 1.00 kg",
+  ]
+}
+
+test "identical entries are one kind of connector, whichever is chosen" {
+  chosen = design_of([buoy, Part { ..release, choice: 1 }], [shackle, shackle])
+  expect deck_list(Survey(chosen)) == deck_list(Survey(design_of([buoy, release], [shackle])))
+}
+
 test "steps that read alike take the same connector, the same way up" (sketch: Sketch) {
   var design = Sketch { ..sketch, has_every_adapter: true }.design()
   for entry in 0..design.connectors.size {

@@ -19,16 +19,32 @@ pub fn part_weight(part: Part) -> Kilograms {
   }
 }
 
-pub fn connector_above(design: Design, at: Int) -> Connector? {
-  if not 0 < at < design.parts.size { return none }
+// The positions of the listed connectors that fit the joint above a part.
+pub fn entries_that_fit(design: Design, at: Int) -> List<Size> {
+  if not 0 < at < design.parts.size { return [] }
   ends = (design.parts[at - 1].bottom, design.parts[at].top)
-  var best: Connector? = none
-  for listed in design.connectors {
+  var entries = List<Size>()
+  for entry, listed in design.connectors {
     fits = ends == (listed.one_end, listed.other_end) or ends == (listed.other_end, listed.one_end)
-    if fits and listed.strength > (best?.strength else 0) { best = listed }
+    if fits { entries.push(entry) }
+  }
+
+  entries
+}
+
+pub fn entry_above(design: Design, at: Int) -> Size? {
+  var best: Size? = none, best_strength = Kilograms(0)
+  for entry in entries_that_fit(design, at) {
+    if design.parts[at].choice == entry { return entry }
+    strength = design.connectors[entry].strength
+    if strength > best_strength { (best, best_strength) = (entry, strength) }
   }
 
   best
+}
+
+pub fn connector_above(design: Design, at: Int) -> Connector? {
+  design.connectors[try entry_above(design, at)]
 }
 
 pub fn is_open_above(design: Design, at: Int) -> Bool {

@@ -1,5 +1,6 @@
 // Generated designs, with every sort of joint. The figures are small, so that ties are common.
 import ./design { Design }
+import ./model
 import ./parts { Connector, GivenWeight, Kilograms, Kind, Measure, Meters, Part, Quote, Target }
 import ./samples { design_of, shackle }
 
@@ -13,6 +14,9 @@ type WaterDepth = Int where 0 <= it <= 30
 
 data TargetSketch { measure: Measure, meters: WaterDepth, allowance: Steps }
 
+// Few choices would be used if all were drawn from the whole list.
+type ChoiceSketch = among_all(u8) | among_fitting(u8)
+
 data PartSketch {
   kind: LineKind,
   length: Steps,
@@ -23,6 +27,7 @@ data PartSketch {
   bottom: End,
   target: TargetSketch?,  // For any part but a rope.
   is_variable: Bool,      // For a quoted rope.
+  choice: ChoiceSketch?,
 }
 
 data ConnectorSketch { length: Steps, strength: Rating, weight: Steps, ends: (End, End) }
@@ -35,6 +40,7 @@ pub data Sketch {
   parts: PartSketches,
   release_at: Size?,  // Few drawn lines would be recovered unless one were given a low release.
   anchor_weight: AnchorWeight,
+  anchor_choice: ChoiceSketch?,
   connectors: ConnectorSketches,
   has_every_adapter: Bool,  // Otherwise most long lines would have an open joint.
 }
@@ -51,6 +57,15 @@ fn PartSketch.given_weight(self, kind: Kind) -> GivenWeight {
 
 fn TargetSketch.target(self) -> Target {
   Target { measure: @measure, meters: meters(@meters), allowance: meters(@allowance) }
+}
+
+fn ChoiceSketch.entry(self, design: Design, at: Size) -> Size? {
+  (entries, number): (List<Size>, u8) = match self {
+    :among_all(drawn) => (List.filled_by(design.connectors.size, entry => entry), drawn)
+    :among_fitting(drawn) => (model.entries_that_fit(design, at), drawn)
+  }
+
+  if entries.is_empty() { none } else { entries[number % entries.size] }
 }
 
 // Each part and connector has a name of its own, which is one word.
@@ -77,6 +92,11 @@ pub fn Sketch.design(self) -> Design {
   anchor = Part { ..design.parts[last], given_weight: :whole(kilograms(@anchor_weight)) }
   design.replace_part(last, anchor) catch _ { panic("it's still an anchor") }
   design.water_depth = meters(@water_depth)
+  for at, drawn in @parts.map(part => part.choice) + [@anchor_choice] {
+    chosen = Part { ..design.parts[at], choice: drawn?.entry(design, at) }
+    design.replace_part(at, chosen) catch _ { panic("it's of the same kind") }
+  }
+
   design
 }
 
