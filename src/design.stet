@@ -1,6 +1,6 @@
 // What the technician enters: the water's depth, the parts in order, and the connectors on hand.
 import json { Json }
-import ./joints { is_listed }
+import ./joints { fitting_choice, is_listed }
 import ./parts { Connector, Length, Part, Target }
 
 pub type Design {
@@ -38,6 +38,15 @@ pub fn Design.new(water_depth: Length, anchor: Part) -> Design {
   claim result.water_depth == water_depth and result.parts == [anchor] and result.connectors == []
 
   Design { water_depth, parts: [anchor], connectors: [] }
+}
+
+// The entry that's chosen for the joint above a part, if there's such a joint and the entry fits
+// it.
+pub fn Design.choice_in_use(self, at: Size) -> Size? {
+  require at < @parts.size
+
+  if at == 0 { return none }
+  fitting_choice(@parts[at - 1].bottom, @parts[at].top, @connectors, @parts[at].choice)
 }
 
 pub fn Design.to_json(self) -> Text {

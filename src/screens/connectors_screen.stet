@@ -1,8 +1,9 @@
 // The connectors and adapters that the line may use.
 import extra/term_ui as ui
 import ../app { App }
-import ../deck_list { connectors_needed }
 import ../form { Form }
+import ../line { Line }
+import ../parts { Connector }
 import ./styles { aligned_with_list, columns, heading, muted }
 
 pub const keys = "↑↓ select  a add  e edit  x remove"
@@ -10,7 +11,7 @@ pub const keys = "↑↓ select  a add  e edit  x remove"
 pub fn show(edit app: App) {
   survey = app.survey
   listed = survey.line.design.connectors
-  needed = connectors_needed(survey.line)
+  counts = times_used(survey.line)
   aligned_with_list(() => {
     ui.column(style: heading, () => row("Connector", "Joins", [
       "Length", "Strength", "Weight", "Used",
@@ -24,10 +25,7 @@ pub fn show(edit app: App) {
 
   app.selected_connector = ui.list("connectors", listed.size, app.selected_connector, at => {
     connector = listed[at]
-
-    // Of two identical entries, the first is the one that's used.
-    count = if listed.find(connector) == at { needed.get(connector) else 0 } else { 0 }
-    figures = ["{connector.length}", "{connector.strength}", "{connector.weight}", "{count}"]
+    figures = ["{connector.length}", "{connector.strength}", "{connector.weight}", "{counts[at]}"]
     row(connector.name, "{connector.one_end} to {connector.other_end}", figures)
   })
 
@@ -38,6 +36,24 @@ pub fn show(edit app: App) {
   }
 
   if ui.is_pressed(:char('x')) or ui.is_pressed(:delete) { app.remove_connector() }
+}
+
+// How many joints use each entry. Of identical ones, a joint with no choice uses the first.
+fn times_used(line: Line) -> List<Int> {
+  var counts = List.filled(line.design.connectors.size, 0), unchosen = Map<Connector, Int>()
+  for at, section in line.sections {
+    if line.design.choice_in_use(at) is some(entry) {
+      counts[entry] += 1
+    } else if section.joint is :through(connector) {
+      unchosen.increment(connector)
+    }
+  }
+
+  for entry, connector in line.design.connectors {
+    counts[entry] += unchosen.swap_remove(connector) else 0
+  }
+
+  counts
 }
 
 fn row(name: Str, ends: Str, figures: [Text]) {

@@ -1,6 +1,8 @@
 import ../driver { Driver, clear_field, down, end }
+import ../model
 import ../parts { Connector, Part }
 import ../samples { adapter, buoy, design_of, release, shackle, slope }
+import ../sketch { Sketch }
 
 test "each connector shows how often it's used" {
   var driver = Driver(slope())
@@ -14,6 +16,19 @@ test "a connector that's listed twice is counted once" {
   driver.press("2")
   expect driver.rows()[4..6]
     == ["Shackle eye to eye 0.100 2000.00 1.00 2", "Shackle eye to eye 0.100 2000.00 1.00 0"]
+}
+
+test "of two identical entries, the second is counted where it's chosen" {
+  var driver = Driver(design_of([buoy, Part { ..release, choice: 1 }], [shackle, shackle]))
+  driver.press("2")
+  expect driver.rows()[4..6] == List.filled(2, Text("Shackle eye to eye 0.100 2000.00 1.00 1"))
+}
+
+test "any line's counts agree with the model" (sketch: Sketch) {
+  design = sketch.design()
+  for entry, count in times_used(Line(design)) {
+    expect count == model.positions(design).count(at => model.entry_above(design, at) == entry)
+  }
 }
 
 test "an adapter can be listed from the open joint that needs it" {
