@@ -143,6 +143,11 @@ pub fn App.toggle_variable(edit self) {
   _ = @change((edit design) => design.toggle_variable(at))
 }
 
+pub fn App.choose_next_connector(edit self) {
+  at = @selected_part
+  _ = @change((edit design) => design.choose_next_connector(at))
+}
+
 pub fn App.remove_part(edit self) {
   at = @selected_part
   _ = @change((edit design) => design.remove_part(at))

@@ -19,6 +19,7 @@ type Action =
   | set_height
   | remove_target
   | toggle_variable
+  | choose
   | set_water
   | add_connector
   | rename_first_connector
@@ -52,6 +53,7 @@ fn keys_for(action: Action, step: Size) -> Text {
     :set_height => target_keys("", "{step}", "0.5")
     :remove_target => target_keys("", "", "")
     :toggle_variable => "v"
+    :choose => "o"
     :set_water => "w{clear_field}{step}\r"
     :add_connector => "2aShackle {step}\t0.1\t2000\t1\teye\teye\r1"
     :rename_first_connector => "2{home}e{clear_field}Ring {step}\r1"
@@ -78,7 +80,12 @@ fn Model.apply(edit self, action: Action, step: Size) {
       draft.parts.swap(at, selected)
     }
     :duplicate => if at < anchor {
-      draft.parts.insert(at, Part { ..before.parts[at], target: none, is_variable: false })
+      draft.parts.insert(at, Part {
+        ..before.parts[at],
+        target: none,
+        is_variable: false,
+        choice: none,
+      })
     }
     :remove => if at < anchor { draft.parts.remove(at) }
     :add_rope => draft.parts.insert(at, wire)
@@ -89,12 +96,24 @@ fn Model.apply(edit self, action: Action, step: Size) {
     :toggle_variable => if before.parts[at].kind is :rope {
       draft.parts[at].is_variable = not before.parts[at].is_variable
     }
+    :choose => if at > 0 {
+      // Every part here has eyes at both ends.
+      after: Int = before.parts[at].choice else -1
+      entries: List<Size> = List.filled_by(before.connectors.size, entry => entry)
+      draft.parts[at].choice =
+        entries.find_where(entry => entry > after and before.connectors[entry].other_end == "eye")
+    }
     :set_water => draft.water_depth = Length(step)
     :add_connector => draft.connectors.push(Connector { ..shackle, name: "Shackle {step}" })
     :rename_first_connector => if edit draft.connectors.first() is some(first) {
       first.name = "Ring {step}"
     }
-    :remove_first_connector => if not draft.connectors.is_empty() { draft.connectors.remove(0) }
+    :remove_first_connector => if not draft.connectors.is_empty() {
+      draft.connectors.remove(0)
+      for edit part in draft.parts {
+        if part.choice is some(entry) { part.choice = Size.of(entry - 1) }
+      }
+    }
     :undo => return @go_to(@current - 1)
     :redo => return @go_to(@current + 1)
     :save => @saved = before
@@ -152,6 +171,26 @@ test "a long history agrees with that list too" (actions: [HistoryAction; 24]) {
 
 test "a rope stays variable when it's edited or moved, but its copy is fixed" {
   check_actions([:add_rope, :toggle_variable, :rename, :move_down, :duplicate, :undo, :redo])
+}
+
+test "a choice follows its part and its connector, and undo brings it back" {
+  check_actions([
+    :select_below,
+    :choose,
+    :choose,
+    :rename,
+    :move_up,
+    :choose,
+    :move_down,
+    :duplicate,
+    :choose,
+    :rename_first_connector,
+    :add_connector,
+    :remove_first_connector,
+    :undo,
+    :redo,
+    :choose,
+  ])
 }
 
 test "an edit forgets all that was undone" {

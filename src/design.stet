@@ -1,6 +1,6 @@
 // What the technician enters: the water's depth, the parts in order, and the connectors on hand.
 import json { Json }
-import ./joints { fitting_choice, is_listed }
+import ./joints { first_fitting, fitting_choice, has_ends, is_first_fitting, is_listed }
 import ./parts { Connector, Length, Part, Target }
 
 pub type Design {
@@ -30,6 +30,8 @@ pub table Refusal | message: Str {
   takes_no_target | "Only a float, an instrument or a release can have a target."
   not_a_rope      | "Only a rope can be variable."
   has_no_quote    | "This rope can't be variable until it has a quote. Edit it to give one."
+  no_joint_above  | "The top part has no joint above it."
+  nothing_fits    | "No listed connector fits the joint above this part."
 }
 
 // A bare anchor.
@@ -150,6 +152,47 @@ pub fn Design.toggle_variable(edit self, at: Size) {
   if @parts[at].kind is not :rope { fail Refusal.not_a_rope }
   if @parts[at].given_weight is :whole(_) { fail Refusal.has_no_quote }
   @parts[at].is_variable = not @parts[at].is_variable
+}
+
+// Chooses the next listed connector that fits the joint above a part, or none after the last.
+pub fn Design.choose_next_connector(edit self, at: Size) {
+  require at < @parts.size
+  spec before = old @parts
+  claim succeeds
+    == (at > 0 and any connector in @connectors {
+      has_ends(connector, before[at - 1].bottom, before[at].top)
+    })
+
+  claim if succeeds { differs_only_in_choice(self, old self, at) } else { self == old self }
+  claim if succeeds { is_next_choice(@parts[at].choice, old self, at) }
+
+  if at == 0 { fail Refusal.no_joint_above }
+  start = if @choice_in_use(at) is some(entry) { entry + 1 } else { 0 }
+  next = first_fitting(@parts[at - 1].bottom, @parts[at].top, @connectors, start)
+  if next is none and start == 0 { fail Refusal.nothing_fits }
+  @parts[at].choice = next
+}
+
+pub spec fn differs_only_in_choice(after: Design, before: Design, at: Int) -> Bool {
+  0 <= at < before.parts.size
+    and after.parts.size == before.parts.size
+    and after.parts[at] == Part { ..before.parts[at], choice: after.parts[at].choice }
+    and differs_only_in_parts(after, before)
+    and every other in 0..after.parts.size {
+      other == at or after.parts[other] == before.parts[other]
+    }
+}
+
+spec fn is_next_choice(next: Size?, before: Design, at: Int) -> Bool {
+  require 0 < at < before.parts.size
+
+  (upper, lower) = (before.parts[at - 1].bottom, before.parts[at].top)
+  start = match before.parts[at].choice {
+    some(entry) if has_ends(before.connectors[entry], upper, lower) => entry + 1
+    else => 0
+  }
+
+  is_first_fitting(next, upper, lower, before.connectors, start)
 }
 
 // The caller has to know that the rope wouldn't be too heavy.

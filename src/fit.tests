@@ -1,6 +1,6 @@
 import ./driver { Driver, clear_field, down, end, home, target_keys }
 import ./model
-import ./parts { Measure, Name, Quote, Target }
+import ./parts { Connector, Measure, Name, Quote, Target }
 import ./samples { at_depth, at_height, buoy, design_of, meter, shackle, slope, wire }
 import ./sketch { Sketch }
 
@@ -284,9 +284,11 @@ test "a target stays with its part, and a copy has none and is fixed" {
 }
 
 // The selected part has every warning that it can have, and a fit has just been refused.
-fn crowded_screen(name: Name) -> Driver {
-  troubled = Part { ..meter, name, strength: 1, top: "pin", target: at_depth(100, 1) }
-  var design = design_of([buoy, Part { ..troubled, given_weight: :whole(400) }, variable_wire])
+fn crowded_screen(name: Name, choice: Size?) -> Driver {
+  unusable = Connector { ..shackle, one_end: "hook" }
+  troubled = Part { ..meter, name, strength: 1, top: "pin", target: at_depth(100, 1), choice }
+  var design =
+    design_of([buoy, Part { ..troubled, given_weight: :whole(400) }, variable_wire], [unusable])
   design.water_depth = 10
   var driver = Driver(design)
   driver.app.has_doubtful_list = true
@@ -295,13 +297,13 @@ fn crowded_screen(name: Name) -> Driver {
 }
 
 test "all of a part's marks and warnings fit at 80 by 24, beside a refusal" {
-  driver = crowded_screen("Current profiler")
+  driver = crowded_screen("Current profiler", each(none, 0))
   expect driver.shows("!SUNK !WEAK !SLACK !DRY !OFF")
   expect driver.app.survey.warnings_at(1).all(warning => driver.says(warning))
 }
 
 test "a long name doesn't crowd out the target, a refusal or the help" {
-  driver = crowded_screen("Acoustic Doppler current profiler, 75 kHz, serial 24601")
+  driver = crowded_screen("Acoustic Doppler current profiler, 75 kHz, serial 24601", each(none, 0))
   expect driver.shows("Target depth 100.000 ± 1.000 m. It's 591.000 m too shallow.")
   expect driver.says(driver.app.notice)
   expect driver.shows("t target depth or height v variable or fixed rope g fit ropes to targets")

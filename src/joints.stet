@@ -37,6 +37,33 @@ pub fn fitting_choice(upper: Str, lower: Str, listed: [Connector], choice: Size?
   if fits(listed[try choice], upper, lower) { choice } else { none }
 }
 
+// The first entry that fits, from `start` on.
+pub fn first_fitting(upper: Str, lower: Str, listed: [Connector], start: Size) -> Size? {
+  claim is_first_fitting(result, upper, lower, listed, start)
+
+  for entry in start..listed.size {
+    if fits(listed[entry], upper, lower) { return entry }
+  }
+
+  none
+}
+
+pub spec fn is_first_fitting(
+  found: Size?,
+  upper: Str,
+  lower: Str,
+  listed: [Connector],
+  start: Int,
+) -> Bool {
+  require start >= 0
+
+  entry = found
+    else return every other in start..listed.size { not has_ends(listed[other], upper, lower) }
+  start <= entry < listed.size
+    and has_ends(listed[entry], upper, lower)
+    and every other in start..entry { not has_ends(listed[other], upper, lower) }
+}
+
 fn fits(connector: Connector, upper: Str, lower: Str) -> Bool {
   if connector.one_end == upper { return connector.other_end == lower }
   connector.one_end == lower and connector.other_end == upper

@@ -44,7 +44,7 @@ test "whatever is pressed, undo leads back to the first design" (choices: Choice
 
 test "keys that arrive faster than the screen is drawn have the same effect" (choices: Choices) {
   set_time_limit(120s)
-  keys = "1234JKcxuUeatvg\r\t".char_list().map(key => "{key}") + [down, end]
+  keys = "1234JKcxuUeatvgo\r\t".char_list().map(key => "{key}") + [down, end]
   typed = choices.map(choice => keys[choice % keys.size])
   var slow = Driver(slope()), fast = Driver(slope())
   for key in typed { slow.press(key) }

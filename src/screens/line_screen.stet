@@ -10,7 +10,7 @@ import ../targets { describe_excess, excess_depth }
 import ./styles { aligned_with_list, columns, danger, fate_style, good, heading, muted, plain }
 
 pub const keys = """
-  ↑↓ select  K/J move up/down  e edit  c copy  x remove  w water depth
+  ↑↓ select  K/J move  e edit  c copy  x remove  w water depth  o choose connector
   Add above: f float  r rope  i instrument  l release  a adapter or connector
   t target depth or height  v variable or fixed rope  g fit ropes to targets
   """
@@ -61,6 +61,7 @@ fn handle_keys(edit app: App) {
   if ui.is_pressed(:char('x')) or ui.is_pressed(:delete) { app.remove_part() }
   if ui.is_pressed(:char('t')) { app.open_target_form() }
   if ui.is_pressed(:char('v')) { app.toggle_variable() }
+  if ui.is_pressed(:char('o')) { app.choose_next_connector() }
   if ui.is_pressed(:char('g')) { _ = app.fit_ropes() }
 
   at = app.selected_part
@@ -100,10 +101,23 @@ fn joint_row(survey: Survey, at: Size) {
     :open => ("?", "no adapter listed")
   }
 
+  // A joint has no depth or height, so this goes in their columns, where no name can crowd it out.
+  design = survey.line.design
+  choice: (Text, Text) = if design.parts[at].choice is none {
+    ("", "")
+  } else if design.choice_in_use(at) is none {
+    ("choice", "unused")
+  } else {
+    ("chosen", "")
+  }
+
   ui.row(gap: 1, () => {
     ui.label("{link} ".pad_start(picture_width), style: style)
     ui.label(name, style: style, width: :fill)
-    ui.label(columns(["{joint.length()}", "", "", "{survey.line.lift_above(at)}"]), style: style)
+    ui.label(
+      columns(["{joint.length()}", choice.0, choice.1, "{survey.line.lift_above(at)}"]),
+      style: style,
+    )
     if tags.is_empty() {
       fate = remainder(survey.line, at).fate
       ui.label("rest {fate.text}", style: fate_style(fate), width: :fixed(notes_width))
@@ -154,6 +168,17 @@ fn details(survey: Survey, at: Size) {
   if part.target is some(target) {
     miss = describe_excess(excess_depth(target, line.height(at), line.design.water_depth))
     ui.text("Target {target.measure.name} {target.meters} ± {target.allowance} m. It's {miss}.")
+  }
+
+  if part.choice is some(entry) {
+    connector = line.design.connectors[entry]
+    status = if line.design.choice_in_use(at) is none {
+      "Its choice doesn't fit here"
+    } else {
+      "Its choice for the joint above"
+    }
+
+    ui.label("{status}: {connector.name}, rated {connector.strength} kg.")
   }
 
   warnings = survey.warnings_at(at)

@@ -76,12 +76,17 @@ fn expected_joint_row(design: Design, at: Size) -> Text {
   tension = model.tension_below(design, at - 1)
   rest =
     model.pieces(design, at).first_where(piece => piece.first == at) else panic("it broke here")
-  if model.is_open_above(design, at) { return "? no adapter listed 0.000 {tension} !OPEN" }
+  choice = match design.parts[at].choice {
+    none => ""
+    some(entry) => if model.entry_above(design, at) == entry { " chosen" } else { " choice unused" }
+  }
+
+  if model.is_open_above(design, at) { return "? no adapter listed 0.000{choice} {tension} !OPEN" }
   connector = model.connector_above(design, at)
-    else return "│ joined directly 0.000 {tension} rest {rest.fate.text}"
+    else return "│ joined directly 0.000{choice} {tension} rest {rest.fate.text}"
 
   note: Text = if tension > connector.strength { "!WEAK" } else { "rest {rest.fate.text}" }
-  "o {connector.name} {connector.length} {tension} {note}"
+  "o {connector.name} {connector.length}{choice} {tension} {note}"
 }
 
 fn expected_part_row(design: Design, at: Size) -> Text {
@@ -135,6 +140,19 @@ test "the summary and any part's details have the model's figures" (sketch: Sket
   expect driver.shows("quoted at") == (part.given_weight is :quoted(_))
   expect driver.shows("{part.name} stays sunk") == model.is_marked(design, at)
   expect driver.shows("for its target") == model.is_off(design, at)
+  if part.choice is some(entry) {
+    chosen = design.connectors[entry]
+    status = if model.entry_above(design, at) == entry {
+      "for the joint above"
+    } else {
+      "doesn't fit here"
+    }
+
+    expect driver.shows("Its choice {status}: {chosen.name}, rated {chosen.strength} kg.")
+  } else {
+    expect not driver.shows("Its choice")
+  }
+
   if part.target is some(target) and model.too_deep_by(design, at) is some(distance) {
     side = if distance > 0 { "deep" } else { "shallow" }
     miss: Text = if distance == 0 { "exactly on target" } else { "{distance.abs()} m too {side}" }
