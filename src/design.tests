@@ -1,7 +1,9 @@
+import ./model
 import ./parts { Quote, Weight }
 import ./samples {
   at_depth, buoy, design_of, meter, old_rope_json, release, shackle, slope, swivel, wire,
 }
+import ./sketch { Sketch }
 
 fn Design.names(self) -> Text { @parts.map(part => part.name).join(" ") }
 
@@ -156,4 +158,24 @@ test "a file is refused if a choice isn't of a listed connector" {
 
 test "a file from before there were choices opens with none" {
   expect slope().parts.all(part => part.choice is none)
+}
+
+test "on any line, choosing goes once through the connectors that fit" (sketch: Sketch, drawn: u8) {
+  var design = sketch.design()
+  at = Int(drawn) % design.parts.size
+  entries = model.entries_that_fit(design, at)
+  if entries.is_empty() {
+    expect design.choose_next_connector(at) fails :no_joint_above | :nothing_fits
+    return
+  }
+
+  // A choice that doesn't fit counts as none.
+  present = entries.find_where(entry => design.parts[at].choice == entry)
+  for entry in entries[(present else -1) + 1..] {
+    design.choose_next_connector(at)
+    expect design.parts[at].choice == entry
+  }
+
+  design.choose_next_connector(at)
+  expect design.parts[at].choice is none
 }

@@ -2,6 +2,7 @@
 import extra/term_ui as ui
 import ./app { App }
 import ./design { Design }
+import ./model
 import ./samples { squeezed }
 import ./view
 
@@ -42,11 +43,17 @@ pub fn Driver.press(edit self, keys: Str) {
   @screen = frame.text()
 }
 
+pub fn Driver.press_on(edit self, at: Size, keys: Str) { @press(home + down.repeat(at) + keys) }
+
 pub fn Driver.reopened(self) -> Driver { Driver(Design.from_json(@app.design().to_json())) }
 
 pub fn Driver.rows(self) -> List<Text> { @screen.lines().map(row => squeezed(row)) }
 
 // Whether a row of the screen has these words, however they're spaced.
 pub fn Driver.shows(self, words: Str) -> Bool { @rows().any(row => row.contains(words)) }
+
+pub fn Driver.marked(self, tag: Str) -> List<Size> {
+  model.positions(@app.design()).filter(at => @app.survey.hazards[at].any(due => due.tag == tag))
+}
 
 pub fn Driver.part_names(self) -> Text { @app.design().parts.map(part => part.name).join(" ") }

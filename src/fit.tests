@@ -1,4 +1,4 @@
-import ./driver { Driver, clear_field, down, end, home, target_keys }
+import ./driver { Driver, clear_field, down, end, target_keys }
 import ./model
 import ./parts { Connector, Measure, Name, Quote, Target }
 import ./samples { at_depth, at_height, buoy, design_of, meter, shackle, slope, wire }
@@ -124,17 +124,11 @@ const aramid = 4
 const trap = 6
 const chain = 8
 
-fn Driver.press_on(edit self, at: Size, keys: Str) { @press(home + down.repeat(at) + keys) }
-
 fn Driver.set_water(edit self, depth: Str) { @press("w{clear_field}{depth}\r") }
 
 fn Driver.rope(self, at: Size) -> Text {
   part = @app.design().parts[at]
   "{part.length} m, {part.weight()} kg"
-}
-
-fn Driver.marked(self, tag: Str) -> List<Size> {
-  model.positions(@app.design()).filter(at => @app.survey.hazards[at].any(due => due.tag == tag))
 }
 
 // Whether the screen has this message, which may have wrapped.

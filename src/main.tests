@@ -116,6 +116,18 @@ test "a deck list that's left over from the old design is pointed out" {
   expect doubts_list_after("")
 }
 
+test "a chosen connector is on the saved deck list, and is still chosen on reopening" {
+  expect run_with("2aSwivel 16\t0.21\t2500\t2.4\teye 16\teye 16\r1\x1b[Boosq") == 0
+  list = squeezed(io.read_text("m/deck-list.txt"))
+  expect list.contains("969.562 [ ] + Swivel 16 0.210 eye 16 to eye 16 [ ] 2 Current profiler")
+  expect list.contains("1 x Swivel 16") and list.contains("3 x Shackle 16")
+
+  Stdout.out.clear()
+  screen = screen_after("")
+  expect screen.contains("Swivel 16 0.210 chosen") and screen.ends_with("q quit")
+  expect not screen.contains("may be for another line")
+}
+
 // These fill in the two forms of a new folder, to give `design_of([])`.
 const bare_anchor_keys = "1000\r\t1\t5000\t1000\r"
 

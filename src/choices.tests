@@ -1,0 +1,163 @@
+// Chooses connectors by the keys, at 80 by 24, in the example with a swivel listed last.
+import ./driver { Driver, clear_field, down, end, home, target_keys }
+import ./samples { slope }
+
+const top_float = 0
+const profiler = 1
+const logger = 3
+const aramid = 4
+const trap = 6
+const release = 7
+
+fn example() -> Driver {
+  var driver = Driver(slope())
+  driver.press("2aSwivel 16\t0.21\t2500\t2.4\teye 16\teye 16\r1")
+  driver
+}
+
+fn example_with_swivel() -> Driver {
+  var driver = example()
+  driver.press_on(profiler, "oo")
+  driver
+}
+
+// Types into the form of the last connector, and goes back to the line.
+fn Driver.edit_swivel(edit self, keys: Str) { @press("2{end}e{keys}\r1") }
+
+fn Driver.remove_shackle_12(edit self) { @press("2{home}x1") }
+
+// The row above the part that has this number on the screen, without the scrollbar.
+fn Driver.joint_above(self, number: Int) -> Text {
+  rows = @rows()
+  at = rows[4..].find_where(row => row.starts_with("{number} ")) else panic("it's in sight")
+  rows[at + 3].trim_suffix(" ┃")
+}
+
+test "o takes each connector that fits in turn, and then none" {
+  var driver = example()
+  driver.press_on(profiler, "o")
+  expect driver.joint_above(2).starts_with("o Shackle 16 0.060 chosen 320.00")
+  expect driver.shows("Top at 129.388 m")
+
+  driver.press("o")
+  expect driver.joint_above(2).starts_with("o Swivel 16 0.210 chosen 320.00")
+  expect driver.shows("Top at 129.238 m 586.05 kg on the seabed")
+  expect driver.shows("Current profiler 1.500 132.148")
+
+  driver.press("o")
+  expect driver.joint_above(2).starts_with("o Shackle 16 0.060 320.00")
+  driver.press("u")
+  expect driver.joint_above(2).starts_with("o Swivel 16 0.210 chosen")
+}
+
+test "a choice stays on its connector when that's edited, or another is removed" {
+  var driver = example_with_swivel()
+  driver.edit_swivel("{clear_field}Small swivel\t{clear_field}0.3\t{clear_field}300")
+  expect driver.joint_above(2) == "o Small swivel 0.300 chosen 320.00 !WEAK"
+  expect driver.shows("Top at 129.148 m")
+
+  driver.remove_shackle_12()
+  expect driver.joint_above(2) == "o Small swivel 0.300 chosen 320.00 !WEAK"
+  expect driver.shows("Top at 129.244 m")
+}
+
+test "a choice doesn't pass to a connector of the same name" {
+  var driver = example_with_swivel()
+  driver.press("2aSwivel 16\t0.5\t9000\t2.4\teye 16\teye 16\r1")
+  expect driver.joint_above(2).starts_with("o Swivel 16 0.210 chosen")
+  driver.press("o")
+  expect driver.joint_above(2).starts_with("o Swivel 16 0.500 chosen")
+  driver.press("2{home}{down.repeat(4)}x1")
+  expect driver.joint_above(2).starts_with("o Swivel 16 0.500 chosen")
+}
+
+test "removing a chosen connector removes the choice, and one undo brings back both" {
+  var driver = example_with_swivel()
+  driver.press("2{end}x1")
+  expect driver.app.design() == slope()
+  driver.press("u")
+  expect driver.joint_above(2).starts_with("o Swivel 16 0.210 chosen")
+}
+
+test "a chosen connector's weight can sink instruments" {
+  var driver = example_with_swivel()
+  driver.edit_swivel("\t\t\t{clear_field}14.69")
+  expect driver.marked("SUNK") == [trap]
+  driver.edit_swivel("\t\t\t{clear_field}14.7")
+  expect driver.marked("SUNK") == [profiler, logger, trap]
+}
+
+test "a copy has no choice, and the original's moves with it" {
+  var driver = example_with_swivel()
+  driver.press("c")
+  expect driver.joint_above(2).starts_with("o Shackle 16 0.060 320.00")
+  expect driver.joint_above(3).starts_with("o Swivel 16 0.210 chosen")
+
+  driver.press(down + "K")
+  expect driver.joint_above(2).starts_with("o Swivel 16 0.210 chosen")
+  expect driver.joint_above(3).starts_with("o Shackle 16 0.060 272.60")
+}
+
+test "a choice that stops fitting is unused until it fits again" {
+  var driver = example_with_swivel()
+  driver.press("J")
+  expect driver.joint_above(3).starts_with("o Ring set 12 to 16 0.190 choice unused")
+  expect driver.shows("Its choice doesn't fit here: Swivel 16")
+  driver.press("KK")
+  expect driver.shows("Top at 129.388 m") and driver.shows("Its choice doesn't fit here")
+  driver = driver.reopened()
+  driver.press("J")
+  expect driver.app.design() == example_with_swivel().app.design()
+
+  driver.edit_swivel("\t\t\t\t{clear_field}hook")
+  expect driver.joint_above(2).starts_with("o Shackle 16 0.060 choice unused")
+  driver.press("o")
+  expect driver.joint_above(2).starts_with("o Shackle 16 0.060 chosen")
+}
+
+test "choosing doesn't fit the ropes, but the next fit counts the connector" {
+  var driver = example()
+  driver.press_on(logger, target_keys("500", "", "0.1"))
+  driver.press_on(aramid, "vg")
+  expect driver.shows("Aramid rope 582.900")
+
+  driver.press_on(release, "oo")
+  driver.press_on(logger, "")
+  expect driver.shows("Aramid rope 582.900") and driver.shows("CTD logger 0.560 499.896")
+  expect driver.marked("OFF") == [logger]
+
+  driver.press("g")
+  expect driver.shows("Aramid rope 582.800") and driver.shows("CTD logger 0.560 499.996")
+}
+
+test "choosing for one joint leaves the strongest connector in the others" {
+  var driver = example()
+  driver.edit_swivel("\t\t{clear_field}5000")
+  expect driver.shows("Top at 128.788 m")
+  driver.press("2")
+  expect driver.shows("Swivel 16 eye 16 to eye 16 0.210 5000.00 2.40 4")
+
+  driver.press("1{down}o")
+  expect driver.joint_above(2).starts_with("o Shackle 16 0.060 chosen")
+  expect driver.shows("Top at 128.938 m")
+  driver.press("2")
+  expect driver.shows("Swivel 16 eye 16 to eye 16 0.210 5000.00 2.40 3")
+}
+
+test "o is refused on the top part and where nothing fits, and that's no step of undo" {
+  var driver = example()
+  driver.press_on(top_float, "o")
+  expect driver.shows("The top part has no joint above it.")
+
+  driver.remove_shackle_12()
+  driver.press_on(logger, "o")
+  expect driver.shows("No listed connector fits the joint above this part.")
+  driver.press_on(top_float, "ou")
+  expect driver.app.design() == example().app.design()
+}
+
+test "a long name doesn't hide that a connector was chosen, and the key is in the help" {
+  var driver = example_with_swivel()
+  driver.edit_swivel(", titanium, with a pressure-compensated thrust bearing")
+  expect driver.joint_above(2).contains("0.210 chosen") and driver.shows("o choose connector")
+}
