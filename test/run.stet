@@ -107,8 +107,33 @@ fn ten_thousand_targets() {
   check_deck_list("ROPES TO CUT")
 }
 
+// Every joint has the swivel, which is listed last, so each choice moves up when the first entry
+// goes.
+fn ten_thousand_choices() {
+  ends = `"strength":50000,"one_end":"eye","other_end":"eye"`
+  connectors = ["Spare", "Shackle", "Swivel"].map(name => {
+    "\{\"name\":\"{name}\",\"length\":0.01,\"weight\":0,{ends}}"
+  })
+
+  float = `{"kind":"float","name":"float","stet_version":2,"length":0.05,"strength":50000,`
+    + `"weight":{"whole":-2},"top":"eye","bottom":"eye","choice":2}`
+  parts = List.filled(10_000, float) + [part_json("release", 1), part_json("anchor", 30_000)]
+  io.save(
+    "mooring/design.json",
+    `{"water_depth":1000,"connectors":[`
+      + connectors.join(",")
+      + `],"parts":[`
+      + parts.join(",")
+      + "]}",
+  )
+  run("chosen", [("2x1\x1b[Boo", "joint above: Shackle"), ("s", "Saved")])
+  check_deck_list("9998 x  Swivel")
+  check_deck_list("3 x  Shackle")
+}
+
 fn main() {
   build_and_reopen()
   ten_thousand_instruments()
   ten_thousand_targets()
+  ten_thousand_choices()
 }
