@@ -46,6 +46,11 @@ pub fn Design.new(water_depth: Length, anchor: Part) -> Design {
 // it.
 pub fn Design.choice_in_use(self, at: Size) -> Size? {
   require at < @parts.size
+  spec part = @parts[at]
+  spec fits = at > 0
+    and part.choice is some(entry)
+    and has_ends(@connectors[entry], @parts[at - 1].bottom, part.top)
+  claim result == if fits { part.choice } else { none }
 
   if at == 0 { return none }
   fitting_choice(@parts[at - 1].bottom, @parts[at].top, @connectors, @parts[at].choice)

@@ -1,6 +1,6 @@
 // A design put together and stood upright in still water. Nothing stretches or leans.
-import ./design { Design }
-import ./joints { Joint, is_right_joint }
+import ./design { Design, differs_only_in_choice }
+import ./joints { Joint, is_right_joint, only_one_joint_is_right }
 import ./parts { Kilograms, Meters, Part }
 
 // A part, and the joint above it. The top part has none, which counts as a direct one.
@@ -179,4 +179,26 @@ pub proof fn neighbors_meet(line: Line, lower: Size) {
   spec joint = line.sections[lower].joint
   claim line.top_depth(lower) - line.depth(lower - 1) == joint.length()
   claim line.bottom_tension(lower - 1) - line.top_tension(lower) == joint.weight()
+}
+
+// Choosing for one joint changes no other joint, and no part's length, weight or fittings.
+pub proof fn choosing_changes_one_joint(after: Line, before: Line, chosen: Size, at: Size) {
+  require differs_only_in_choice(after.design, before.design, chosen), at < before.sections.size
+
+  spec now = after.sections[at]
+  spec earlier = before.sections[at]
+  claim at == chosen or now.joint == earlier.joint
+  claim now.part.length == earlier.part.length and now.part.weight() == earlier.part.weight()
+  claim now.part.top == earlier.part.top and now.part.bottom == earlier.part.bottom
+
+  if at > 0 and at != chosen {
+    only_one_joint_is_right(
+      now.joint,
+      earlier.joint,
+      before.design.parts[at - 1].bottom,
+      earlier.part.top,
+      before.design.connectors,
+      earlier.part.choice,
+    )
+  }
 }
