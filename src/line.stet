@@ -1,6 +1,6 @@
 // A design put together and stood upright in still water. Nothing stretches or leans.
 import ./design { Design, differs_only_in_choice }
-import ./joints { Joint, is_right_joint, only_one_joint_is_right }
+import ./joints { Joint, is_right_joint }
 import ./parts { Kilograms, Meters, Part }
 
 // A part, and the joint above it. The top part has none, which counts as a direct one.
@@ -190,15 +190,4 @@ pub proof fn choosing_changes_one_joint(after: Line, before: Line, chosen: Size,
   claim at == chosen or now.joint == earlier.joint
   claim now.part.length == earlier.part.length and now.part.weight() == earlier.part.weight()
   claim now.part.top == earlier.part.top and now.part.bottom == earlier.part.bottom
-
-  if at > 0 and at != chosen {
-    only_one_joint_is_right(
-      now.joint,
-      earlier.joint,
-      before.design.parts[at - 1].bottom,
-      earlier.part.top,
-      before.design.connectors,
-      earlier.part.choice,
-    )
-  }
 }
