@@ -101,6 +101,19 @@ test "identical entries are one kind of connector, whichever is chosen" {
   expect deck_list(Survey(chosen)) == deck_list(Survey(design_of([buoy, release], [shackle])))
 }
 
+test "an adapter that's listed both ways round has the same step, and each entry is counted" {
+  turned = Connector { ..adapter, one_end: "pin", other_end: "eye" }
+  parts = [buoy, Part { ..meter, top: "pin" }, Part { ..release, top: "pin", choice: 1 }]
+  rows = deck_list(Survey(design_of(parts, [adapter, turned]))).lines().map(row => squeezed(row))
+  figures = "rated 2000.00 kg, 0.100 m long, weighs 1.00 kg"
+  expect rows.filter(row => row.contains("Adapter")) == [
+    "[ ] + Adapter 0.100 eye to pin, {figures}",
+    "[ ] + Adapter 0.100 eye to pin, {figures}",
+    "1 x Adapter eye to pin {figures}",
+    "1 x Adapter pin to eye {figures}",
+  ]
+}
+
 test "steps that read alike take the same connector, the same way up" (sketch: Sketch) {
   var design = Sketch { ..sketch, has_every_adapter: true }.design()
   for entry in 0..design.connectors.size {
@@ -113,7 +126,10 @@ test "steps that read alike take the same connector, the same way up" (sketch: S
 
   steps = deck_list(Survey(design)).lines().filter(row => row.contains("+ Link"))
   fitted = model.positions(design).filter_map(at => {
-    (try model.connector_above(design, at), design.parts[at].top)
+    // Which of a connector's ends was typed first makes no difference to the hardware.
+    connector = try model.connector_above(design, at)
+    ends = [connector.one_end, connector.other_end].sorted()
+    (Connector { ..connector, one_end: ends[0], other_end: ends[1] }, design.parts[at].top)
   })
 
   expect steps.size == fitted.size
