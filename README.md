@@ -50,19 +50,19 @@ The choice stays with that part when it's moved or edited, and on that connector
 | `!OFF` | The part is farther from its target than its allowance |
 
 ## What's proved
+The proofs cover the figures, the warnings that are due, the edits and the deck list's rows. That each key asks for the right edit, and that the screens and the saved deck list show the answers, is only tested. The proofs don't rule out a panic.
 - **Figures.** Each part's height is the exact sum of the lengths of the parts and connectors below it, and the depths of its two ends follow from that. The tension at each joint, and at each end of a part, is the net lift of everything above. A part's peak is the greater of its two, and the weight on the seabed is the whole line's.
 - **Ropes.** A quoted rope weighs its kilograms, times its present length, divided by its meters, rounded to the heavier hundredth. That's the weight in every tension, break and mark. A part from a file that was saved before ropes had quotes keeps its length and its weight.
 - **Joints.** A joint takes its chosen connector if that fits. Otherwise it takes the strongest listed connector that fits, or the first of equals. Only if none fits are like fittings joined directly, and unlike ones left open.
 - **Choosing.** Choosing takes the next listed connector that fits, starting from the first, and none after the last. It's refused just on the top part and where none fits. It changes no other joint, and no part's length, weight or fittings. A choice is always of a listed connector, and stays on it as connectors are listed, edited or removed, unless that's the one removed.
-- **Marks.** An instrument is marked exactly when opening the lowest release, after one break or none, could leave it joined to the anchor or in a piece with no lift. Each other warning in the table is raised wherever it's due, and nowhere else.
-- **Fitting.** After a fit, every part with a target is within its allowance, and nothing is marked `!OFF`. A fit changes only the lengths of variable ropes, each to a whole number of tenths of a meter, 0.1 m or more, and a refused one changes nothing. It's refused if a joint is open or there are no targets. Otherwise a line that's already on target is accepted as it is. Which rope is cut, to which tenth, and the other refusals are only tested.
-- **Breaks.** After any break, each part is in exactly one piece, and each piece has the right lift and the right fate: rises, adrift, sinks or anchored. Every instrument that a break lists as sunk is marked, and every marked one is listed under the break that its warning names.
-- **The deck list.** A line with an open joint gets no assembly steps, and any other line gets them. Their rows have every part and joint in order, with each part's name, length, depth, height and mark, and each joint's connector with the two fittings that it joins. The count of each connector needed is the number of joints that use it.
+- **Marks.** An instrument is marked `!SUNK` exactly when opening the lowest release, after one broken joint or none, could leave it joined to the anchor or in a piece with no lift. One that could only drift away isn't marked. Each other warning in the table is raised wherever it's due, and nowhere else.
+- **Fitting.** After a fit, every part with a target is within its allowance, and nothing is marked `!OFF`. A fit changes only the lengths of variable ropes, each to a whole number of tenths of a meter, 0.1 m or more, and a refused one changes nothing. It's refused if a joint is open or there are no targets. Otherwise a line that's already on target is accepted as it is. That a line that's off target gets fitted when it should, which rope is cut and to which tenth are only tested.
+- **Breaks.** After any break, each part is in exactly one piece, and each piece has the right lift and the right fate: rises, adrift, sinks or anchored. Every instrument that a break lists as sunk is marked, and every marked one is listed under at least one break. That its warning names that break is only tested.
+- **The deck list.** A line with an open joint gets no assembly steps, and any other line gets them. Their rows have every part and joint in order, with each part's name, length, depth and height, and whether it may stay sunk. A joint's row has its connector, and the two fittings that it joins. The count of each connector needed is the number of joints that use it.
 - **Edits.** Moving a part swaps it with its neighbor, and the selection follows it. Adding, replacing or removing one, setting its target or making it variable affects just that one. A copy has no target or choice, and is fixed. The other parts, the listed connectors and the water depth stay as they were, and a refused edit changes nothing. The only anchor stays at the bottom.
-- **Saving.** The text that's written for any design reads back as that same design. A save takes the folder's lock before it reads what's there, and leaves the design and the deck list alone if it finds a design that it wasn't told to expect. It removes the old deck list before it replaces the design, puts the new list in place only after that, and succeeds only if both files are in place.
+- **Saving.** The text that's written for any design reads back as that same design. A save takes a lock, checks the design that's there, removes the old deck list, replaces the design and puts the new list in place, in that order. It succeeds only if it has done them all. That the lock and the check stop it from overwriting someone else's save is only tested.
 
 ## What's only tested
-The proofs stop at the figures, the warnings that are due and the deck list's rows. They cover calls that return, and don't rule out a panic.
 - Drawing the line and breaks screens, and laying out the deck list's text with its warnings and its tables of connectors, targets and ropes to cut, are compared with a slow model on generated lines. Those have direct, open and mixed joints, and choices that fit and that don't.
 - That the deck list's steps tell apart connectors of one name, and the connectors screen's count for each entry, are tried on generated lines.
 - The keys, the edits that they ask for, and undo and redo are compared with a plain list of versions. That includes a part's keeping its target and its choice, or staying variable, when it's edited, and that each `o` is one step of undo.
@@ -71,7 +71,7 @@ The proofs stop at the figures, the warnings that are due and the deck list's ro
 - That a rope keeps its quote through edits, copies, moves, undo and reopening is tried on generated ropes.
 - That a new design has just the figures that were typed, and that nothing is written before then, is tried on generated figures and keys.
 - Noticing a deck list that doesn't match its design is tried on generated folders.
-- That a save never damages the design, or leaves another line's deck list beside it, is tried under simulated crashes, power cuts and disk failures, and with several saves at once. Which text goes in which file, which designs a save expects, and that it keeps the lock to the end are only tested too.
+- That a save never damages the design, or leaves another line's deck list beside it, is tried under simulated crashes, power cuts and disk failures, and with several saves at once. Which text goes in which file is only tested too.
 - That a full disk, a protected file or a link leaves the folder untouched is tried on a simulated disk, and so is a save that's interrupted. Setting work aside is tried under disk failures and after signals.
 
 The ranges of figures are checked as they're typed or read. That a rope with a length has a quote, and isn't too heavy, is checked whenever a part is made or read. So is that ropes and the anchor have no target, and that only a quoted rope is variable. That a choice is of a listed connector is checked as a file is read. Positions in the line, and sums that might overflow, are checked at run time.
