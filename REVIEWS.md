@@ -22,3 +22,25 @@ These follow NOTES.md or README.md, but could hurt a user. The worst is first. "
 4. **Notes added to deck-list.txt are lost at the next save.** If they're added while the program is open, nothing is said before or after. Should it keep a copy, or ask?
 5. **Inserting a connector in design.json by hand changes the choices.** With one put first, the profiler's choice of the swivel became the drop link, and its joint took a shackle. The screen doubts the saved deck list, but there's no warning.
 6. **Work that was set aside is easy to miss.** If the terminal is closed, nobody sees the message, and opening the folder again doesn't mention unsaved-1.json.
+
+## 2027-01-08, at 5874c38
+No bug was found. This review looked where the one above didn't, and its six points still stand.
+
+### What was tried
+All of it was on the built program, in a terminal.
+- 1,000 random lines made for fitting, with choices, floating ropes, several releases, tight allowances and ties in rounding. Of those, 311 had ropes changed (81 had two or more), and 346 were refused. The saved lengths, the deck lists' tables of targets and cuts, and the break that each `!SUNK` warning names all matched a model that was written for this review.
+- Folders saved by builds from before quotes, before targets and before choices. Each opened with nothing unsaved and a matching deck list. Once it was saved again, those builds read or refused it as README.md says.
+- Figures in a file with exponents, extra decimals or huge values, and files with a byte order mark, CRLF or another encoding. Nothing was rounded.
+- A write that fails for its size, as a stand-in for a full disk, and a deck list that's a folder or a pipe. The saved files were untouched. Also modes, owners, hard links, odd folder names and no terminal.
+- The mouse, Shift with the arrows, keys typed ahead, a paste outside a form, a resize inside one, undo from the connectors screen, quitting after someone else's save, and a part with six warnings at 80 by 24.
+- 5,000 moves and 50 saves in one session on 200 parts, which took 6 s and 240 MB.
+
+Power cuts, a disk that's really full, and running as a user other than root weren't tried.
+
+### For the owner to decide
+The worst is first. Each starts from examples/slope.
+1. **Write protection doesn't stop root.** As root, `chmod 444 design.json`, press `c` and save. Both files are replaced, and it says "Saved". That's usual for root, but NOTES.md says without exception that a save changes nothing if a file is write-protected. Should it refuse anyway, or should the note say so?
+2. **Work is lost if it can't be set aside.** With no room to write, press `c` and then Ctrl-C. It prints "Your work wasn't saved" and ends, though a failed `s` leaves it open to try again. Should Ctrl-C do that too?
+3. **A refused fit can call a part "off target" that isn't.** Give the profiler a depth of 132.148 ± 1 and the logger one of 500 ± 0.1, make the aramid rope variable, and press `g`. It says "#2 Current profiler is off target", though the profiler is exactly on target and unmarked. The refusal is right, since the cut for the logger would move it, but the message doesn't say that.
+4. **A design that's a link to a file outside its folder can't be opened.** It says "access is denied", after advice that's meant for a programmer. NOTES.md only says that a link can't be saved to.
+5. **Long names hide things at 80 columns.** "Swivel, stainless steel, small" and "Swivel, stainless steel, large" have the same name on the joint's row and the connectors screen, though the part's details have it whole. With names like "SBE 37-SM MicroCAT s/n 2100", the breaks screen names four of ten sunk instruments and can't scroll to the rest. Its count is right.
