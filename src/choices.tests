@@ -1,6 +1,7 @@
 // Chooses connectors by the keys, at 80 by 24, in the example with a swivel listed last.
+import ./deck_list { deck_list }
 import ./driver { Driver, clear_field, down, end, home, target_keys }
-import ./samples { slope }
+import ./samples { slope, squeezed }
 
 const top_float = 0
 const profiler = 1
@@ -113,6 +114,43 @@ test "a choice that stops fitting is unused until it fits again" {
   expect driver.joint_above(2).starts_with("o Shackle 16 0.060 choice unused")
   driver.press("o")
   expect driver.joint_above(2).starts_with("o Shackle 16 0.060 chosen")
+}
+
+// The trap is above the backup floats, so nothing else is wrong with this line.
+fn sound_example_with_swivel() -> Driver {
+  var driver = example()
+  driver.press_on(trap, "K")
+  driver.press_on(profiler, "oo")
+  driver
+}
+
+test "an unused choice is a warning, on the line and on a deck list that keeps its steps" {
+  var driver = sound_example_with_swivel()
+  expect driver.shows("0 warnings")
+
+  driver.press("J")
+  expect driver.shows("1 warning") and driver.shows("Top at 129.116 m")
+  expect driver.rows().any(row => row.starts_with("3 [≡] Current") and row.contains("!UNUSED"))
+  warning = "#3 Current profiler's choice of Swivel 16 doesn't fit the joint above it."
+  expect driver.shows(warning)
+  expect squeezed(deck_list(driver.app.survey)).contains("WARNINGS ! {warning} ASSEMBLY")
+
+  driver.press("K")
+  expect driver.joint_above(2).starts_with("o Swivel 16 0.210 chosen")
+  expect driver.shows("0 warnings") and driver.shows("Top at 129.238 m")
+}
+
+test "removing a connector says how many choices went with it" {
+  var driver = example_with_swivel()
+  driver.press_on(release, "oo")
+  expect driver.shows("Top at 129.088 m")
+  chosen = driver.app.survey
+
+  driver.press("2{end}x")
+  expect driver.shows("Removed Swivel 16. 2 choices went with it.")
+  expect driver.marked("UNUSED") == [] and driver.shows("Top at 129.388 m")
+  driver.press("u")
+  expect driver.app.design() == chosen.line.design
 }
 
 test "choosing doesn't fit the ropes, but the next fit counts the connector" {
