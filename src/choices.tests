@@ -1,7 +1,11 @@
 // Chooses connectors by the keys, at 80 by 24, in the example with a swivel listed last.
 import ./deck_list { deck_list }
+import ./design { Design }
 import ./driver { Driver, clear_field, down, end, home, target_keys }
+import ./model
 import ./samples { slope, squeezed }
+import ./sketch { Sketch }
+import ./survey { Survey }
 
 const top_float = 0
 const profiler = 1
@@ -198,4 +202,31 @@ test "a long name doesn't hide that a connector was chosen, and the key is in th
   var driver = example_with_swivel()
   driver.edit_swivel(", titanium, with a pressure-compensated thrust bearing")
   expect driver.joint_above(2).contains("0.210 chosen") and driver.shows("o choose connector")
+}
+
+test "on any line, the deck list warns of just the choices that aren't used" (sketch: Sketch) {
+  design = sketch.design()
+  warnings = deck_list(Survey(design)).lines().filter(row => row.starts_with("! "))
+  for at, part in design.parts {
+    entry = part.choice else continue
+    is_warned_of = warnings.any(warning => {
+      warning.contains("#{at + 1} {part.name}") and warning.contains(design.connectors[entry].name)
+    })
+
+    expect is_warned_of == (model.entry_above(design, at) != entry)
+  }
+}
+
+fn choice_count(design: Design) -> Int { design.parts.count(part => part.choice is not none) }
+
+test "whichever connector is removed, the screen counts the choices that are lost" (
+  sketch: Sketch,
+  presses: u8,
+) {
+  design = sketch.design()
+  var driver = Driver(design)
+  driver.press("2{down.repeat(presses % 9)}x")
+  lost = choice_count(design) - choice_count(driver.app.design())
+  expect driver.shows("went with it") == (lost > 0)
+  if lost > 0 { expect driver.shows(". {lost} choice") }
 }

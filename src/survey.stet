@@ -80,6 +80,17 @@ pub proof fn marked_instruments_are_lost(survey: Survey, at: Size) {
     and lost_instruments(survey.line, broken).has(at)
 }
 
+// A chosen connector is never left out of the line without a warning.
+pub proof fn choices_are_used_or_warned_of(survey: Survey, at: Size) {
+  require at < survey.hazards.size
+
+  spec design = survey.line.design
+  claim if design.parts[at].choice is some(entry) {
+    survey.line.sections[at].joint == :through(design.connectors[entry])
+      or any hazard in survey.hazards[at] { hazard.tag == "UNUSED" }
+  }
+}
+
 fn hazards_at(line: Line, at: Size) -> List<Hazard> {
   require at < line.sections.size
   claim is_rightly_marked(result, line, at)
