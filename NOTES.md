@@ -1,8 +1,7 @@
 # Notes
 
 ## Open questions
-- What should a joint take when its chosen connector no longer fits, after a move or an edit? For now it takes what it would with no choice, and the choice waits until it fits again. The line screen says so, but that isn't a warning, so the deck list doesn't.
-- Should removing a chosen connector be refused? For now it's allowed, and its joints lose their choice.
+None.
 
 ## Rules that must always hold
 1. Each part's height is the exact sum of the lengths below it, and its depth is the rest of the water.
@@ -18,6 +17,7 @@
 11. A part is marked `!OFF` exactly when it's beyond its allowance.
 12. A joint with no choice takes the strongest listed connector that fits, or the first listed of equals.
 13. Choosing for one joint changes no other joint, and no part's length, weight or fittings.
+14. Every choice that I've made is either used or warned of, until I clear it or remove its part or connector.
 
 ## Other rules
 - An instrument that would drift away above a break gets no mark, and no line on the deck list. Its piece is shown as "adrift" on the breaks screen.
@@ -33,8 +33,8 @@
 - A joint takes one connector, either way up. Adapters aren't chained, and there's no limit to how often one is used.
 - `o` chooses the first listed connector that fits the joint above the part, then each next one, and after the last, none. Each press is one step of undo. It's refused on the top part, and where none fits.
 - A choice belongs to the part below the joint, and stays with it when it's moved or edited. A copy has none.
-- A choice is of one entry in the list of connectors, whatever that's called, and even if another is identical. It follows that entry through edits, and as others are listed or removed. Removing the entry itself removes the choice.
-- A choice that doesn't fit its joint, or is the top part's, is kept but unused. The joint then counts as having none, for `o` too, and its row says "choice unused" in place of "chosen".
+- A choice is of one entry in the list of connectors, whatever that's called, and even if another is identical. It follows that entry through edits, and as others are listed or removed. Removing the entry itself is allowed, and removes its choices, used or not. If there were any, the screen says how many.
+- A choice that doesn't fit its joint, or is the top part's, is kept but unused. The joint then counts as having none, for `o` too, and its row says "choice unused" in place of "chosen". The part is marked `!UNUSED`, and that warning names it and the connector.
 - If a line uses different connectors with the same name and fittings, the deck list gives all their figures, in their steps and among the connectors needed.
 - A design that was saved before there were choices opens with none. That isn't unsaved work, and its deck list still matches.
 - A connector can't float. Enter one that does as a part.

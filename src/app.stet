@@ -176,7 +176,12 @@ pub fn App.fit_ropes(edit self) -> Bool {
 
 pub fn App.remove_connector(edit self) {
   at = @selected_connector
+  name: Text = @design().connectors[at].name
+  lost = @design().parts.count(part => part.choice == at)
   _ = @change((edit design) => design.remove_connector(at))
+  if lost > 0 {
+    @notice = "Removed {name}. {lost.with_noun("choice", "choices")} went with it."
+  }
 }
 
 // Applies the open form and closes it, unless one of its fields can't be read.

@@ -107,9 +107,9 @@ test "a choice that stops fitting is unused until it fits again" {
   var driver = example_with_swivel()
   driver.press("J")
   expect driver.joint_above(3).starts_with("o Ring set 12 to 16 0.190 choice unused")
-  expect driver.shows("Its choice doesn't fit here: Swivel 16")
+  expect driver.shows("choice of Swivel 16 doesn't fit the joint above it.")
   driver.press("KK")
-  expect driver.shows("Top at 129.388 m") and driver.shows("Its choice doesn't fit here")
+  expect driver.shows("Top at 129.388 m") and driver.shows("Swivel 16 has no joint to go in.")
   driver = driver.reopened()
   driver.press("J")
   expect driver.app.design() == example_with_swivel().app.design()

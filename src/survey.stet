@@ -16,6 +16,7 @@ pub table Hazard  | is_on_joint: Bool | tag: Str {
   light_anchor    | false             | "LIFTS"
   no_release      | false             | "STUCK"
   off_target      | false             | "OFF"
+  unused_choice   | false             | "UNUSED"
 }
 
 // Trying every break for every instrument is the slow step, so it's done once for each design.
@@ -55,6 +56,9 @@ spec fn is_due(hazard: Hazard, line: Line, at: Int) -> Bool {
     :no_release => is_last and every section in sections { section.part.kind is not :release }
     :off_target => part.target is some(target)
       and not is_within(target, length_of(sections[at + 1..]), line.design.water_depth)
+    :unused_choice => part.choice is some(entry)
+      and (at == 0
+        or not has_ends(line.design.connectors[entry], sections[at - 1].part.bottom, part.top))
   }
 }
 
@@ -87,7 +91,7 @@ pub proof fn choices_are_used_or_warned_of(survey: Survey, at: Size) {
   spec design = survey.line.design
   claim if design.parts[at].choice is some(entry) {
     survey.line.sections[at].joint == :through(design.connectors[entry])
-      or any hazard in survey.hazards[at] { hazard.tag == "UNUSED" }
+      or survey.hazards[at].has(:unused_choice)
   }
 }
 
@@ -114,6 +118,7 @@ fn Hazard.applies(self, line: Line, at: Size) -> Bool {
     :no_release => part.kind is :anchor and released_joint(line) == no_cut
     :off_target => part.target is some(target)
       and excess_depth(target, line.height(at), line.design.water_depth).abs() > target.allowance
+    :unused_choice => part.choice is not none and line.design.choice_in_use(at) is none
   }
 }
 
@@ -141,6 +146,11 @@ pub fn Hazard.explain(self, line: Line, at: Size) -> Text {
       target = part.target else panic("a marked part has a target")
       miss = describe_excess(excess_depth(target, line.height(at), line.design.water_depth))
       "{label} is {miss} for its target {target.measure.name} of {target.meters} m."
+    }
+    :unused_choice => {
+      chosen = line.design.connectors[part.choice else panic("a marked part has a choice")]
+      reason = if at == 0 { "has no joint to go in" } else { "doesn't fit the joint above it" }
+      "{label}'s choice of {chosen.name} {reason}."
     }
   }
 }

@@ -170,15 +170,9 @@ fn details(survey: Survey, at: Size) {
     ui.text("Target {target.measure.name} {target.meters} ± {target.allowance} m. It's {miss}.")
   }
 
-  if part.choice is some(entry) {
+  if line.design.choice_in_use(at) is some(entry) {
     connector = line.design.connectors[entry]
-    status = if line.design.choice_in_use(at) is none {
-      "Its choice doesn't fit here"
-    } else {
-      "Its choice for the joint above"
-    }
-
-    ui.label("{status}: {connector.name}, rated {connector.strength} kg.")
+    ui.label("Its choice for the joint above: {connector.name}, rated {connector.strength} kg.")
   }
 
   warnings = survey.warnings_at(at)

@@ -96,7 +96,7 @@ fn expected_part_row(design: Design, at: Size) -> Text {
   below = model.tension_below(design, at)
   peak = max(below, below + model.part_weight(part))
   is_anchor = part.kind is :anchor
-  marks: [(Str, Bool); 8] = [
+  marks: [(Str, Bool); 9] = [
     (" !SUNK", model.is_marked(design, at)),
     (" !WEAK", peak > part.strength),
     (" !SLACK", not is_anchor and below <= (model.connector_above(design, at + 1)?.weight else 0)),
@@ -104,6 +104,7 @@ fn expected_part_row(design: Design, at: Size) -> Text {
     (" !LIFTS", is_anchor and below >= 0),
     (" !STUCK", is_anchor and design.parts.all(other => other.kind is not :release)),
     (" !OFF", model.is_off(design, at)),
+    (" !UNUSED", part.choice is some(entry) and model.entry_above(design, at) != entry),
     (" variable", part.is_variable),
   ]
   due = marks.filter(mark => mark.1).map(mark => mark.0).join("")
@@ -142,15 +143,13 @@ test "the summary and any part's details have the model's figures" (sketch: Sket
   expect driver.shows("for its target") == model.is_off(design, at)
   if part.choice is some(entry) {
     chosen = design.connectors[entry]
-    status = if model.entry_above(design, at) == entry {
-      "for the joint above"
-    } else {
-      "doesn't fit here"
-    }
-
-    expect driver.shows("Its choice {status}: {chosen.name}, rated {chosen.strength} kg.")
+    is_used = model.entry_above(design, at) == entry
+    expect driver.shows(
+      "Its choice for the joint above: {chosen.name}, rated {chosen.strength} kg."
+    ) == is_used
+    expect driver.shows("#{at + 1} {part.name}'s choice of {chosen.name}") == not is_used
   } else {
-    expect not driver.shows("Its choice")
+    expect not driver.shows("Its choice") and not driver.shows("choice of")
   }
 
   if part.target is some(target) and model.too_deep_by(design, at) is some(distance) {
