@@ -57,7 +57,7 @@ None.
 - A deck list with steps ends with a table of targets and one of variable ropes to cut, each left out if it's empty. That has every variable rope at its present length, whether or not a fit has changed it.
 - A design that was saved before there were targets opens with none, and with every rope fixed. That isn't unsaved work, and its deck list still matches.
 - Esc or an interrupt in either of a new folder's two forms ends the program and writes nothing. Once both are accepted, that's an unsaved design, and undo goes back no further.
-- A part's row shows all of its marks, even if they take room from its name.
+- A part's row shows all of its marks, even if they take room from its name, close up its figures or go on to a second row.
 - A save waits up to 5 seconds for another in the same folder, and then fails without changing anything.
 - A save keeps both files' permissions. It changes nothing if there's no room for them, or if either is write-protected or a symbolic link.
 - A crash or a disk error during a save may leave no deck list. Saving again writes it.

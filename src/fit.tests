@@ -291,8 +291,9 @@ fn crowded_screen(name: Name, choice: Size?) -> Driver {
 }
 
 test "all of a part's marks and warnings fit at 80 by 24, beside a refusal" {
-  driver = crowded_screen("Current profiler", each(none, 0))
-  expect driver.shows("!SUNK !WEAK !SLACK !DRY !OFF")
+  (choice, last_mark): (Size?, Str) = each((none, ""), (0, " !UNUSED"))
+  driver = crowded_screen("Current profiler", choice)
+  expect driver.shows("0.750 -491.000 501.000 300.00 !SUNK !WEAK !SLACK !DRY !OFF{last_mark}")
   expect driver.app.survey.warnings_at(1).all(warning => driver.says(warning))
 }
 

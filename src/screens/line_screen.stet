@@ -42,9 +42,11 @@ pub fn show(edit app: App) {
 
   // If a part's warnings overflow, they're cut short before a notice or the help is.
   ui.column(height: :fill, () => {
-    app.selected_part = ui.list("parts", survey.line.sections.size, app.selected_part, at => {
-      if at > 0 { joint_row(survey, at) }
-      part_row(survey, at)
+    ui.with_size((width, _) => {
+      app.selected_part = ui.list("parts", survey.line.sections.size, app.selected_part, at => {
+        if at > 0 { joint_row(survey, at) }
+        part_row(survey, at, width)
+      })
     })
 
     ui.separator()
@@ -127,7 +129,7 @@ fn joint_row(survey: Survey, at: Size) {
   })
 }
 
-fn part_row(survey: Survey, at: Size) {
+fn part_row(survey: Survey, at: Size, width: Size) {
   line = survey.line
   part = line.sections[at].part
   tags = hazard_tags(survey, at, is_on_joint: false)
@@ -135,13 +137,22 @@ fn part_row(survey: Survey, at: Size) {
   figures = ["{part.length}", "{line.depth(at)}", "{line.height(at)}", "{line.peak_tension(at)}"]
   notes: Text = if part.is_variable { "{tags} variable".trim() } else { tags }
   style = if tags.is_empty() { plain } else { danger }
+
+  // A long run of marks isn't cut short. It takes room from the name, then from between the
+  // figures, and then it wraps.
+  room = width - picture_width - 5  // Less three gaps, the scrollbar and one cell of the name.
+  aligned = columns(figures)
+  is_crowded = notes.size > max(notes_width, room - aligned.size)
+  spaced: Text = if is_crowded { figures.join(" ") } else { aligned }
   ui.row(gap: 1, () => {
     ui.label("{at + 1} {shape}".pad_start(picture_width), style: Style { color })
     ui.label(part.name, style: style, width: :fill)
-    ui.label(columns(figures))
-
-    // Like a wide figure, a long run of marks takes room from the name, and isn't cut short.
-    ui.label(notes, style: style, width: :fixed(max(notes_width, notes.size)))
+    ui.label(spaced)
+    ui.text(
+      notes,
+      style: style,
+      width: :fixed(max(notes_width, min(notes.size, room - spaced.size))),
+    )
   })
 }
 

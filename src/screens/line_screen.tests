@@ -2,7 +2,9 @@ import ../design { Design }
 import ../driver { Driver, clear_field, down, end, roomy, target_keys, up }
 import ../model
 import ../parts { Part }
-import ../samples { buoy, design_of, meter, old_rope_json, release, shackle, slope, spheres, wire }
+import ../samples {
+  adapter, buoy, design_of, meter, old_rope_json, release, shackle, slope, spheres, wire,
+}
 import ../sketch { Sketch }
 
 test "each part shows its figures, and each joint what a break would leave" {
@@ -42,6 +44,13 @@ test "a part with many marks shows them all" {
   design.replace_part(1, Part { ..design.parts[1], strength: 100, given_weight: :whole(100) })
   design.water_depth = 0
   expect Driver(design).shows("Anchor 1.000 0.000 0.000 300.00 !WEAK !DRY !LIFTS !STUCK")
+}
+
+test "marks that don't fit beside wide figures go on below them" {
+  rope = Part { ..wire, length: 100_000, strength: 1, is_variable: true, choice: 0 }
+  driver = Driver(design_of([buoy, rope, Part { ..wire, length: 10_000 }], [adapter]))
+  expect driver.rows()[6..8]
+    == ["2 ┃ … 100000.000 -9001.000 10001.000 300.00 !WEAK !SLACK !DRY !UNUSED", "variable"]
 }
 
 test "moving the trap above the backup floats clears its mark, and moving it back restores it" {
