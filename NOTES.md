@@ -31,10 +31,10 @@ None.
 - Fittings are alike only if they're spelled exactly alike, capitals and spaces included.
 - A form drops the spaces around what's typed, and leaves a field that isn't changed exactly as it was.
 - A joint takes one connector, either way up. Adapters aren't chained, and there's no limit to how often one is used.
-- `o` chooses the first listed connector that fits the joint above the part, then each next one, and after the last, none. Each press is one step of undo. It's refused on the top part, and where none fits.
+- `o` chooses the first listed connector that fits the joint above the part, then each next one, and after the last, none. Each press is one step of undo. On a part that's marked `!UNUSED`, it just clears the choice. Otherwise it's refused on the top part, and where none fits.
 - A choice belongs to the part below the joint, and stays with it when it's moved or edited. A copy has none.
 - A choice is of one entry in the list of connectors, whatever that's called, and even if another is identical. It follows that entry through edits, and as others are listed or removed. Removing the entry itself is allowed, and removes its choices, used or not. If there were any, the screen says how many.
-- A choice that doesn't fit its joint, or is the top part's, is kept but unused. The joint then counts as having none, for `o` too, and its row says "choice unused" in place of "chosen". The part is marked `!UNUSED`, and that warning names it and the connector.
+- A choice that doesn't fit its joint, or is the top part's, is kept but unused. The joint then counts as having none, and its row says "choice unused" in place of "chosen". The part is marked `!UNUSED`, and that warning names it and the connector.
 - If a line uses different connectors with the same name and fittings, the deck list gives all their figures, in their steps and among the connectors needed.
 - A design that was saved before there were choices opens with none. That isn't unsaved work, and its deck list still matches.
 - A connector can't float. Enter one that does as a part.

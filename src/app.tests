@@ -96,7 +96,9 @@ fn Model.apply(edit self, action: Action, step: Size) {
     :toggle_variable => if before.parts[at].kind is :rope {
       draft.parts[at].is_variable = not before.parts[at].is_variable
     }
-    :choose => if at > 0 {
+    :choose => if at == 0 {
+      draft.parts[at].choice = none
+    } else {
       // Every part here has eyes at both ends.
       after: Int = before.parts[at].choice else -1
       entries: List<Size> = List.filled_by(before.connectors.size, entry => entry)

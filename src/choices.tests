@@ -117,6 +117,8 @@ test "a choice that stops fitting is unused until it fits again" {
   driver.edit_swivel("\t\t\t\t{clear_field}hook")
   expect driver.joint_above(2).starts_with("o Shackle 16 0.060 choice unused")
   driver.press("o")
+  expect driver.joint_above(2).starts_with("o Shackle 16 0.060 320.00")
+  driver.press("o")
   expect driver.joint_above(2).starts_with("o Shackle 16 0.060 chosen")
 }
 
@@ -142,6 +144,30 @@ test "an unused choice is a warning, on the line and on a deck list that keeps i
   driver.press("K")
   expect driver.joint_above(2).starts_with("o Swivel 16 0.210 chosen")
   expect driver.shows("0 warnings") and driver.shows("Top at 129.238 m")
+}
+
+test "o clears the top part's choice, as one step of undo, and is then refused" {
+  var driver = sound_example_with_swivel()
+  driver.press("JKK")
+  expect driver.rows()[4].starts_with("1 [≡] Cur")
+  expect driver.rows()[4].contains("!SUNK !SLACK !UNUSED") and driver.shows("3 warnings")
+
+  driver.press("o")
+  expect driver.shows("2 warnings") and not driver.shows("!UNUSED")
+  driver.press("o")
+  expect driver.shows("The top part has no joint above it.")
+  driver.press("u")
+  expect driver.shows("3 warnings") and driver.shows("choice of Swivel 16 has no joint to go in.")
+}
+
+test "o clears an unused choice where no connector fits, and is then refused" {
+  var driver = example_with_swivel()
+  driver.press("e\t\t\t\t{clear_field}pin\r")
+  expect driver.marked("OPEN") == [profiler] and driver.marked("UNUSED") == [profiler]
+  driver.press("o")
+  expect driver.marked("OPEN") == [profiler] and driver.marked("UNUSED") == []
+  driver.press("o")
+  expect driver.shows("No listed connector fits the joint above this part.")
 }
 
 test "removing a connector says how many choices went with it" {

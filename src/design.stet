@@ -56,6 +56,12 @@ pub fn Design.choice_in_use(self, at: Size) -> Size? {
   fitting_choice(@parts[at - 1].bottom, @parts[at].top, @connectors, @parts[at].choice)
 }
 
+pub fn Design.has_unused_choice(self, at: Size) -> Bool {
+  require at < @parts.size
+
+  @parts[at].choice is not none and @choice_in_use(at) is none
+}
+
 pub fn Design.to_json(self) -> Text {
   claim json.means_as_saved(result, self)
 
@@ -159,20 +165,27 @@ pub fn Design.toggle_variable(edit self, at: Size) {
   @parts[at].is_variable = not @parts[at].is_variable
 }
 
-// Chooses the next listed connector that fits the joint above a part, or none after the last.
+// Chooses the next listed connector that fits the joint above a part, or none after the last. A
+// choice that's unused is just cleared.
 pub fn Design.choose_next_connector(edit self, at: Size) {
   require at < @parts.size
   spec before = old @parts
   claim succeeds
-    == (at > 0 and any connector in @connectors {
-      has_ends(connector, before[at - 1].bottom, before[at].top)
-    })
+    == (before[at].choice is not none
+      or (at > 0 and any connector in @connectors {
+        has_ends(connector, before[at - 1].bottom, before[at].top)
+      }))
 
   claim if succeeds { differs_only_in_choice(self, old self, at) } else { self == old self }
   claim if succeeds { is_next_choice(@parts[at].choice, old self, at) }
 
+  if @has_unused_choice(at) {
+    @parts[at].choice = none
+    return
+  }
+
   if at == 0 { fail Refusal.no_joint_above }
-  start = if @choice_in_use(at) is some(entry) { entry + 1 } else { 0 }
+  start = if @parts[at].choice is some(entry) { entry + 1 } else { 0 }
   next = first_fitting(@parts[at - 1].bottom, @parts[at].top, @connectors, start)
   if next is none and start == 0 { fail Refusal.nothing_fits }
   @parts[at].choice = next
@@ -189,12 +202,14 @@ pub spec fn differs_only_in_choice(after: Design, before: Design, at: Int) -> Bo
 }
 
 spec fn is_next_choice(next: Size?, before: Design, at: Int) -> Bool {
-  require 0 < at < before.parts.size
+  require 0 <= at < before.parts.size
 
+  if at == 0 { return next is none }
   (upper, lower) = (before.parts[at - 1].bottom, before.parts[at].top)
   start = match before.parts[at].choice {
     some(entry) if has_ends(before.connectors[entry], upper, lower) => entry + 1
-    else => 0
+    some(_) => return next is none
+    none => 0
   }
 
   is_first_fitting(next, upper, lower, before.connectors, start)

@@ -164,12 +164,18 @@ test "on any line, choosing goes once through the connectors that fit" (sketch: 
   var design = sketch.design()
   at = Int(drawn) % design.parts.size
   entries = model.entries_that_fit(design, at)
+
+  // A choice that's unused is cleared first, even where nothing fits.
+  if design.parts[at].choice is some(entry) and not entries.has(entry) {
+    design.choose_next_connector(at)
+    expect design.parts[at].choice is none
+  }
+
   if entries.is_empty() {
     expect design.choose_next_connector(at) fails :no_joint_above | :nothing_fits
     return
   }
 
-  // A choice that doesn't fit counts as none.
   present = entries.find_where(entry => design.parts[at].choice == entry)
   for entry in entries[(present else -1) + 1..] {
     design.choose_next_connector(at)
