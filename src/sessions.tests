@@ -1,0 +1,67 @@
+// Whole sessions on a simulated machine, whose files change while the program is open.
+import extra/tui
+import server/scenarios { HostProcess, read_file, start_command, wait, write_file }
+import ./deck_list { deck_list }
+import ./design { Design }
+import ./main
+import ./samples { slope_json, squeezed }
+import ./survey { Survey }
+
+fn with_example(user: fn()) {
+  scenarios.run(main.main, autostart: false, () => {
+    write_file("m/design.json", slope_json)
+    user()
+  })
+}
+
+fn open_folder() -> HostProcess {
+  program = start_command("m", has_terminal: true)
+  wait(1s)
+  program
+}
+
+// What's on the screen, with one space between its words.
+fn screen(program: HostProcess) -> Text {
+  var pane = tui.Pane.new(80, 24, 0)
+  _ = pane.push(program.terminal_output().bytes)
+  squeezed(pane.frame(0).text())
+}
+
+// Types these keys, and returns the screen once the program has dealt with them.
+fn press(program: HostProcess, keys: Str) -> Text {
+  program.type_text(keys)
+  wait(1s)
+  screen(program)
+}
+
+fn saved_list() -> Text? { read_file("m/deck-list.txt") }
+
+fn saved_design() -> Design {
+  Design.from_json(read_file("m/design.json") else "") catch _ { panic("a design is there") }
+}
+
+fn both_files() -> List<Text?> { [read_file("m/design.json"), saved_list()] }
+
+fn add_note(note: Str) {
+  write_file("m/deck-list.txt", "{saved_list() else ""}{note}\n")
+}
+
+const question = "Replace deck-list.txt?"
+
+test "a save asks before it replaces my notes, and so does saving as I quit" with scenarios {
+  with_example(() => {
+    program = open_folder()
+    expect press(program, "s").contains("Saved")
+    add_note("Serial 1234")
+    with_note = both_files()
+
+    expect press(program, "cs").contains(question)
+    expect press(program, "n").ends_with("q quit unsaved") and both_files() == with_note
+    expect press(program, "qy").contains(question)
+    expect press(program, "n").ends_with("q quit unsaved") and both_files() == with_note
+
+    expect press(program, "s").contains(question) and press(program, "y").contains("Saved")
+    expect saved_design().parts.size == 11 and saved_list() == deck_list(Survey(saved_design()))
+    expect press(program, "cs").contains("Saved")
+  })
+}
