@@ -65,3 +65,62 @@ test "a save asks before it replaces my notes, and so does saving as I quit" wit
     expect press(program, "cs").contains("Saved")
   })
 }
+
+type Reply = yes | no | escape | edit_and_yes
+type Step = write_note | empty_list | remove_list | put_list_back | copy_part | save(Reply)
+
+// Presses s, and returns true if it saved. `known` is the list as it was opened or last saved.
+fn check_save(program: HostProcess, known: Text?, reply: Reply) -> Bool {
+  before = both_files()
+  must_ask = saved_list() is not none and saved_list() != known
+  expect press(program, "s").contains(question) == must_ask
+  if must_ask {
+    expect both_files() == before
+    if reply is :no | :escape {
+      expect not press(program, if reply is :no { "n" } else { "\x1b" }).contains(question)
+      expect both_files() == before
+      return false
+    }
+
+    if reply is :edit_and_yes {
+      add_note("Written while it asks")
+      edited = both_files()
+      expect press(program, "y").contains(question) and both_files() == edited
+    }
+
+    _ = press(program, "y")
+  }
+
+  expect screen(program).contains("Saved") and screen(program).ends_with("q quit")
+  expect saved_list() == deck_list(Survey(saved_design()))
+  true
+}
+
+test "whatever is done to the deck list, a save asks just if it would replace a change" (
+  starts_with_list: Bool,
+  starts_with_note: Bool,
+  steps: [Step; 8],
+) with scenarios {
+  set_time_limit(120s)
+  with_example(() => {
+    if starts_with_list {
+      write_file("m/deck-list.txt", deck_list(Survey(saved_design())))
+    }
+
+    if starts_with_note { add_note("Written before it opens") }
+    program = open_folder()
+    expect screen(program).contains("may be for another line") == starts_with_note
+
+    var known = saved_list()
+    for step in steps {
+      match step {
+        :write_note => add_note("Serial 1234")
+        :empty_list => write_file("m/deck-list.txt", "")
+        :remove_list => if saved_list() is not none { scenarios.remove_file("m/deck-list.txt") }
+        :put_list_back => if known is some(list) { write_file("m/deck-list.txt", list) }
+        :copy_part => _ = press(program, "c")
+        :save(reply) => if check_save(program, known, reply) { known = saved_list() }
+      }
+    }
+  })
+}
