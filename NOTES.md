@@ -18,6 +18,7 @@ None.
 12. A joint with no choice takes the strongest listed connector that fits, or the first listed of equals.
 13. Choosing for one joint changes no other joint, and no part's length, weight or fittings.
 14. Every choice that I've made is either used or warned of, until I clear it or remove its part or connector.
+15. A save never replaces changes to my deck list without my being told first.
 
 ## Other rules
 - An instrument that would drift away above a break gets no mark, and no line on the deck list. Its piece is shown as "adrift" on the breaks screen.
@@ -61,5 +62,8 @@ None.
 - A save waits up to 5 seconds for another in the same folder, and then fails without changing anything.
 - A save keeps both files' permissions. It changes nothing if there's no room for them, or if either is write-protected or a symbolic link.
 - A crash or a disk error during a save may leave no deck list. Saving again writes it.
-- A deck list that's been edited by hand, or can't be read, counts as not matching its design. A save replaces it, edits and all.
+- A deck list that's been edited by hand, or can't be read, counts as not matching its design. If it's like that on opening, the screen says so, and a save replaces it with no question as long as it's unchanged.
+- If the deck list's text isn't what it was on opening or at the last save, a save changes nothing and asks whether to replace it. A missing list needs no question, and a design that someone else has changed comes first: the work is set aside.
+- `y` replaces the list that was asked about, in that one save, and then quits if that's what it was for. If the list has changed again, it asks again. `n` or Esc leaves the files, the work and the program as they were.
+- A deck list that can't be read counts as changed, unless it couldn't be on opening either, and is the same file with the same size and time.
 - A design file that's invalid, or has an unknown field, is refused and left as it is. That includes one with a target on a rope or the anchor, with a variable part that isn't a quoted rope, or with a choice of a connector that isn't listed.

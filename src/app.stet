@@ -2,6 +2,7 @@
 import ./design { Design, Refusal, is_swapped }
 import ./fit { describe_fit, differs_only_in_cuts, fit }
 import ./form { Form }
+import ./storage { SavedList }
 import ./survey { Survey }
 
 pub type App {
@@ -16,7 +17,10 @@ pub type App {
   pub has_doubtful_list: Bool = false,  // The deck list that's on the disk may be another line's.
   // The design as it was last read or saved, and any whose save has failed since, perhaps halfway.
   pub readonly maybe_saved: List<Design>,
-  is_new: Bool = false,  // No design was read, and no save has succeeded yet.
+  // The deck list as it was opened or last saved, and those that a failed save may have left.
+  pub readonly known_lists: List<SavedList> = [],
+  pub changed_list: SavedList? = none,  // A save found this, and is asking whether to replace it.
+  is_new: Bool = false,                 // No design was read, and no save has succeeded yet.
   past: List<Version> = [],
   undone: List<Version> = [],
 }
@@ -44,10 +48,20 @@ pub fn App.has_unsaved_work(self) -> Bool {
   @is_new or @maybe_saved.size != 1 or @maybe_saved[0] != @design()
 }
 
-pub fn App.begin_save(edit self) { @maybe_saved.push(@design()) }
+// A save may replace this list without asking, so it's pointed out unless it's the design's own.
+pub fn App.open_with_list(edit self, list: SavedList) {
+  @has_doubtful_list = list is not :missing and list != SavedList.of(@survey)
+  @known_lists = [list]
+}
+
+pub fn App.fail_save(edit self) {
+  @maybe_saved.push(@design())
+  @known_lists.push_unique(SavedList.of(@survey))
+}
 
 pub fn App.finish_save(edit self) {
   @maybe_saved = [@design()]
+  @known_lists = [SavedList.of(@survey)]
   @is_new = false
   @has_doubtful_list = false
 }

@@ -4,6 +4,7 @@ import ./app { App }
 import ./design { Design }
 import ./model
 import ./samples { squeezed }
+import ./storage { SavedList }
 import ./view
 
 pub const up = "\x1b[A"
@@ -29,7 +30,7 @@ pub fn Driver.new(saved: Design, size: (Int, Int) = (80, 24)) -> Driver {
   driver
 }
 
-fn pretend_to_save(edit app: App) -> Bool {
+fn pretend_to_save(edit app: App, _agreed: SavedList?) -> Bool {
   app.finish_save()
   true
 }

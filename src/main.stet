@@ -10,7 +10,7 @@ import ./app { App }
 import ./deck_list { can_assemble }
 import ./screens/start_screen
 import ./start { Start }
-import ./storage { ChangedElsewhere, deck_list_file, design_file }
+import ./storage { ChangedElsewhere, ListChanged, SavedList, deck_list_file, design_file }
 import ./view
 
 // Designs a mooring line. FOLDER holds its design.json and its deck-list.txt.
@@ -23,15 +23,26 @@ type Stage = starting(Start) | designing(App)
 // How long the program has to finish after a signal such as SIGTERM.
 const time_to_stop = 5s
 
-// Tells the user how it went, and returns true if both files were saved.
-fn save(folder: Path, edit app: App) -> Bool {
-  app.begin_save()
-  storage.save(folder, app.survey, app.maybe_saved) catch e {
+// Tells the user how it went, and returns true if both files were saved. `agreed` is a changed deck
+// list that they've just said to replace.
+fn save(folder: Path, edit app: App, agreed: SavedList? = none) -> Bool {
+  var known_lists = copy app.known_lists
+  if agreed is some(list) { known_lists.push(list) }
+  storage.save(folder, app.survey, app.maybe_saved + [app.design()], known_lists) catch e {
     app.notice = match e {
       ChangedElsewhere(_) => "Someone else has changed {design_file}. {set_aside(folder, app)}"
       io.Error(problem) => "Not saved: {problem}"
+      ListChanged(changed) => {
+        app.changed_list = changed.found
+        if agreed is not none {
+          app.notice = "Not saved: {deck_list_file} has changed again."
+        }
+
+        return false
+      }
     }
 
+    app.fail_save()
     return false
   }
 
@@ -51,25 +62,26 @@ fn set_aside(folder: Path, app: App) -> Text {
   "Your work is in {name}."
 }
 
-fn begin_designing(folder: Path, take app: App) -> Stage {
-  app.has_doubtful_list = storage.has_doubtful_list(folder, app.survey)
+fn begin_designing(take app: App, first_list: SavedList) -> Stage {
+  app.open_with_list(first_list)
   :designing(app)
 }
 
-fn show(folder: Path, edit stage: Stage) {
+fn show(folder: Path, first_list: SavedList, edit stage: Stage) {
   match edit stage {
     :starting(start) => if start_screen.show(edit start) is some(design) {
-      stage = begin_designing(folder, App.unsaved(design))
+      stage = begin_designing(App.unsaved(design), first_list)
     }
-    :designing(app) => view.show(edit app, (edit current) => save(folder, edit current))
+    :designing(app) =>
+      view.show(edit app, (edit current, agreed) => save(folder, edit current, agreed))
   }
 }
 
 // Takes over the terminal, runs the view until it ends, and then puts the terminal back.
-fn run_on_screen(folder: Path, edit stage: Stage) -> ui.Ending {
+fn run_on_screen(folder: Path, first_list: SavedList, edit stage: Stage) -> ui.Ending {
   (ending, received) = terminal.full_screen(time_to_stop, screen => with ScreenIo = screen.io() {
     ui.run(edit stage, (edit draft, edit provider) => with ui.View = edit provider {
-      show(folder, edit draft)
+      show(folder, first_list, edit draft)
     })
   })
 
@@ -85,13 +97,14 @@ fn main() -> u8 {
     return io.report(1, "mooring: can't read the design: {e}")
   }
 
+  first_list = storage.read_list(folder)
   var stage: Stage = if saved is some(design) {
-    begin_designing(folder, App(design))
+    begin_designing(App(design), first_list)
   } else {
     :starting(Start())
   }
 
-  ending = run_on_screen(folder, edit stage) catch e {
+  ending = run_on_screen(folder, first_list, edit stage) catch e {
     return io.report(1, "mooring: can't use the terminal: {e}")
   }
 

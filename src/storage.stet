@@ -13,6 +13,12 @@ pub const deck_list_file = "deck-list.txt"
 // Someone else has changed the design's file since it was read.
 pub data ChangedElsewhere {}
 
+// What's under the deck list's name. If that can't be read, its size and time stand for its text.
+pub type SavedList = missing | text(Frozen<List<u8>>) | unreadable(io.Stat?)
+
+// A save would replace a deck list that the user doesn't know about.
+pub data ListChanged { found: SavedList }
+
 // Returns none if nothing has been saved there yet.
 pub fn load(folder: Path) -> Design? {
   contents = io.read("{folder}/{design_file}") catch io.Error { reason: :missing, .. } {
@@ -22,39 +28,62 @@ pub fn load(folder: Path) -> Design? {
   Design.from_json(contents)
 }
 
-// Whether the folder has a deck list that can't be confirmed as this line's. That happens when the
-// design is replaced by some other means than a save.
-pub fn has_doubtful_list(folder: Path, survey: Survey) -> Bool {
-  list = io.read("{folder}/{deck_list_file}") catch e { return e.reason is not :missing }
-  list != deck_list(survey).bytes
+// What saving this line leaves there.
+pub fn SavedList.of(survey: Survey) -> SavedList {
+  :text(Frozen.of(deck_list(survey).into_bytes()))
 }
 
-// Only replaces a design that's among the `expected` ones. If another save is under way, it waits
-// for that to end, but no longer than `patience`.
-pub fn save(folder: Path, survey: Survey, expected: [Design], patience: Duration = 5s) {
+pub fn read_list(folder: Path) -> SavedList {
+  text = io.read("{folder}/{deck_list_file}") catch e {
+    if e.reason is :missing { return :missing }
+    return :unreadable(io.Folder.open_to_read(folder).stat(deck_list_file) catch _ { none })
+  }
+
+  :text(Frozen.of(text))
+}
+
+fn check_list(folder: Path, known_lists: [SavedList]) {
+  claim if succeeds {
+    any read_list(_) returned found { found is :missing or known_lists.has(found) }
+  }
+
+  found = read_list(folder)
+  if found is not :missing and not known_lists.has(found) { fail ListChanged { found } }
+}
+
+// Only replaces a design that's among the `expected` ones, and a deck list that's among the known
+// ones. If another save is under way, it waits for that to end, but no longer than `patience`.
+pub fn save(
+  folder: Path,
+  survey: Survey,
+  expected: [Design],
+  known_lists: [SavedList],
+  patience: Duration = 5s,
+) {
   // Nothing is changed until the lock has been taken, and what's there is found to be expected.
   claim before load(_) { io.lock returned _ }
-  claim before replace_files(_, _, _) {
+  claim before replace_files(_, _, _, _) {
     any load(_) returned found {
       if found is some(theirs) { expected.has(theirs) }
     }
   }
 
   claim if succeeds { replace_files returned _ }
-  claim never uses files except [load, io.make_folders, io.lock, replace_files]
+  claim never uses files except [load, read_list, io.make_folders, io.lock, replace_files]
 
   io.make_folders(folder)
   _lock = io.lock("{folder}/", wait: patience)
   found = load(folder) catch json.Error(_) { fail ChangedElsewhere {} }
   if found is some(theirs) and not expected.has(theirs) { fail ChangedElsewhere {} }
+  check_list(folder, known_lists)
 
-  replace_files(folder, survey.line.design.to_json(), deck_list(survey))
+  replace_files(folder, survey.line.design.to_json(), deck_list(survey), known_lists)
 }
 
 // Both files are written under temporary names first, so a full disk or a protected file changes
 // nothing. Then the old list goes, and the design and the list take their names, in that order. So
 // a crash may leave no list, but never one for another design.
-fn replace_files(path: Path, design: Str, list: Str) {
+fn replace_files(path: Path, design: Str, list: Str, known_lists: [SavedList]) {
   claim before io.Folder.remove(_, name, is_durable) {
     name == deck_list_file
       and is_durable
@@ -68,6 +97,7 @@ fn replace_files(path: Path, design: Str, list: Str) {
   claim never uses files except [
     io.Folder.open_to_edit,
     io.Folder.stat,
+    read_list,
     file_changes.with_uncommitted_file_in,
     OpenFile.write_at,
     OpenFile.sync,
@@ -78,6 +108,9 @@ fn replace_files(path: Path, design: Str, list: Str) {
   folder = io.Folder.open_to_edit(path)
   with_draft(folder, deck_list_file, list, new_list => {
     with_draft(folder, design_file, design, new_design => {
+      // An editor takes no lock, and may have saved while the drafts were being written.
+      check_list(path, known_lists)
+
       // A signal mustn't stop the save between these steps.
       as_cleanup(() => {
         folder.remove(deck_list_file)
@@ -103,7 +136,12 @@ fn Draft.commit(self) {
 }
 
 // The draft is dropped unless `use` commits it.
-fn with_draft(folder: io.Folder, name: Str, contents: Str, use: fn(Draft) fails io.Error) {
+fn with_draft(
+  folder: io.Folder,
+  name: Str,
+  contents: Str,
+  use: fn(Draft) fails io.Error | ListChanged,
+) {
   // The library refuses a link too, but only says that access is denied.
   if folder.stat(name)?.kind == :link { fail folder.error(name, :link) }
 

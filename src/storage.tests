@@ -14,44 +14,49 @@ fn has_list_for(design: Design) -> Bool {
   Fs.files.get("m/deck-list.txt") is some(list) and list == deck_list(Survey(design))
 }
 
+// The deck list that's expected is that of a design that's expected.
+fn save_over(design: Design, expected: [Design], patience: Duration = 5s) {
+  save("m", Survey(design), expected, expected.map(known => SavedList.of(Survey(known))), patience)
+}
+
 test "a save makes the folder, the design and the deck list" {
   expect load("m") is none
-  save("m", Survey(first), [])
+  save_over(first, [])
   expect load("m") == first and has_list_for(first)
-  save("m", Survey(second), [first])
+  save_over(second, [first])
   expect load("m") == second and has_list_for(second)
 }
 
 test "a design that someone else changed is left alone" {
-  save("m", Survey(second), [])
-  expect save("m", Survey(third), [first]) fails ChangedElsewhere {}
+  save_over(second, [])
+  expect save_over(third, [first]) fails ChangedElsewhere {}
   expect load("m") == second and has_list_for(second)
 
   io.save("m/design.json", "half edited")
-  expect save("m", Survey(third), [second]) fails ChangedElsewhere {}
+  expect save_over(third, [second]) fails ChangedElsewhere {}
 }
 
 test "a save that can't write the design leaves its deck list" {
-  save("m", Survey(first), [])
+  save_over(first, [])
   file_details.chmod("m/design.json", 0o444)
-  expect save("m", Survey(second), [first]) fails io.Error { reason: :denied, .. }
+  expect save_over(second, [first]) fails io.Error { reason: :denied, .. }
   expect load("m") == first and has_list_for(first)
 }
 
 test "a deck list that's private stays private" {
-  save("m", Survey(first), [])
+  save_over(first, [])
   file_details.chmod("m/deck-list.txt", 0o600)
-  save("m", Survey(second), [first])
+  save_over(second, [first])
   expect file_details.metadata("m/deck-list.txt", follow: false)?.mode == 0o600
 }
 
 test "new files get the usual permissions" {
-  save("m", Survey(first), [])
+  save_over(first, [])
   expect entries() == ["deck-list.txt file {0o644}", "design.json file {0o644}"]
 }
 
 fn is_saved_over_first(design: Design, patience: Duration = 5s) -> Bool {
-  save("m", Survey(design), [first, design], patience) catch _ { return false }
+  save_over(design, [first, design], patience) catch _ { return false }
   true
 }
 
@@ -90,7 +95,7 @@ fn is_saved_or_untouched() -> Bool {
 }
 
 test "however the two files are set up, a save rewrites both or changes nothing" {
-  save("m", Survey(first), [])
+  save_over(first, [])
   setups = [each(Setup.all), each(Setup.all)]
   set_up(design_file, setups[0])
   set_up(deck_list_file, setups[1])
@@ -98,13 +103,13 @@ test "however the two files are set up, a save rewrites both or changes nothing"
 }
 
 test "a save that's stopped by a link says so" {
-  save("m", Survey(first), [])
+  save_over(first, [])
   set_up(each(design_file, deck_list_file), :link)
-  expect save("m", Survey(second), [first]) fails io.Error { reason: :link, .. }
+  expect save_over(second, [first]) fails io.Error { reason: :link, .. }
 }
 
 test "however little room there is, a save rewrites both files or changes nothing" {
-  save("m", Survey(first), [])
+  save_over(first, [])
   needed = second.to_json().size + deck_list(Survey(second)).size
   room = needed * each(0..=20) / 20
   Fs.free_bytes = room
@@ -112,7 +117,7 @@ test "however little room there is, a save rewrites both files or changes nothin
 }
 
 test "wherever a save is canceled, it rewrites both files or changes nothing" {
-  save("m", Survey(first), [])
+  save_over(first, [])
   before = entries()
   simulate(only: [:cancel], () => {
     _ = tasks.isolated(() => is_saved_over_first(second)) catch _ { false }
@@ -131,7 +136,7 @@ fn is_consistent(designs: [Design]) -> Bool {
 }
 
 test "of two saves at once, one at most is accepted, and that one is kept" {
-  save("m", Survey(first), [])
+  save_over(first, [])
   rivals: List<Design> = [second, third]
 
   // A save that waits tries the lock every millisecond, so a long wait leaves no time for faults.
@@ -143,7 +148,7 @@ test "of two saves at once, one at most is accepted, and that one is kept" {
 }
 
 test "of three saves at once on a sound disk, exactly one is accepted" {
-  save("m", Survey(first), [])
+  save_over(first, [])
   rivals: List<Design> = [second, third, design_of([spheres, meter, release])]
   accepted = simulate(only: [], () => tasks.map(rivals, design => is_saved_over_first(design)))
   expect accepted.count(is_accepted => is_accepted) == 1
@@ -152,16 +157,16 @@ test "of three saves at once on a sound disk, exactly one is accepted" {
 }
 
 test "a save waits five seconds for another, and then gives up without changing anything" {
-  save("m", Survey(first), [])
+  save_over(first, [])
   _lock = io.lock("m/")
   start = Clock.monotonic()
-  expect save("m", Survey(second), [first]) fails io.Error { reason: :busy, .. }
+  expect save_over(second, [first]) fails io.Error { reason: :busy, .. }
   expect (Clock.monotonic() - start).seconds() == 5
   expect load("m") == first and has_list_for(first)
 }
 
 fn check_save_under_faults(except: [sim.FaultKind]) {
-  save("m", Survey(first), [])
+  save_over(first, [])
   always(
     () => is_consistent([first, second]),
     () => {
@@ -184,7 +189,7 @@ test "wherever the disk fails, the design is whole, and any deck list is its own
 
 test "wherever the power fails during a save, the design is whole, and any deck list is its own" {
   set_time_limit(120s)
-  save("m", Survey(first), [])
+  save_over(first, [])
 
   // This chooses which of the changes that weren't synced are lost. Few seeds lose an early change
   // and keep a later one.

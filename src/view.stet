@@ -7,10 +7,10 @@ import ./screens/deck_screen
 import ./screens/form_dialog
 import ./screens/line_screen
 import ./screens/styles { caution, danger, good, muted, plain, reversed }
-import ./storage { deck_list_file }
+import ./storage { SavedList, deck_list_file }
 
 // This runs again after every key, so the state is only changed inside a handler.
-pub fn show(edit app: App, save: fn(edit App) -> Bool) {
+pub fn show(edit app: App, save: fn(edit App, SavedList?) -> Bool) {
   tabs(edit app)
   summary(app)
   match app.screen {
@@ -36,10 +36,14 @@ pub fn show(edit app: App, save: fn(edit App) -> Bool) {
 
   handle_keys(edit app, save)
   form_dialog.show(edit app)
-  if app.is_confirming_quit { quit_dialog(edit app, save) }
+  if app.changed_list is not none {
+    replace_dialog(edit app, save)
+  } else if app.is_confirming_quit {
+    quit_dialog(edit app, save)
+  }
 }
 
-fn handle_keys(edit app: App, save: fn(edit App) -> Bool) {
+fn handle_keys(edit app: App, save: fn(edit App, SavedList?) -> Bool) {
   ui.intercept_keys(_ => {
     app.notice.clear()
     false
@@ -47,22 +51,48 @@ fn handle_keys(edit app: App, save: fn(edit App) -> Bool) {
 
   if ui.is_pressed(:char('u')) { app.undo() }
   if ui.is_pressed(:char('U')) { app.redo() }
-  if ui.is_pressed(:char('s')) { _ = save(edit app) }
+  if ui.is_pressed(:char('s')) { _ = save(edit app, none) }
   if ui.is_pressed(:char('q')) {
     if app.has_unsaved_work() { app.is_confirming_quit = true } else { ui.quit() }
   }
 }
 
-fn quit_dialog(edit app: App, save: fn(edit App) -> Bool) {
+fn quit_dialog(edit app: App, save: fn(edit App, SavedList?) -> Bool) {
   ui.dialog("quit", "Save before quitting?", () => {
-    if ui.is_pressed(:char('y'), help: "save") {
-      if save(edit app) { ui.quit() } else { app.is_confirming_quit = false }
-    }
-
+    if ui.is_pressed(:char('y'), help: "save") { save_from_dialog(edit app, save) }
     if ui.is_pressed(:char('n'), help: "discard") { ui.quit() }
     if ui.is_pressed(:escape, help: "go back") { app.is_confirming_quit = false }
     ui.key_help()
   })
+}
+
+fn replace_dialog(edit app: App, save: fn(edit App, SavedList?) -> Bool) {
+  ui.dialog("replace", "Replace {deck_list_file}?", () => {
+    change = if app.changed_list is some(:unreadable(_)) {
+      "can't be read, and may have"
+    } else {
+      "has"
+    }
+
+    ui.text(
+      "It {change} changed since you opened this folder or last saved. Saving replaces it, with any notes."
+    )
+    if ui.is_pressed(:char('y'), help: "replace it") { save_from_dialog(edit app, save) }
+    if ui.is_pressed(:char('n'), help: "don't save") or ui.is_pressed(:escape) {
+      app.changed_list = none
+      app.is_confirming_quit = false
+      app.notice = "Not saved. Both files are as they were."
+    }
+
+    ui.key_help()
+  })
+}
+
+// A quit goes ahead if its save worked, and waits if that has a question to ask.
+fn save_from_dialog(edit app: App, save: fn(edit App, SavedList?) -> Bool) {
+  agreed = app.changed_list.take()
+  if save(edit app, agreed) and app.is_confirming_quit { ui.quit() }
+  if app.changed_list is none { app.is_confirming_quit = false }
 }
 
 table keys_of(screen: Screen) -> Str {
