@@ -65,5 +65,6 @@ None.
 - A deck list that's been edited by hand, or can't be read, counts as not matching its design. If it's like that on opening, the screen says so, and a save replaces it with no question as long as it's unchanged.
 - If the deck list's text isn't what it was on opening or at the last save, a save changes nothing and asks whether to replace it. A missing list needs no question, and a design that someone else has changed comes first: the work is set aside.
 - `y` replaces the list that was asked about, in that one save, and then quits if that's what it was for. If the list has changed again, it asks again. `n` or Esc leaves the files, the work and the program as they were.
-- A deck list that can't be read counts as changed, unless it couldn't be on opening either, and is the same file with the same size and time.
+- An editor takes no lock, so a save's last look at the deck list is just before it puts its files in place. A change in that last moment isn't seen.
+- A deck list that can't be read counts as changed, unless it couldn't be read on opening or just after the last save either, and is the same file with the same size and time.
 - A design file that's invalid, or has an unknown field, is refused and left as it is. That includes one with a target on a rope or the anchor, with a variable part that isn't a quoted rope, or with a choice of a connector that isn't listed.

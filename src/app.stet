@@ -59,9 +59,9 @@ pub fn App.fail_save(edit self) {
   @known_lists.push_unique(SavedList.of(@survey))
 }
 
-pub fn App.finish_save(edit self) {
+pub fn App.finish_save(edit self, take known_lists: List<SavedList>) {
   @maybe_saved = [@design()]
-  @known_lists = [SavedList.of(@survey)]
+  @known_lists = known_lists
   @is_new = false
   @has_doubtful_list = false
 }

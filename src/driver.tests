@@ -31,7 +31,7 @@ pub fn Driver.new(saved: Design, size: (Int, Int) = (80, 24)) -> Driver {
 }
 
 fn pretend_to_save(edit app: App, _agreed: SavedList?) -> Bool {
-  app.finish_save()
+  app.finish_save([])
   true
 }
 

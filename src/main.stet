@@ -28,7 +28,8 @@ const time_to_stop = 5s
 fn save(folder: Path, edit app: App, agreed: SavedList? = none) -> Bool {
   var known_lists = copy app.known_lists
   if agreed is some(list) { known_lists.push(list) }
-  storage.save(folder, app.survey, app.maybe_saved + [app.design()], known_lists) catch e {
+  expected = app.maybe_saved + [app.design()]
+  written = storage.save(folder, app.survey, expected, known_lists) catch e {
     app.notice = match e {
       ChangedElsewhere(_) => "Someone else has changed {design_file}. {set_aside(folder, app)}"
       io.Error(problem) => "Not saved: {problem}"
@@ -46,7 +47,7 @@ fn save(folder: Path, edit app: App, agreed: SavedList? = none) -> Bool {
     return false
   }
 
-  app.finish_save()
+  app.finish_save(written)
   app.notice = if can_assemble(app.survey.line) {
     "Saved {design_file} and {deck_list_file}."
   } else {

@@ -206,6 +206,32 @@ test "wherever a save fails, a later save works" {
   expect save("m", edit app) and storage.load("m") == app.design()
 }
 
+test "a yes is for one save, so one that fails asks again" {
+  var app = App(slope())
+  io.save("m/deck-list.txt", "Serial 1234")
+  expect not save("m", edit app)
+  agreed = app.changed_list.take()
+  Fs.free_bytes = 0
+  expect not save("m", edit app, agreed) and app.changed_list is none
+  Fs.free_bytes = 1_000_000
+  expect not save("m", edit app) and app.changed_list == agreed
+}
+
+test "a deck list that can't be read is asked about, unless it's just as it was on opening" {
+  io.save("m/deck-list.txt", "Serial 1234")
+  (was_readable, is_edited) = (each(true, false), each(true, false))
+  if not was_readable { file_details.chmod("m/deck-list.txt", 0o200) }
+  var app = App(slope())
+  app.open_with_list(storage.read_list("m"))
+
+  if is_edited { io.save("m/deck-list.txt", "Serial 5678") }
+  file_details.chmod("m/deck-list.txt", 0o200)
+  must_ask = was_readable or is_edited
+  expect save("m", edit app) != must_ask and (app.changed_list is not none) == must_ask
+  agreed = app.changed_list.take()
+  expect save("m", edit app, agreed)
+}
+
 test "a design with no anchor is refused, with the reason" {
   io.save("m/design.json", slope_json.replace(`"anchor"`, `"rope"`))
   expect main() == 1 and Log.lines.any(line => line.contains("must end in an anchor"))

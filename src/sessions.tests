@@ -1,10 +1,13 @@
 // Whole sessions on a simulated machine, whose files change while the program is open.
+import sim
 import extra/tui
-import server/scenarios { HostProcess, read_file, start_command, wait, write_file }
+import server/scenarios {
+  HostProcess, main_host, read_file, remove_file, start_command, wait, write_file,
+}
 import ./deck_list { deck_list }
 import ./design { Design }
 import ./main
-import ./samples { slope_json, squeezed }
+import ./samples { design_of, slope_json, squeezed }
 import ./survey { Survey }
 
 fn with_example(user: fn()) {
@@ -66,6 +69,70 @@ test "a save asks before it replaces my notes, and so does saving as I quit" wit
   })
 }
 
+test "a yes as I quit saves and then quits" with scenarios {
+  with_example(() => {
+    program = open_folder()
+    add_note("Serial 1234")
+    expect press(program, "cqy").contains(question)
+    program.type_text("y")
+    expect program.wait_for_exit(5s) == 0 and saved_design().parts.size == 11
+  })
+}
+
+test "a no doesn't make unsaved work of a design that's saved" with scenarios {
+  with_example(() => {
+    program = open_folder()
+    add_note("Serial 1234")
+    expect press(program, each("sn", "csnu")).ends_with("q quit")
+  })
+}
+
+test "someone else's design sets my work aside, even if it comes while I'm asked" with scenarios {
+  with_example(() => {
+    program = open_folder()
+    add_note("Serial 1234")
+    (first_keys, last_key): (Str, Str) = each(("c", "s"), ("cs", "y"))
+    _ = press(program, first_keys)
+    write_file("m/design.json", design_of([]).to_json())
+    theirs = both_files()
+    shown = press(program, last_key)
+    expect shown.contains("Your work is in unsaved-1.json.") and not shown.contains(question)
+    expect both_files() == theirs
+  })
+}
+
+test "a note that's written during a new folder's forms is asked about" with scenarios {
+  with_example(() => {
+    remove_file("m/design.json")
+    program = open_folder()
+    add_note("Serial 1234")
+    expect press(program, "1000\r\t1\t5000\t1000\rs").contains(question)
+  })
+}
+
+test "a note is kept if it comes while a save is still writing its drafts" with scenarios {
+  with_example(() => {
+    write_file("m/deck-list.txt", "Old list\n")
+    program = open_folder()
+    last_draft = saved_design().to_json()
+    operation = each(1..=30)
+    (_, was_writing) = sim.pause_at_file_operation(
+      operation,
+      1m,
+      () => press(program, "s"),
+      _ => {
+        add_note("Serial 1234")
+        main_host().edit_disk(disk => not disk.files.any((_, contents) => contents == last_draft))
+      },
+    )
+
+    if operation == 30 { expect was_writing == false }  // So no operation was left out.
+    if was_writing == true {
+      expect press(program, "").contains(question) and saved_list() == "Old list\nSerial 1234\n"
+    }
+  })
+}
+
 type Reply = yes | no | escape | edit_and_yes
 type Step = write_note | empty_list | remove_list | put_list_back | copy_part | save(Reply)
 
@@ -116,7 +183,7 @@ test "whatever is done to the deck list, a save asks just if it would replace a 
       match step {
         :write_note => add_note("Serial 1234")
         :empty_list => write_file("m/deck-list.txt", "")
-        :remove_list => if saved_list() is not none { scenarios.remove_file("m/deck-list.txt") }
+        :remove_list => if saved_list() is not none { remove_file("m/deck-list.txt") }
         :put_list_back => if known is some(list) { write_file("m/deck-list.txt", list) }
         :copy_part => _ = press(program, "c")
         :save(reply) => if check_save(program, known, reply) { known = saved_list() }

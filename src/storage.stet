@@ -53,13 +53,14 @@ fn check_list(folder: Path, known_lists: [SavedList]) {
 
 // Only replaces a design that's among the `expected` ones, and a deck list that's among the known
 // ones. If another save is under way, it waits for that to end, but no longer than `patience`.
+// Returns the known lists for the next save.
 pub fn save(
   folder: Path,
   survey: Survey,
   expected: [Design],
   known_lists: [SavedList],
   patience: Duration = 5s,
-) {
+) -> List<SavedList> {
   // Nothing is changed until the lock has been taken, and what's there is found to be expected.
   claim before load(_) { io.lock returned _ }
   claim before replace_files(_, _, _, _) {
@@ -77,7 +78,13 @@ pub fn save(
   if found is some(theirs) and not expected.has(theirs) { fail ChangedElsewhere {} }
   check_list(folder, known_lists)
 
-  replace_files(folder, survey.line.design.to_json(), deck_list(survey), known_lists)
+  list = deck_list(survey)
+  replace_files(folder, survey.line.design.to_json(), list, known_lists)
+
+  // The list keeps its permissions, so it may still be unreadable.
+  written = SavedList.text(Frozen.of(list.into_bytes()))
+  left = read_list(folder)
+  if left is :unreadable(_) { [written, left] } else { [written] }
 }
 
 // Both files are written under temporary names first, so a full disk or a protected file changes
