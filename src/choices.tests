@@ -76,6 +76,26 @@ test "a choice doesn't pass to a connector of the same name" {
   expect driver.joint_above(2).starts_with("o Swivel 16 0.500 chosen")
 }
 
+test "the deck list says which of two swivels to take, though the line uses just one" {
+  var driver = example()
+  driver.press("2aSwivel 16\t0.21\t2500\t12\teye 16\teye 16\r1")
+  expect deck_list(driver.app.survey) == deck_list(Survey(slope()))
+
+  (presses, weight): (Str, Str) = each(("oo", "2.40"), ("ooo", "12.00"))
+  driver.press_on(profiler, presses)
+  figures = "rated 2500.00 kg, 0.210 m long, weighs {weight} kg"
+  step = "+ Swivel 16 0.210 eye 16 to eye 16, {figures}"
+  needed = "1 x Swivel 16 eye 16 to eye 16 {figures}"
+  sheet = squeezed(deck_list(driver.app.survey))
+  expect sheet.contains(step) and sheet.contains(needed)
+
+  // Long rows wrap on the screen.
+  driver.press("4")
+  expect squeezed(driver.screen.replace("┃", "")).contains(step)
+  driver.press(end)
+  expect squeezed(driver.screen.replace("┃", "")).contains(needed)
+}
+
 test "removing a chosen connector removes the choice, and one undo brings back both" {
   var driver = example_with_swivel()
   driver.press("2{end}x1")
