@@ -138,12 +138,38 @@ test "steps that read alike take the same connector, the same way up" (sketch: S
   }
 }
 
+// Another listed connector could be taken for this one. An adapter that the line uses from two
+// entries, one each way round, has its figures too.
+fn needs_figures(design: Design, connector: Connector) -> Bool {
+  used = model.positions(design).filter_map(at => model.connector_above(design, at))
+  design.connectors.any(other => {
+    ends = (other.one_end, other.other_end)
+    is_alike = other.name == connector.name
+      and (ends == (connector.one_end, connector.other_end)
+        or ends == (connector.other_end, connector.one_end))
+    differs = other.length != connector.length
+      or other.strength != connector.strength
+      or other.weight != connector.weight
+    is_alike and (differs or (other != connector and used.has(other)))
+  })
+}
+
+fn expected_figures(connector: Connector) -> Text {
+  "rated {connector.strength} kg, {connector.length} m long, weighs {connector.weight} kg"
+}
+
 fn expected_steps(design: Design) -> List<Text> {
   var rows: List<Text> = ["ASSEMBLY, TOP TO BOTTOM", "# Item Length m Depth m Height m"]
   for at, part in design.parts {
     if model.connector_above(design, at) is some(connector) {
       fittings = "{design.parts[at - 1].bottom} to {part.top}"
-      rows.push("[ ] + {connector.name} {connector.length} {fittings}")
+      figures: Text = if needs_figures(design, connector) {
+        ", {expected_figures(connector)}"
+      } else {
+        ""
+      }
+
+      rows.push("[ ] + {connector.name} {connector.length} {fittings}{figures}")
     } else if at > 0 {
       rows.push("[ ] + join directly")
     }
@@ -162,7 +188,13 @@ fn expected_connectors(design: Design) -> List<Text> {
   for connector in used {
     count = used.count(other => other == connector)
     ends = "{connector.one_end} to {connector.other_end}"
-    rows.push_unique("{count} x {connector.name} {ends} rated {connector.strength} kg")
+    figures = if needs_figures(design, connector) {
+      expected_figures(connector)
+    } else {
+      "rated {connector.strength} kg"
+    }
+
+    rows.push_unique("{count} x {connector.name} {ends} {figures}")
   }
 
   if used.is_empty() { rows.push("None.") }
@@ -193,8 +225,7 @@ fn expected_cuts(design: Design) -> List<Text> {
   rows
 }
 
-test "any line's sheet agrees with the model, row for row" (sketch: Sketch) {
-  design = sketch.design()
+fn check_sheet(design: Design) {
   survey = Survey(design)
   paragraphs =
     deck_list(survey).split_text("\n\n").map(text => text.lines().map(row => squeezed(row)))
@@ -214,5 +245,53 @@ test "any line's sheet agrees with the model, row for row" (sketch: Sketch) {
     tables = [expected_targets(design), expected_cuts(design)].filter(rows => rows.size > 2)
     expect paragraphs[1..]
       == [warnings, expected_steps(design), expected_connectors(design)] + tables
+  }
+}
+
+test "any line's sheet agrees with the model, row for row" (sketch: Sketch) {
+  check_sheet(sketch.design())
+}
+
+// A second entry for a listed connector, which differs in one way at most.
+type Difference = nothing | length | strength | weight | name | fitting
+data Twin { of: u8, difference: Difference, is_turned: Bool }
+
+fn with_twins(sketch: Sketch, twins: [Twin]) -> Design {
+  var design = Sketch { ..sketch, has_every_adapter: true }.design()
+  for twin in twins {
+    var connector: Connector = design.connectors[twin.of % design.connectors.size]
+    match twin.difference {
+      :nothing => {}
+      :length => connector.length += 0.001
+      :strength => connector.strength += 0.01
+      :weight => connector.weight += 0.01
+      :name => connector.name = "{connector.name}b"
+      :fitting => connector.other_end = "ring"
+    }
+
+    if twin.is_turned { swap(edit connector.one_end, edit connector.other_end) }
+    design.add_connector(connector)
+  }
+
+  design
+}
+
+test "so does one whose connectors are listed more than once" (sketch: Sketch, twins: [Twin; 6]) {
+  check_sheet(with_twins(sketch, twins))
+}
+
+test "choosing other hardware for a joint always changes its step" (
+  sketch: Sketch,
+  twins: [Twin; 6],
+) {
+  var design = with_twins(sketch, twins)
+  for at in model.positions(design) {
+    var figures_by_step = Map<Text, Text>()
+    for entry in model.entries_that_fit(design, at) {
+      design.replace_part(at, Part { ..design.parts[at], choice: entry })
+      steps = deck_list(Survey(design)).lines().filter(row => row.contains("  + "))
+      figures = expected_figures(design.connectors[entry])
+      expect figures_by_step.get_or_insert(squeezed(steps[at - 1]), figures) == figures
+    }
   }
 }
