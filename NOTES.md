@@ -36,7 +36,7 @@ None.
 - A choice belongs to the part below the joint, and stays with it when it's moved or edited. A copy has none.
 - A choice is of one entry in the list of connectors, whatever that's called, and even if another is identical. It follows that entry through edits, and as others are listed or removed. Removing the entry itself is allowed, and removes its choices, used or not. If there were any, the screen says how many.
 - A choice that doesn't fit its joint, or is the top part's, is kept but unused. The joint then counts as having none, and its row says "choice unused" in place of "chosen". The part is marked `!UNUSED`, and that warning names it and the connector.
-- If a line uses different connectors with the same name and fittings, the deck list gives all their figures, in their steps and among the connectors needed.
+- The deck list gives all of a connector's figures, in its steps and among the connectors needed, if another listed one has the same name and fittings, either way round, but different figures. That one needn't be used. It also does for an adapter that's listed each way round with the same figures, if the line uses both entries.
 - A design that was saved before there were choices opens with none. That isn't unsaved work, and its deck list still matches.
 - A connector can't float. Enter one that does as a part.
 - An edit that opens a joint is allowed, so that a part can be moved past others. The figures count that joint as having no length or weight.

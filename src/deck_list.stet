@@ -19,7 +19,7 @@ pub fn deck_list(survey: Survey) -> Text {
   }
 
   needed = connectors_needed(line)
-  namesakes = namesakes_among(needed.keys())
+  namesakes = namesakes_among(line.design.connectors, needed)
   """
     DECK ASSEMBLY LIST
     Water depth {line.design.water_depth} m. Depths and heights are of each part's lower end.
@@ -146,15 +146,19 @@ pub fn connectors_needed(line: Line) -> Map<Connector, Int> {
   needed
 }
 
-// Those that share both their name and their fittings with another. It takes a choice to have any.
-fn namesakes_among(used: [Connector]) -> Set<Connector> {
-  groups = used.group_by(connector => {
+// Those that share both their name and their fittings with another, if its figures differ or the
+// line needs both. An adapter that's listed each way round has two rows among those needed.
+fn namesakes_among(listed: [Connector], needed: Map<Connector, Int>) -> Set<Connector> {
+  groups = listed.group_by(connector => {
     (connector.name, [connector.one_end, connector.other_end].sorted())
   })
 
   var namesakes = Set<Connector>()
   for _, group in groups {
-    if group.size > 1 { namesakes.extend(group) }
+    figures =
+      Set.of(group.map(connector => (connector.length, connector.strength, connector.weight)))
+    used = Set.of(group.filter(connector => needed.has(connector)))
+    if figures.size > 1 or used.size > 1 { namesakes.extend(group) }
   }
 
   namesakes
