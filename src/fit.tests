@@ -228,6 +228,20 @@ test "a part that's off needs a variable rope" {
   expect driver.app.survey.line.height(trap) == 10.016
 }
 
+test "a part that's on target now is refused for what the cuts below would do to it" {
+  var driver = Driver(slope())
+  driver.press_on(profiler, target_keys("132.148", "", "1"))
+  driver.press_on(logger, target_keys("500", "", "0.1"))
+  driver.press_on(aramid, "v")
+  driver.expect_refusal(
+    "#2 Current profiler is within its allowance now, but the cuts below would take it off target, and it has no variable rope of its own below it."
+  )
+
+  driver.press_on(wire_rope, "vg")
+  expect [wire_rope, aramid].map(at => driver.app.design().parts[at].length) == [367.1, 582.9]
+  expect driver.app.survey.line.depth(profiler) == 132.148
+}
+
 test "only the lowest variable rope is cut, and no finer than a tenth" {
   var driver = Driver(slope())
   driver.press_on(wire_rope, "v")
