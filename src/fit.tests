@@ -49,8 +49,21 @@ test "two parts with targets can't share a rope" {
   expect fit(line) fails :no_rope(0)
 }
 
+// A refusal blames the cuts below just if its part is within its allowance as the line stands.
+fn check_explanation(unfit: Unfit, design: Design) {
+  is_within_now = match unfit {
+    :no_rope(at) | :bad_cut(at, _, _, _) => not model.is_off(design, at)
+    :open_joint(_) | :no_targets => false
+  }
+
+  message = unfit.explain(Line(design))
+  expect message.contains("the cuts below would take it off target") == is_within_now
+  if is_within_now { expect not message.contains("is off target") }
+}
+
 fn check_against_model(design: Design) {
   outcome: model.Fit = (model.Fit.fitted(fit(Line(design)))) catch unfit {
+    check_explanation(unfit, design)
     match unfit {
       :open_joint(_) => :open_joint
       :no_targets => :no_targets
@@ -113,6 +126,27 @@ test "a line with several reachable targets is fitted as the model says" (spans:
     design.set_target(0, Target { measure, meters, allowance: Meters(0.01) * span.allowance })
   }
 
+  check_against_model(design)
+}
+
+// The upper part is on target or near it, and the cut for the lower one moves it. Its own rope is
+// fixed, or is as short or as heavy as can be, or has room to be cut.
+test "whatever a part is refused for, the message is true of where it is now" (
+  slip: Slip,
+  allowance: Hundredths,
+  lower_slip: Slip,
+) {
+  heaviest = Quote { kilograms: 10_000_000, meters: 500 }
+  rope = each(
+    wire,
+    Part { ..variable_wire, length: 0.1 },
+    Part { ..variable_wire, given_weight: :quoted(heaviest) },
+    variable_wire,
+  )
+  lower = Part { ..meter, target: at_height(501 + Meters(0.1) * lower_slip, 0) }
+  var design = design_of([meter, rope, lower, variable_wire])
+  height = model.height(design, 0) + Meters(0.01) * slip
+  design.set_target(0, at_height(height, Meters(0.001) * allowance))
   check_against_model(design)
 }
 
