@@ -3,7 +3,7 @@ import ./design { Design }
 import ./joints { only_one_joint_is_right }
 import ./line { Line, length_of }
 import ./parts { Length, Meters, Part, Weight }
-import ./survey { Survey, part_label }
+import ./survey { Hazard, Survey, part_label }
 import ./targets { describe_excess, excess_depth, is_within }
 
 // Nobody cuts finer than this on deck.
@@ -200,10 +200,23 @@ pub fn Unfit.explain(self, line: Line) -> Text {
   match self {
     :open_joint(above) => "The joint above {part_label(line, above)} is open. List an adapter."
     :no_targets => "No part has a target."
-    :no_rope(at) =>
-      "{part_label(line, at)} is off target, and has no variable rope of its own below it."
+    :no_rope(at) => {
+      problem: Text = if moved_by_cuts(line, at) is some(moved) {
+        "{moved}, and it"
+      } else {
+        "{part_label(line, at)} is off target, and"
+      }
+
+      "{problem} has no variable rope of its own below it."
+    }
     :bad_cut(at, rope, length, flaw) => {
-      needs = "{part_label(line, at)} needs {length} m of {part_label(line, rope)}"
+      problem: Text = if moved_by_cuts(line, at) is some(moved) {
+        "{moved}. It would need"
+      } else {
+        "{part_label(line, at)} needs"
+      }
+
+      needs = "{problem} {length} m of {part_label(line, rope)}"
       match flaw {
         :too_short => "{needs}, which is too short. The least is 0.1 m."
         :too_long => "{needs}, which is too long. The most is 100000 m."
@@ -213,4 +226,10 @@ pub fn Unfit.explain(self, line: Line) -> Text {
       }
     }
   }
+}
+
+// A fit judges a part with the ropes below already cut, so one that it refuses may not be off yet.
+fn moved_by_cuts(line: Line, at: Size) -> Text? {
+  if Hazard.off_target.applies(line, at) { return none }
+  "{part_label(line, at)} is within its allowance now, but the cuts below would take it off target"
 }

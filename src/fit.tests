@@ -271,7 +271,12 @@ test "a part that's on target now is refused for what the cuts below would do to
     "#2 Current profiler is within its allowance now, but the cuts below would take it off target, and it has no variable rope of its own below it."
   )
 
-  driver.press_on(wire_rope, "vg")
+  driver.press_on(wire_rope, "ve\t\t\t{clear_field}10000000\r")
+  driver.expect_refusal(
+    "#2 Current profiler is within its allowance now, but the cuts below would take it off target. It would need 367.100 m of #3 Wire rope, which is too heavy. The most is ±10000000 kg."
+  )
+
+  driver.press("ug")
   expect [wire_rope, aramid].map(at => driver.app.design().parts[at].length) == [367.1, 582.9]
   expect driver.app.survey.line.depth(profiler) == 132.148
 }

@@ -102,7 +102,7 @@ fn hazards_at(line: Line, at: Size) -> List<Hazard> {
   Hazard.all.filter(hazard => hazard.applies(line, at))
 }
 
-fn Hazard.applies(self, line: Line, at: Size) -> Bool {
+pub fn Hazard.applies(self, line: Line, at: Size) -> Bool {
   require at < line.sections.size
   claim result == is_due(self, line, at)
 
