@@ -49,6 +49,7 @@ fn add_note(note: Str) {
   write_file("m/deck-list.txt", "{saved_list() else ""}{note}\n")
 }
 
+const bare_anchor_keys = "1000\r\t1\t5000\t1000\r"
 const question = "Replace deck-list.txt?"
 
 test "a save asks before it replaces my notes, and so does saving as I quit" with scenarios {
@@ -106,7 +107,7 @@ test "a note that's written during a new folder's forms is asked about" with sce
     remove_file("m/design.json")
     program = open_folder()
     add_note("Serial 1234")
-    expect press(program, "1000\r\t1\t5000\t1000\rs").contains(question)
+    expect press(program, bare_anchor_keys + "s").contains(question)
   })
 }
 
@@ -188,6 +189,46 @@ test "whatever is done to the deck list, a save asks just if it would replace a 
         :copy_part => _ = press(program, "c")
         :save(reply) => if check_save(program, known, reply) { known = saved_list() }
       }
+    }
+  })
+}
+
+// Types these keys, and closes the terminal.
+fn hang_up_after(keys: Str) {
+  program = open_folder()
+  _ = press(program, keys)
+  program.signal(:hup)
+  expect program.wait_for_exit(10s) is not none
+}
+
+test "work that was set aside is named on opening, and is left alone" with scenarios {
+  with_example(() => {
+    hang_up_after("c")
+    first = read_file("m/unsaved-1.json") else panic("it was set aside")
+    shown = screen(open_folder())
+    expect shown.contains("Work was set aside in unsaved-1.json.")
+    expect shown.contains("Top at 129.388 m") and shown.ends_with("q quit")
+
+    hang_up_after("c")
+    expect screen(open_folder())
+      .contains("set aside in 2 files. The highest-numbered is unsaved-2.json.")
+    for file in ["m/unsaved-1.json", "m/unsaved-2.json"] {
+      expect read_file(file) == first
+      remove_file(file)
+    }
+
+    expect not screen(open_folder()).contains("set aside")
+  })
+}
+
+test "it's named in a folder that has no design yet, through both forms" with scenarios {
+  with_example(() => {
+    remove_file("m/design.json")
+    hang_up_after(bare_anchor_keys)
+    program = open_folder()
+    expect screen(program).contains("Set the water depth")
+    for keys in ["", "1000\r", "\t1\t5000\r"] {
+      expect press(program, keys).contains("unsaved-1.json")
     }
   })
 }
