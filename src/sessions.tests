@@ -232,3 +232,42 @@ test "it's named in a folder that has no design yet, through both forms" with sc
     }
   })
 }
+
+type Numbers = List<Size> where it.size <= 12
+
+const other_names: List<Text> = [
+  "unsaved-.json",
+  "unsaved-0.json",
+  "unsaved-07.json",
+  "unsaved-+7.json",
+  "unsaved-7b.json",
+  "unsaved-7.json.bak",
+  "my-unsaved-7.json",
+]
+
+test "any folder opens by naming the highest of its set-aside files, and counting them" (
+  drawn: Numbers,
+  has_design: Bool,
+  has_doubtful_list: Bool,
+) with scenarios {
+  with_example(() => {
+    numbers = Set.of(drawn.map(number => number + 1)).keys()
+    names = numbers.map(number => "unsaved-{number}.json") + other_names
+    for name in names { write_file("m/{name}", name) }
+    if not has_design { remove_file("m/design.json") }
+    if has_doubtful_list { add_note("Serial 1234") }
+
+    program = open_folder()
+    var screens: List<Text> = [screen(program)]
+    if not has_design { screens.push(press(program, bare_anchor_keys)) }
+    for shown in screens {
+      expect shown.count("unsaved-") == min(numbers.size, 1)
+      if numbers.max() is some(highest) { expect shown.contains(" unsaved-{highest}.json.") }
+      expect shown.contains("set aside in {numbers.size} files") == (numbers.size > 1)
+    }
+
+    expect screen(program).contains("may be for another line") == has_doubtful_list
+    expect press(program, "s").contains("Saved")
+    expect names.all(name => read_file("m/{name}") == name)
+  })
+}
