@@ -18,6 +18,9 @@ data Options { folder: cli.File }
 
 Options is cli.Cli { folder as "FOLDER" }
 
+// What was in the folder when it was opened, besides a design.
+type Opening { list: SavedList, notice: Text }
+
 type Stage = starting(Start) | designing(App)
 
 // How long the program has to finish after a signal such as SIGTERM.
@@ -63,15 +66,29 @@ fn set_aside(folder: Path, app: App) -> Text {
   "Your work is in {name}."
 }
 
-fn begin_designing(take app: App, first_list: SavedList) -> Stage {
-  app.open_with_list(first_list)
+// Returns an empty text if no work has been set aside.
+fn describe_set_aside(folder: Path) -> Text {
+  names = storage.list_set_aside(folder) catch e {
+    return "Can't look for work that was set aside: {e}"
+  }
+
+  match names {
+    [] => ""
+    [name] => "Work was set aside in {name}."
+    [.., name] => "Work was set aside in {names.size} files. The highest-numbered is {name}."
+  }
+}
+
+fn begin_designing(take app: App, opening: Opening) -> Stage {
+  app.open_with_list(opening.list)
+  app.notice = opening.notice
   :designing(app)
 }
 
-fn show(folder: Path, first_list: SavedList, edit stage: Stage) {
+fn show(folder: Path, opening: Opening, edit stage: Stage) {
   match edit stage {
-    :starting(start) => if start_screen.show(edit start) is some(design) {
-      stage = begin_designing(App.unsaved(design), first_list)
+    :starting(start) => if start_screen.show(edit start, opening.notice) is some(design) {
+      stage = begin_designing(App.unsaved(design), opening)
     }
     :designing(app) =>
       view.show(edit app, (edit current, agreed) => save(folder, edit current, agreed))
@@ -79,10 +96,10 @@ fn show(folder: Path, first_list: SavedList, edit stage: Stage) {
 }
 
 // Takes over the terminal, runs the view until it ends, and then puts the terminal back.
-fn run_on_screen(folder: Path, first_list: SavedList, edit stage: Stage) -> ui.Ending {
+fn run_on_screen(folder: Path, opening: Opening, edit stage: Stage) -> ui.Ending {
   (ending, received) = terminal.full_screen(time_to_stop, screen => with ScreenIo = screen.io() {
     ui.run(edit stage, (edit draft, edit provider) => with ui.View = edit provider {
-      show(folder, first_list, edit draft)
+      show(folder, opening, edit draft)
     })
   })
 
@@ -98,14 +115,14 @@ fn main() -> u8 {
     return io.report(1, "mooring: can't read the design: {e}")
   }
 
-  first_list = storage.read_list(folder)
+  opening = Opening { list: storage.read_list(folder), notice: describe_set_aside(folder) }
   var stage: Stage = if saved is some(design) {
-    begin_designing(App(design), first_list)
+    begin_designing(App(design), opening)
   } else {
     :starting(Start())
   }
 
-  ending = run_on_screen(folder, first_list, edit stage) catch e {
+  ending = run_on_screen(folder, opening, edit stage) catch e {
     return io.report(1, "mooring: can't use the terminal: {e}")
   }
 

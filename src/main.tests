@@ -173,6 +173,12 @@ test "a signal sets unsaved work aside too" {
   expect Design.from_json(Fs.files["m/unsaved-1.json"]).parts.size == 11
 }
 
+test "a folder that can't be listed still opens, and says that it couldn't look for work" {
+  file_details.chmod("m", 0o300)
+  screen = screen_after("")
+  expect screen.contains("Top float") and screen.contains("Can't look for work that was set aside")
+}
+
 test "a save that fails says so, and doesn't quit" {
   Fs.free_bytes = 0
   Stdin.after(2s, "\x03")

@@ -183,3 +183,15 @@ pub fn set_aside(folder: Path, design: Design, patience: Duration = forever) -> 
     return name
   }
 }
+
+// The names of the files that work was set aside in, from the lowest number to the highest.
+pub fn list_set_aside(folder: Path) -> List<Text> {
+  entries = io.list(folder) catch io.Error { reason: :missing, .. } { return [] }
+  files = entries.filter(entry => entry.stat.kind is not :folder and is_set_aside_name(entry.name))
+  files.map(entry => entry.name).sorted_by(name => (name.size, name[..]))
+}
+
+fn is_set_aside_name(name: Str) -> Bool {
+  number = name.strip_prefix("unsaved-")?.strip_suffix(".json") else return false
+  number.get(0) is some('1'..='9') and number.bytes.all(byte => byte.is_digit())
+}

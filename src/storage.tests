@@ -213,6 +213,14 @@ test "each design that's set aside gets a name of its own" {
   expect Design.from_json(Fs.files["m/unsaved-1.json"]) == first
 }
 
+test "files that were set aside are listed by their numbers, however large" {
+  names = ["9", "10", "100000000000000000000"].map(number => "unsaved-{number}.json")
+  expect list_set_aside("m") == []
+  io.make_folders("m/unsaved-11.json")
+  for name in names { io.save("m/{name}", "") }
+  expect list_set_aside("m") == names
+}
+
 test "work that's set aside at the same time is all kept, whatever fails" {
   designs: List<Design> = [first, second]
   names = simulate(() => tasks.map(designs, design => set_aside("m", design, 200ms) catch _ { "" }))
