@@ -43,10 +43,6 @@ pub fn read_list(folder: Path) -> SavedList {
 }
 
 fn check_list(folder: Path, known_lists: [SavedList]) {
-  claim if succeeds {
-    any read_list(_) returned found { found is :missing or known_lists.has(found) }
-  }
-
   found = read_list(folder)
   if found is not :missing and not known_lists.has(found) { fail ListChanged { found } }
 }
@@ -63,6 +59,7 @@ pub fn save(
 ) -> List<SavedList> {
   // Nothing is changed until the lock has been taken, and what's there is found to be expected.
   claim before load(_) { io.lock returned _ }
+  claim before replace_files(_, _, _, lists) { lists == known_lists }
   claim before replace_files(_, _, _, _) {
     any load(_) returned found {
       if found is some(theirs) { expected.has(theirs) }
@@ -96,6 +93,12 @@ fn replace_files(path: Path, design: Str, list: Str, known_lists: [SavedList]) {
       and is_durable
       and OpenFile.sync.calls.size == 2
       and OpenFile.sync never failed
+  }
+
+  // The old list only goes if it was found missing or known, once both drafts were on the disk.
+  claim before read_list(_) { OpenFile.sync.calls.size == 2 }
+  claim before io.Folder.remove(_, _, _) {
+    last read_list(_) returned found and (found is :missing or known_lists.has(found))
   }
 
   claim before PendingFile.commit(_) { io.Folder.remove returned _ }
