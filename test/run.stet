@@ -131,9 +131,25 @@ fn ten_thousand_choices() {
   check_deck_list("3 x  Shackle")
 }
 
+// This goes on from those choices. The swivel stops fitting, and is then removed.
+fn ten_thousand_unused_choices() {
+  io.append_lines("mooring/deck-list.txt", "Serial 1234\n")
+  run("may be for another line", [("2\x1b[Fe\t\t\t\t\x15hook\r", "9,999 warnings"), ("s", "Saved")])
+  check_deck_list("#10000 float's choice of Swivel doesn't fit")
+  run("!UNUSED", [("2\x1b[Fx", "9,999 choices went with it."), ("s", "Saved")])
+  check_deck_list("No warnings.")
+}
+
+fn ten_thousand_set_aside() {
+  for number in 1..=10_000 { io.save("mooring/unsaved-{number}.json", "", durable: false) }
+  run("The highest-numbered is unsaved-10000.json.", [])
+}
+
 fn main() {
   build_and_reopen()
   ten_thousand_instruments()
   ten_thousand_targets()
   ten_thousand_choices()
+  ten_thousand_unused_choices()
+  ten_thousand_set_aside()
 }
