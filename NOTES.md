@@ -1,7 +1,7 @@
 # Notes
 
 ## Open questions
-None.
+- Should work always be set aside under a higher number than any that's there? For now it takes the lowest that's free, so once a lower file has been removed, the one that's named on opening may not be the newest.
 
 ## Rules that must always hold
 1. Each part's height is the exact sum of the lengths below it, and its depth is the rest of the water.
@@ -60,7 +60,6 @@ None.
 - Esc or an interrupt in either of a new folder's two forms ends the program and writes nothing. Once both are accepted, that's an unsaved design, and undo goes back no further.
 - A part's row shows all of its marks, even if they take room from its name, close up its figures or go on to a second row.
 - Opening a folder names the `unsaved-N.json` with the highest number, and counts them if there are several. That's shown during a new folder's forms, and beside the design until the first key. They aren't read, and names that the program wouldn't give, such as `unsaved-01.json`, don't count. If the folder can't be listed, it says so and still opens.
-- Work is set aside under the lowest number that's free, so the highest isn't the newest once a lower one has been removed.
 - A save waits up to 5 seconds for another in the same folder, and then fails without changing anything.
 - A save keeps both files' permissions. It changes nothing if there's no room for them, or if either is write-protected or a symbolic link.
 - A crash or a disk error during a save may leave no deck list. Saving again writes it.

@@ -32,7 +32,7 @@ fn save(folder: Path, edit app: App, agreed: SavedList? = none) -> Bool {
   var known_lists = copy app.known_lists
   if agreed is some(list) { known_lists.push(list) }
   expected = app.maybe_saved + [app.design()]
-  written = storage.save(folder, app.survey, expected, known_lists) catch e {
+  known_after = storage.save(folder, app.survey, expected, known_lists) catch e {
     app.notice = match e {
       ChangedElsewhere(_) => "Someone else has changed {design_file}. {set_aside(folder, app)}"
       io.Error(problem) => "Not saved: {problem}"
@@ -50,7 +50,7 @@ fn save(folder: Path, edit app: App, agreed: SavedList? = none) -> Bool {
     return false
   }
 
-  app.finish_save(written)
+  app.finish_save(known_after)
   app.notice = if can_assemble(app.survey.line) {
     "Saved {design_file} and {deck_list_file}."
   } else {
