@@ -188,9 +188,15 @@ test "whatever fails, the design is whole, and any deck list is its own" {
 }
 
 // The test above runs out of tries before it has had every single fault. This one and the next
-// share them out, so that none is missed.
+// two share them out, so that none is missed.
 test "wherever the disk fails, the design is whole, and any deck list is its own" {
-  check_save_under_faults(except: [:crash])
+  check_save_under_faults(
+    except: sim.FaultKind.all.filter(kind => kind is not :error | :cut_short | :disk_full)
+  )
+}
+
+test "wherever a call is slow or lost, the design is whole, and any deck list is its own" {
+  check_save_under_faults(except: [:crash, :error])
 }
 
 test "wherever the power fails during a save, the design is whole, and any deck list is its own" {
