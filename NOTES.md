@@ -1,8 +1,5 @@
 # Notes
 
-## Open questions
-- Should work always be set aside under a higher number than any that's there? For now it takes the lowest that's free, so once a lower file has been removed, the one that's named on opening may not be the newest.
-
 ## Rules that must always hold
 1. Each part's height is the exact sum of the lengths below it, and its depth is the rest of the water.
 2. The tension at any point is the net lift of everything above it.

@@ -8,7 +8,7 @@ A full-screen terminal program for designing an ocean mooring. Put floats, ropes
 
 The example's sediment trap hangs below its backup floats, so it's marked `!SUNK`. Press ↓ six times to select it, `K` to move it above them, and `s` to save. Name a folder that has no design, or doesn't exist yet, and it starts by asking for the water depth and the anchor.
 
-The folder holds `design.json` and `deck-list.txt`. A design from before there were targets, or before ropes had quotes, opens with the same figures, but once it's saved, those older versions of the program can't read it. One from before there were choices opens with none, and that version can't read a design that has any. If the program is interrupted, or someone else has saved there meanwhile, your work goes to `unsaved-1.json` (or 2, and so on). Opening the folder names the one with the highest number. To use it, rename it to `design.json`, open the folder and save.
+The folder holds `design.json` and `deck-list.txt`. A design from before there were targets, or before ropes had quotes, opens with the same figures, but once it's saved, those older versions of the program can't read it. One from before there were choices opens with none, and that version can't read a design that has any. If the program is interrupted, or someone else has saved there meanwhile, your work goes to `unsaved-N.json`, under the lowest number that's free. Opening the folder names the one with the highest number, which may therefore not be the newest. To use it, rename it to `design.json`, open the folder and save.
 
 Whenever you open a folder whose deck list doesn't match its design, the screen says so until you save, which replaces it. If the list changes while the program is open, as when you add notes in an editor, a save asks before it replaces it.
 
