@@ -1,18 +1,16 @@
 // Chooses connectors by the keys, at 80 by 24, in the example with a swivel listed last.
 import ./deck_list { deck_list }
 import ./design { Design }
-import ./driver { Driver, clear_field, down, end, home, target_keys }
+import ./driver { Driver, clear_field, down, end, target_keys }
 import ./model
-import ./samples { slope, squeezed }
+import ./samples {
+  aramid_at, logger_at, profiler_at, release_at, shackle_12_entry, slope, squeezed, top_float_at,
+  trap_at,
+}
 import ./sketch { Sketch }
 import ./survey { Survey }
 
-const top_float = 0
-const profiler = 1
-const logger = 3
-const aramid = 4
-const trap = 6
-const release = 7
+const swivel_entry = 4
 
 fn example() -> Driver {
   var driver = Driver(slope())
@@ -22,14 +20,12 @@ fn example() -> Driver {
 
 fn example_with_swivel() -> Driver {
   var driver = example()
-  driver.press_on(profiler, "oo")
+  driver.press_on(profiler_at, "oo")
   driver
 }
 
 // Types into the form of the last connector, and goes back to the line.
 fn Driver.edit_swivel(edit self, keys: Str) { @press("2{end}e{keys}\r1") }
-
-fn Driver.remove_shackle_12(edit self) { @press("2{home}x1") }
 
 // The row above the part that has this number on the screen, without the scrollbar.
 fn Driver.joint_above(self, number: Int) -> Text {
@@ -40,7 +36,7 @@ fn Driver.joint_above(self, number: Int) -> Text {
 
 test "o takes each connector that fits in turn, and then none" {
   var driver = example()
-  driver.press_on(profiler, "o")
+  driver.press_on(profiler_at, "o")
   expect driver.joint_above(2).starts_with("o Shackle 16 0.060 chosen 320.00")
   expect driver.shows("Top at 129.388 m")
 
@@ -61,7 +57,7 @@ test "a choice stays on its connector when that's edited, or another is removed"
   expect driver.joint_above(2) == "o Small swivel 0.300 chosen 320.00 !WEAK"
   expect driver.shows("Top at 129.148 m")
 
-  driver.remove_shackle_12()
+  driver.remove_connector(shackle_12_entry)
   expect driver.joint_above(2) == "o Small swivel 0.300 chosen 320.00 !WEAK"
   expect driver.shows("Top at 129.244 m")
 }
@@ -72,7 +68,7 @@ test "a choice doesn't pass to a connector of the same name" {
   expect driver.joint_above(2).starts_with("o Swivel 16 0.210 chosen")
   driver.press("o")
   expect driver.joint_above(2).starts_with("o Swivel 16 0.500 chosen")
-  driver.press("2{home}{down.repeat(4)}x1")
+  driver.remove_connector(swivel_entry)
   expect driver.joint_above(2).starts_with("o Swivel 16 0.500 chosen")
 }
 
@@ -82,7 +78,7 @@ test "the deck list says which of two swivels to take, though the line uses just
   expect deck_list(driver.app.survey) == deck_list(Survey(slope()))
 
   (presses, weight): (Str, Str) = each(("oo", "2.40"), ("ooo", "12.00"))
-  driver.press_on(profiler, presses)
+  driver.press_on(profiler_at, presses)
   figures = "rated 2500.00 kg, 0.210 m long, weighs {weight} kg"
   step = "+ Swivel 16 0.210 eye 16 to eye 16, {figures}"
   needed = "1 x Swivel 16 eye 16 to eye 16 {figures}"
@@ -98,7 +94,7 @@ test "the deck list says which of two swivels to take, though the line uses just
 
 test "removing a chosen connector removes the choice, and one undo brings back both" {
   var driver = example_with_swivel()
-  driver.press("2{end}x1")
+  driver.remove_connector(swivel_entry)
   expect driver.app.design() == slope()
   driver.press("u")
   expect driver.joint_above(2).starts_with("o Swivel 16 0.210 chosen")
@@ -107,9 +103,9 @@ test "removing a chosen connector removes the choice, and one undo brings back b
 test "a chosen connector's weight can sink instruments" {
   var driver = example_with_swivel()
   driver.edit_swivel("\t\t\t{clear_field}14.69")
-  expect driver.marked("SUNK") == [trap]
+  expect driver.marked("SUNK") == [trap_at]
   driver.edit_swivel("\t\t\t{clear_field}14.7")
-  expect driver.marked("SUNK") == [profiler, logger, trap]
+  expect driver.marked("SUNK") == [profiler_at, logger_at, trap_at]
 }
 
 test "a copy has no choice, and the original's moves with it" {
@@ -145,8 +141,8 @@ test "a choice that stops fitting is unused until it fits again" {
 // The trap is above the backup floats, so nothing else is wrong with this line.
 fn sound_example_with_swivel() -> Driver {
   var driver = example()
-  driver.press_on(trap, "K")
-  driver.press_on(profiler, "oo")
+  driver.press_on(trap_at, "K")
+  driver.press_on(profiler_at, "oo")
   driver
 }
 
@@ -183,16 +179,16 @@ test "o clears the top part's choice, as one step of undo, and is then refused" 
 test "o clears an unused choice where no connector fits, and is then refused" {
   var driver = example_with_swivel()
   driver.press("e\t\t\t\t{clear_field}pin\r")
-  expect driver.marked("OPEN") == [profiler] and driver.marked("UNUSED") == [profiler]
+  expect driver.marked("OPEN") == [profiler_at] and driver.marked("UNUSED") == [profiler_at]
   driver.press("o")
-  expect driver.marked("OPEN") == [profiler] and driver.marked("UNUSED") == []
+  expect driver.marked("OPEN") == [profiler_at] and driver.marked("UNUSED") == []
   driver.press("o")
   expect driver.shows("No listed connector fits the joint above this part.")
 }
 
 test "removing a connector says how many choices went with it" {
   var driver = example_with_swivel()
-  driver.press_on(release, "oo")
+  driver.press_on(release_at, "oo")
   expect driver.shows("Top at 129.088 m")
   chosen = driver.app.survey
 
@@ -205,14 +201,14 @@ test "removing a connector says how many choices went with it" {
 
 test "choosing doesn't fit the ropes, but the next fit counts the connector" {
   var driver = example()
-  driver.press_on(logger, target_keys("500", "", "0.1"))
-  driver.press_on(aramid, "vg")
+  driver.press_on(logger_at, target_keys("500", "", "0.1"))
+  driver.press_on(aramid_at, "vg")
   expect driver.shows("Aramid rope 582.900")
 
-  driver.press_on(release, "oo")
-  driver.press_on(logger, "")
+  driver.press_on(release_at, "oo")
+  driver.press_on(logger_at, "")
   expect driver.shows("Aramid rope 582.900") and driver.shows("CTD logger 0.560 499.896")
-  expect driver.marked("OFF") == [logger]
+  expect driver.marked("OFF") == [logger_at]
 
   driver.press("g")
   expect driver.shows("Aramid rope 582.800") and driver.shows("CTD logger 0.560 499.996")
@@ -234,13 +230,13 @@ test "choosing for one joint leaves the strongest connector in the others" {
 
 test "o is refused on the top part and where nothing fits, and that's no step of undo" {
   var driver = example()
-  driver.press_on(top_float, "o")
+  driver.press_on(top_float_at, "o")
   expect driver.shows("The top part has no joint above it.")
 
-  driver.remove_shackle_12()
-  driver.press_on(logger, "o")
+  driver.remove_connector(shackle_12_entry)
+  driver.press_on(logger_at, "o")
   expect driver.shows("No listed connector fits the joint above this part.")
-  driver.press_on(top_float, "ou")
+  driver.press_on(top_float_at, "ou")
   expect driver.app.design() == example().app.design()
 }
 

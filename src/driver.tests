@@ -46,6 +46,12 @@ pub fn Driver.press(edit self, keys: Str) {
 
 pub fn Driver.press_on(edit self, at: Size, keys: Str) { @press(home + down.repeat(at) + keys) }
 
+// Removes it on the connectors screen, and goes back to the line.
+pub fn Driver.remove_connector(edit self, entry: Size) {
+  @press("2")
+  @press_on(entry, "x1")
+}
+
 pub fn Driver.reopened(self) -> Driver { Driver(Design.from_json(@app.design().to_json())) }
 
 pub fn Driver.rows(self) -> List<Text> { @screen.lines().map(row => squeezed(row)) }

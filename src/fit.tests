@@ -1,7 +1,10 @@
 import ./driver { Driver, clear_field, down, end, target_keys }
 import ./model
 import ./parts { Connector, Measure, Name, Quote, Target }
-import ./samples { at_depth, at_height, buoy, design_of, meter, shackle, slope, wire }
+import ./samples {
+  aramid_at, at_depth, at_height, buoy, chain_at, design_of, drop_link_entry, logger_at, meter,
+  profiler_at, shackle, slope, top_float_at, trap_at, wire, wire_at,
+}
 import ./sketch { Sketch }
 
 const variable_wire = Part { ..wire, is_variable: true }
@@ -150,14 +153,7 @@ test "whatever a part is refused for, the message is true of where it is now" (
   check_against_model(design)
 }
 
-// The rest press the keys at 80 by 24, in the example. These are its parts' positions.
-const profiler = 1
-const wire_rope = 2
-const logger = 3
-const aramid = 4
-const trap = 6
-const chain = 8
-
+// The rest press the keys at 80 by 24, in the example.
 fn Driver.set_water(edit self, depth: Str) { @press("w{clear_field}{depth}\r") }
 
 fn Driver.rope(self, at: Size) -> Text {
@@ -177,10 +173,10 @@ fn Driver.expect_refusal(edit self, reason: Str) {
 
 fn unfitted_example() -> Driver {
   var driver = Driver(slope())
-  driver.press_on(profiler, target_keys("100", "", "1"))
-  driver.press_on(logger, target_keys("500", "", "1"))
-  driver.press_on(wire_rope, "v")
-  driver.press_on(aramid, "v")
+  driver.press_on(profiler_at, target_keys("100", "", "1"))
+  driver.press_on(logger_at, target_keys("500", "", "1"))
+  driver.press_on(wire_at, "v")
+  driver.press_on(aramid_at, "v")
   driver
 }
 
@@ -193,8 +189,8 @@ fn fitted_example() -> Driver {
 test "a fit is one step of undo, and a second changes nothing" {
   var driver = fitted_example()
   expect driver.shows("2 ropes changed. 3 warnings before, and 1 after.")
-  expect driver.rope(aramid) == "582.900 m, 13.99 kg"
-  expect driver.rope(wire_rope) == "399.200 m, 51.90 kg"
+  expect driver.rope(aramid_at) == "582.900 m, 13.99 kg"
+  expect driver.rope(wire_at) == "399.200 m, 51.90 kg"
   expect driver.shows("CTD logger 0.560 500.046") and driver.shows("profiler 1.500 100.048")
   expect driver.shows("590.19 kg on the seabed")
 
@@ -215,8 +211,8 @@ test "the deck list has the targets and the lengths to cut" {
 
 test "one variable rope is enough for one target, as README.md shows" {
   var driver = Driver(slope())
-  driver.press_on(profiler, target_keys("100", "", "1"))
-  driver.press_on(wire_rope, "vg")
+  driver.press_on(profiler_at, target_keys("100", "", "1"))
+  driver.press_on(wire_at, "vg")
   expect driver.shows("Wire rope 382.100")
 }
 
@@ -236,56 +232,56 @@ test "new water moves the parts, and leaves the ropes until g" {
   expect driver.shows("0 ropes changed.") and driver.app.design().parts == fitted
 
   driver.set_water("1250")
-  expect driver.marked("OFF") == [profiler, logger] and driver.app.design().parts == fitted
+  expect driver.marked("OFF") == [profiler_at, logger_at] and driver.app.design().parts == fitted
   driver.press("g")
-  expect driver.shows("1 rope changed.") and driver.rope(aramid) == "732.900 m, 17.59 kg"
+  expect driver.shows("1 rope changed.") and driver.rope(aramid_at) == "732.900 m, 17.59 kg"
 }
 
 test "a height goes with the seabed, and a fit may bring other warnings" {
   var driver = fitted_example()
-  driver.press_on(logger, target_keys("", "600", "1"))
+  driver.press_on(logger_at, target_keys("", "600", "1"))
   driver.set_water("1250")
-  expect driver.marked("OFF") == [profiler]
+  expect driver.marked("OFF") == [profiler_at]
   driver.press("g")
   expect driver.shows("1 rope changed. 2 warnings before, and 3 after.")
-  expect driver.rope(wire_rope) == "549.200 m, 71.40 kg"
-  expect driver.marked("SUNK") == [profiler, logger, trap]
+  expect driver.rope(wire_at) == "549.200 m, 71.40 kg"
+  expect driver.marked("SUNK") == [profiler_at, logger_at, trap_at]
 }
 
 test "a part that's off needs a variable rope" {
   var driver = unfitted_example()
-  driver.press_on(trap, target_keys("", "10", "0.5"))
+  driver.press_on(trap_at, target_keys("", "10", "0.5"))
   driver.expect_refusal("#7 Sediment trap is off target, and has no variable rope")
-  driver.press_on(chain, "vg")
-  expect [chain, aramid, wire_rope].map(at => driver.app.design().parts[at].length)
+  driver.press_on(chain_at, "vg")
+  expect [chain_at, aramid_at, wire_at].map(at => driver.app.design().parts[at].length)
     == [7.9, 580, 399.2]
-  expect driver.app.survey.line.height(trap) == 10.016
+  expect driver.app.survey.line.height(trap_at) == 10.016
 }
 
 test "a part that's on target now is refused for what the cuts below would do to it" {
   var driver = Driver(slope())
-  driver.press_on(profiler, target_keys("132.148", "", "1"))
-  driver.press_on(logger, target_keys("500", "", "0.1"))
-  driver.press_on(aramid, "v")
+  driver.press_on(profiler_at, target_keys("132.148", "", "1"))
+  driver.press_on(logger_at, target_keys("500", "", "0.1"))
+  driver.press_on(aramid_at, "v")
   driver.expect_refusal(
     "#2 Current profiler is within its allowance now, but the cuts below would take it off target, and it has no variable rope of its own below it."
   )
 
-  driver.press_on(wire_rope, "ve\t\t\t{clear_field}10000000\r")
+  driver.press_on(wire_at, "ve\t\t\t{clear_field}10000000\r")
   driver.expect_refusal(
     "#2 Current profiler is within its allowance now, but the cuts below would take it off target. It would need 367.100 m of #3 Wire rope, which is too heavy. The most is ±10000000 kg."
   )
 
   driver.press("ug")
-  expect [wire_rope, aramid].map(at => driver.app.design().parts[at].length) == [367.1, 582.9]
-  expect driver.app.survey.line.depth(profiler) == 132.148
+  expect [wire_at, aramid_at].map(at => driver.app.design().parts[at].length) == [367.1, 582.9]
+  expect driver.app.survey.line.depth(profiler_at) == 132.148
 }
 
 test "only the lowest variable rope is cut, and no finer than a tenth" {
   var driver = Driver(slope())
-  driver.press_on(wire_rope, "v")
-  driver.press_on(aramid, "v")
-  driver.press_on(profiler, target_keys("100.098", "", "0.01"))
+  driver.press_on(wire_at, "v")
+  driver.press_on(aramid_at, "v")
+  driver.press_on(profiler_at, target_keys("100.098", "", "0.01"))
   driver.expect_refusal(
     "#2 Current profiler needs 632.000 m of #5 Aramid rope, to the nearest 0.1 m, and would still be 0.050 m too deep."
   )
@@ -296,11 +292,12 @@ test "only the lowest variable rope is cut, and no finer than a tenth" {
 
 test "a fit is refused whole, for a rope that's too short or a joint that's open" {
   var driver = unfitted_example()
-  driver.press_on(profiler, target_keys("505", "", "1"))
+  driver.press_on(profiler_at, target_keys("505", "", "1"))
   driver.expect_refusal("#2 Current profiler needs -5.800 m of #3 Wire rope, which is too short.")
-  expect driver.rope(aramid) == "600.000 m, 14.40 kg"
+  expect driver.rope(aramid_at) == "600.000 m, 14.40 kg"
 
-  driver.press(target_keys("100", "", "1") + "2{down.repeat(3)}x1")
+  driver.press(target_keys("100", "", "1"))
+  driver.remove_connector(drop_link_entry)
   driver.expect_refusal("The joint above #9 Anchor chain is open.")
 }
 
@@ -308,13 +305,13 @@ test "a fit is refused with no targets, or for a rope that's too heavy" {
   var driver = Driver(slope())
   driver.expect_refusal("No part has a target.")
   driver = unfitted_example()
-  driver.press_on(wire_rope, "e\t\t\t{clear_field}10000000\r")
+  driver.press_on(wire_at, "e\t\t\t{clear_field}10000000\r")
   driver.expect_refusal("#2 Current profiler needs 399.200 m of #3 Wire rope, which is too heavy.")
 }
 
 test "a target stays with its part, and a copy has none and is fixed" {
   var driver = fitted_example()
-  driver.press_on(logger, "e{clear_field}Renamed\rK")
+  driver.press_on(logger_at, "e{clear_field}Renamed\rK")
   expect driver.shows("Target depth 500.000 ± 1.000 m.") and driver.marked("OFF") == [2]
   driver.press_on(3, "c")
   driver.press_on(2, "c")
@@ -326,7 +323,7 @@ test "a target stays with its part, and a copy has none and is fixed" {
   before: Design = driver.app.design()
   driver.press_on(4, "t")
   expect driver.shows("Only a float, an instrument or a release can have a target.")
-  driver.press_on(0, "v")
+  driver.press_on(top_float_at, "v")
   expect driver.shows("Only a rope can be variable.") and driver.app.design() == before
 }
 

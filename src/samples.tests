@@ -66,5 +66,19 @@ pub fn slope() -> Design {
   Design.from_json(slope_json) catch _ { panic("the example is valid") }
 }
 
+// Where the example's parts are, from the top.
+pub const top_float_at = 0
+pub const profiler_at = 1
+pub const wire_at = 2
+pub const logger_at = 3
+pub const aramid_at = 4
+pub const trap_at = 6
+pub const release_at = 7
+pub const chain_at = 8
+
+// Where two of its connectors are listed.
+pub const shackle_12_entry = 0
+pub const drop_link_entry = 3
+
 // A row of a table or a screen, with one space between its words.
 pub fn squeezed(row: Str) -> Text { row.words().list().join(" ") }

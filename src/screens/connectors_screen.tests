@@ -1,7 +1,7 @@
 import ../driver { Driver, clear_field, down, end }
 import ../model
 import ../parts { Connector, Part }
-import ../samples { adapter, buoy, design_of, release, shackle, slope }
+import ../samples { adapter, buoy, design_of, drop_link_entry, release, shackle, slope }
 import ../sketch { Sketch }
 
 test "each connector shows how often it's used" {
@@ -39,7 +39,8 @@ test "an adapter can be listed from the open joint that needs it" {
 
 test "removing an adapter opens its joint" {
   var driver = Driver(slope())
-  driver.press("2{end}x1{end}")
+  driver.remove_connector(drop_link_entry)
+  driver.press(end)
   expect driver.screen.count("!OPEN") == 1
 }
 

@@ -1,7 +1,10 @@
 import ../design { Design }
 import ../driver { Driver, clear_field, down, escape, target_keys, up }
 import ../parts { Part }
-import ../samples { at_height, buoy, design_of, meter, old_rope_json, release, slope, wire }
+import ../samples {
+  aramid_at, at_height, buoy, design_of, meter, old_rope_json, profiler_at, release, release_at,
+  slope, top_float_at, wire, wire_at,
+}
 
 test "a line can be built up from a bare anchor" {
   var driver = Driver(design_of([]))
@@ -39,7 +42,7 @@ fn Driver.shows_rope(self, weight: Str, quote: Str) -> Bool {
 
 test "an old design's rope is quoted for its own length, and that isn't unsaved work" {
   var driver = Driver(slope())
-  driver.press("{down}{down}e")
+  driver.press_on(wire_at, "e")
   expect driver.shows("Weight in water, kg 45.5 ") and driver.shows("Per length, m 350 ")
   driver.press("\rq")
   expect driver.session.has_quit()
@@ -47,10 +50,10 @@ test "an old design's rope is quoted for its own length, and that isn't unsaved 
 
 test "a rope that's cut short, saved and let out again has its old weight" {
   var driver = Driver(slope())
-  driver.press("{down.repeat(4)}e\t{clear_field}0.1\r")
+  driver.press_on(aramid_at, "e\t{clear_field}0.1\r")
   expect driver.shows_rope("0.01", "14.4 kg per 600 m")
   driver = driver.reopened()
-  driver.press("{down.repeat(4)}e\t{clear_field}600\r")
+  driver.press_on(aramid_at, "e\t{clear_field}600\r")
   expect driver.shows_rope("14.40", "14.4 kg per 600 m") and driver.app.design() == slope()
 }
 
@@ -103,9 +106,9 @@ test "an old rope of no length keeps its weight until its form is given the mete
 }
 
 test "a target's form starts blank, and takes a target beyond the water, which is saved" {
-  at = each(0, 1, 7)
+  at = each(top_float_at, profiler_at, release_at)
   var driver = Driver(slope())
-  driver.press(down.repeat(at) + "t")
+  driver.press_on(at, "t")
   expect ["Depth, m", "Or height, m", "Allowance, m"].all(label => driver.shows("│ {label} │"))
   driver.press("\t100000\t0\r")
   expect driver.reopened().app.design().parts[at].target == at_height(100_000, 0)
@@ -136,7 +139,7 @@ test "a target that's incomplete or out of range is refused, and its form stays 
     ("100", "", "100000.001", `Check "Allowance, m"`),
   )
   var driver = Driver(slope())
-  driver.press(down + target_keys(depth, height, allowance))
+  driver.press_on(profiler_at, target_keys(depth, height, allowance))
   expect driver.shows("Set the target of #2") and driver.shows(reason)
   expect driver.app.design() == slope()
 }

@@ -3,7 +3,8 @@ import ../driver { Driver, clear_field, down, end, roomy, target_keys, up }
 import ../model
 import ../parts { Part }
 import ../samples {
-  adapter, buoy, design_of, meter, old_rope_json, release, shackle, slope, spheres, wire,
+  adapter, buoy, design_of, meter, old_rope_json, profiler_at, release, shackle, slope, spheres,
+  trap_at, wire, wire_at,
 }
 import ../sketch { Sketch }
 
@@ -55,7 +56,7 @@ test "marks that don't fit beside wide figures go on below them" {
 
 test "moving the trap above the backup floats clears its mark, and moving it back restores it" {
   var driver = Driver(slope())
-  driver.press(down.repeat(6) + each("K", "\x1b[1;2A"))
+  driver.press_on(trap_at, each("K", "\x1b[1;2A"))
   expect driver.shows("6 [≡] Sediment trap 1.640 1084.824 15.176 208.25")
   expect driver.shows("0 warnings") and not driver.shows("!SUNK")
   driver.press(each("J", "\x1b[1;2B"))
@@ -133,7 +134,7 @@ test "the summary and any part's details have the model's figures" (sketch: Sket
   design = sketch.design()
   at = Int(presses) % design.parts.size
   var driver = Driver(design, roomy)
-  driver.press(down.repeat(at))
+  driver.press_on(at, "")
 
   top = design.water_depth - model.height(design, 0) - design.parts[0].length
   on_seabed = -model.tension_below(design, design.parts.size - 1)
@@ -174,7 +175,8 @@ test "the summary and any part's details have the model's figures" (sketch: Sket
 
 test "a wire that's ten times as long weighs ten times as much, and sinks the line" {
   var driver = Driver(slope(), roomy)
-  driver.press("{down.repeat(6)}Kw{clear_field}4250\r{up.repeat(3)}e\t{clear_field}3500\r")
+  driver.press_on(trap_at, "Kw{clear_field}4250\r")
+  driver.press_on(wire_at, "e\t{clear_field}3500\r")
   expect driver.shows("This rope weighs 455.00 kg in water")
   expect driver.shows("It's quoted at 45.5 kg per 350 m.")
   expect driver.shows("o Shackle 12 0.048 -181.85")
@@ -187,7 +189,7 @@ test "a wire that's ten times as long weighs ten times as much, and sinks the li
 
 test "the profiler is marked once it's a millimeter beyond its allowance" {
   var driver = Driver(slope())
-  driver.press(down + target_keys("131.148", "", "1"))
+  driver.press_on(profiler_at, target_keys("131.148", "", "1"))
   expect driver.shows("Target depth 131.148 ± 1.000 m. It's 1.000 m too deep.")
   expect driver.shows("1 warning") and not driver.shows("!OFF")
 
@@ -202,7 +204,7 @@ test "the profiler is marked once it's a millimeter beyond its allowance" {
 
 test "v makes a rope variable, which is saved, and another v fixes it" {
   var driver = Driver(slope())
-  driver.press("{down}{down}v")
+  driver.press_on(wire_at, "v")
   expect driver.shows("Wire rope 350.000 482.338 617.662 273.15 variable")
   expect Design.from_json(driver.app.design().to_json()).parts[2].is_variable
   driver.press("v")
