@@ -226,7 +226,7 @@ test "however a rope came by its length, it weighs what that much of it should" 
       :move_down => driver.press("J")
       :undo => driver.press("u")
       :redo => driver.press("U")
-      :reopen => driver = Driver(Design.from_json(driver.app.design().to_json()))
+      :reopen => driver = driver.reopened()
     }
 
     ropes = driver.app.design().parts.filter(part => part.kind is :rope)

@@ -87,9 +87,9 @@ test "the deck list says which of two swivels to take, though the line uses just
 
   // Long rows wrap on the screen.
   driver.press("4")
-  expect squeezed(driver.screen.replace("┃", "")).contains(step)
+  expect driver.says(step)
   driver.press(end)
-  expect squeezed(driver.screen.replace("┃", "")).contains(needed)
+  expect driver.says(needed)
 }
 
 test "removing a chosen connector removes the choice, and one undo brings back both" {

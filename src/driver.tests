@@ -1,5 +1,7 @@
-// Types into the whole interface, with no terminal.
+// The keys that tests type, and how they read the screen. A Driver runs the whole interface, with
+// no terminal and no files.
 import extra/term_ui as ui
+import extra/tui
 import ./app { App }
 import ./design { Design }
 import ./model
@@ -14,9 +16,19 @@ pub const clear_field = "\x15"
 pub const home = "\x1b[H"
 pub const end = "\x1b[F"
 
+// These fill in the two forms of a new folder, to give `design_of([])`.
+pub const bare_anchor_keys = "1000\r\t1\t5000\t1000\r"
+
 // Opens the selected part's target, and replaces all three of its fields.
 pub fn target_keys(depth: Str, height: Str, allowance: Str) -> Text {
   "t{clear_field}{depth}\t{clear_field}{height}\t{clear_field}{allowance}\r"
+}
+
+// What a program's output leaves on a terminal of 80 by 24, with one space between its words.
+pub fn screen_of(output: [u8]) -> Text {
+  var pane = tui.Pane.new(80, 24, 0)
+  _ = pane.push(output)
+  squeezed(pane.frame(0).text())
 }
 
 // A screen with room for the whole of any sketch.
@@ -58,6 +70,11 @@ pub fn Driver.rows(self) -> List<Text> { @screen.lines().map(row => squeezed(row
 
 // Whether a row of the screen has these words, however they're spaced.
 pub fn Driver.shows(self, words: Str) -> Bool { @rows().any(row => row.contains(words)) }
+
+// Whether the screen has this message, which may have wrapped, even beside a scrollbar.
+pub fn Driver.says(self, message: Str) -> Bool {
+  squeezed(@rows().map(row => row.trim_suffix("┃")).join(" ")).contains(message)
+}
 
 pub fn Driver.marked(self, tag: Str) -> List<Size> {
   model.positions(@app.design()).filter(at => @app.survey.hazards[at].any(due => due.tag == tag))

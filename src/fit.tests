@@ -1,13 +1,11 @@
-import ./driver { Driver, clear_field, down, end, target_keys }
+import ./driver { Driver, clear_field, end, target_keys }
 import ./model
-import ./parts { Connector, Measure, Name, Quote, Target }
+import ./parts { Measure, Quote, Target }
 import ./samples {
   aramid_at, at_depth, at_height, buoy, chain_at, design_of, drop_link_entry, logger_at, meter,
-  profiler_at, shackle, slope, top_float_at, trap_at, wire, wire_at,
+  profiler_at, shackle, slope, top_float_at, trap_at, variable_wire, wire, wire_at,
 }
 import ./sketch { Sketch }
-
-const variable_wire = Part { ..wire, is_variable: true }
 
 // The meter is 1 m above the seabed, plus the length of the rope.
 fn meter_over(rope: Part, target: Target) -> Line {
@@ -160,9 +158,6 @@ fn Driver.rope(self, at: Size) -> Text {
   part = @app.design().parts[at]
   "{part.length} m, {part.weight()} kg"
 }
-
-// Whether the screen has this message, which may have wrapped.
-fn Driver.says(self, message: Str) -> Bool { @rows().join(" ").contains(message) }
 
 // Presses g, and expects this reason and no change.
 fn Driver.expect_refusal(edit self, reason: Str) {
@@ -325,31 +320,4 @@ test "a target stays with its part, and a copy has none and is fixed" {
   expect driver.shows("Only a float, an instrument or a release can have a target.")
   driver.press_on(top_float_at, "v")
   expect driver.shows("Only a rope can be variable.") and driver.app.design() == before
-}
-
-// The selected part has every warning that it can have, and a fit has just been refused.
-fn crowded_screen(name: Name, choice: Size?) -> Driver {
-  unusable = Connector { ..shackle, one_end: "hook" }
-  troubled = Part { ..meter, name, strength: 1, top: "pin", target: at_depth(100, 1), choice }
-  var design =
-    design_of([buoy, Part { ..troubled, given_weight: :whole(400) }, variable_wire], [unusable])
-  design.water_depth = 10
-  var driver = Driver(design)
-  driver.app.has_doubtful_list = true
-  driver.press(down + "g")
-  driver
-}
-
-test "all of a part's marks and warnings fit at 80 by 24, beside a refusal" {
-  (choice, last_mark): (Size?, Str) = each((none, ""), (0, " !UNUSED"))
-  driver = crowded_screen("Current profiler", choice)
-  expect driver.shows("0.750 -491.000 501.000 300.00 !SUNK !WEAK !SLACK !DRY !OFF{last_mark}")
-  expect driver.app.survey.warnings_at(1).all(warning => driver.says(warning))
-}
-
-test "a long name doesn't crowd out the target, a refusal or the help" {
-  driver = crowded_screen("Acoustic Doppler current profiler, 75 kHz, serial 24601", each(none, 0))
-  expect driver.shows("Target depth 100.000 ± 1.000 m. It's 591.000 m too shallow.")
-  expect driver.says(driver.app.notice)
-  expect driver.shows("t target depth or height v variable or fixed rope g fit ropes to targets")
 }

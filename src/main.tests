@@ -3,9 +3,9 @@ import file_details
 import sockets { FakeSignals }
 import system { FakeDisk, FakeEnv, FakeLog, FakeStdin, FakeStdout }
 import unix { FakeTerminal }
-import extra/tui
 import ./deck_list { deck_list }
 import ./design { Design }
+import ./driver { bare_anchor_keys, down, escape, screen_of }
 import ./parts { Length, Strength, Weight }
 import ./samples { design_of, slope, slope_json, squeezed }
 import ./sketch { Sketch }
@@ -71,7 +71,7 @@ test "saving writes the design and its deck list" {
 }
 
 test "a part that's off its target is a warning on the saved deck list, which keeps its steps" {
-  expect run_with("\x1b[Bt131.147\t\t1\rsq") == 0
+  expect run_with("{down}t131.147\t\t1\rsq") == 0
   list = squeezed(io.read_text("m/deck-list.txt"))
   expect list.contains(
     "! #2 Current profiler is 1.001 m too deep for its target depth of 131.147 m."
@@ -96,9 +96,7 @@ fn screen_after(keys: Str) -> Text {
   Stdin.after(2s, "\x03")
   _ = run_with(keys)
   (drawn, _) = Stdout.out.cut_bytes("\x1b[?1049l")  // This puts the shell's screen back.
-  var pane = tui.Pane.new(80, 24, 0)
-  _ = pane.push(drawn)
-  squeezed(pane.frame(0).text())
+  screen_of(drawn)
 }
 
 fn doubts_list_after(keys: Str) -> Bool {
@@ -117,7 +115,7 @@ test "a deck list that's left over from the old design is pointed out" {
 }
 
 test "a chosen connector is on the saved deck list, and is still chosen on reopening" {
-  expect run_with("2aSwivel 16\t0.21\t2500\t2.4\teye 16\teye 16\r1\x1b[Boosq") == 0
+  expect run_with("2aSwivel 16\t0.21\t2500\t2.4\teye 16\teye 16\r1{down}oosq") == 0
   list = squeezed(io.read_text("m/deck-list.txt"))
   expect list.contains("969.562 [ ] + Swivel 16 0.210 eye 16 to eye 16 [ ] 2 Current profiler")
   expect list.contains("1 x Swivel 16") and list.contains("3 x Shackle 16")
@@ -127,9 +125,6 @@ test "a chosen connector is on the saved deck list, and is still chosen on reope
   expect screen.contains("Swivel 16 0.210 chosen") and screen.ends_with("q quit")
   expect not screen.contains("may be for another line")
 }
-
-// These fill in the two forms of a new folder, to give `design_of([])`.
-const bare_anchor_keys = "1000\r\t1\t5000\t1000\r"
 
 type ListOnDisk = missing | its_own | another_lines | cut_short | unreadable
 
@@ -297,7 +292,7 @@ test "Esc or an interrupt in either form ends the program, and writes nothing" {
   typed = each("", "250", "250\r", "250\r\t0.5\t4000\t600")
   match each("Esc", "Ctrl-C", "SIGTERM") {
     "Esc" => {
-      Stdin.after(2s, "\x1b")
+      Stdin.after(2s, escape)
       expect run_with(typed) == 0
     }
     "Ctrl-C" => expect run_with(typed + "\x03") == 130

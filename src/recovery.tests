@@ -1,8 +1,8 @@
 import ./design { Design }
 import ./model
-import ./parts { Connector, Kind, Part, Weight }
+import ./parts { Connector, Part, Weight }
 import ./samples { buoy, design_of, meter, release, sample_part, shackle, spheres, wire }
-import ./sketch { Sketch }
+import ./sketch { LineKind, Sketch }
 
 fn fates(above_anchor: [Part], broken: Size) -> List<Fate> {
   pieces(Line(design_of(above_anchor)), broken).map(piece => piece.fate)
@@ -71,7 +71,6 @@ fn check_every_break(design: Design) {
 
 // Small weights make exact ties common.
 type SmallWeight = Int where -8 <= it <= 3
-type LineKind = Kind where it is not :anchor
 
 test "every break of a shackled line agrees with the model" (drawn: List<(LineKind, SmallWeight)>) {
   above_anchor = drawn.map(((kind, weight)) => sample_part(kind, "Part", 1, Weight(weight)))

@@ -28,6 +28,7 @@ pub fn sample_part(kind: Kind, name: Str, length: Length, weight: Weight) -> Par
 pub const buoy = sample_part(:float, "Buoy", 1.2, -300)
 pub const meter = sample_part(:instrument, "Meter", 0.75, 20)
 pub const wire = sample_part(:rope, "Wire", 500, 60)
+pub const variable_wire = Part { ..wire, is_variable: true }
 pub const spheres = sample_part(:float, "Spheres", 4, -120)
 pub const release = sample_part(:release, "Release", 0.9, 30)
 

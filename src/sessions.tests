@@ -1,11 +1,11 @@
 // Whole sessions on a simulated machine, whose files change while the program is open.
 import sim
-import extra/tui
 import server/scenarios {
   HostProcess, main_host, read_file, remove_file, start_command, wait, write_file,
 }
 import ./deck_list { deck_list }
 import ./design { Design }
+import ./driver { bare_anchor_keys, escape, screen_of }
 import ./main
 import ./samples { design_of, slope_json, squeezed }
 import ./survey { Survey }
@@ -23,12 +23,7 @@ fn open_folder() -> HostProcess {
   program
 }
 
-// What's on the screen, with one space between its words.
-fn screen(program: HostProcess) -> Text {
-  var pane = tui.Pane.new(80, 24, 0)
-  _ = pane.push(program.terminal_output().bytes)
-  squeezed(pane.frame(0).text())
-}
+fn screen(program: HostProcess) -> Text { screen_of(program.terminal_output()) }
 
 // Types these keys, and returns the screen once the program has dealt with them.
 fn press(program: HostProcess, keys: Str) -> Text {
@@ -49,7 +44,6 @@ fn add_note(note: Str) {
   write_file("m/deck-list.txt", "{saved_list() else ""}{note}\n")
 }
 
-const bare_anchor_keys = "1000\r\t1\t5000\t1000\r"
 const question = "Replace deck-list.txt?"
 
 test "a save asks before it replaces my notes, and so does saving as I quit" with scenarios {
@@ -145,7 +139,7 @@ fn check_save(program: HostProcess, known: Text?, reply: Reply) -> Bool {
   if must_ask {
     expect both_files() == before
     if reply is :no | :escape {
-      expect not press(program, if reply is :no { "n" } else { "\x1b" }).contains(question)
+      expect not press(program, if reply is :no { "n" } else { escape }).contains(question)
       expect both_files() == before
       return false
     }

@@ -5,7 +5,7 @@ import ./parts { Connector, GivenWeight, Kilograms, Kind, Measure, Meters, Part,
 import ./samples { design_of, shackle }
 
 type End = eye | pin | hook
-type LineKind = Kind where it is not :anchor
+pub type LineKind = Kind where it is not :anchor
 type Steps = Int where 0 <= it <= 4
 type Rating = Int where 1 <= it <= 12
 type PartWeight = Int where -12 <= it <= 4

@@ -1,6 +1,6 @@
 import ../driver { Driver, down, roomy }
 import ../model
-import ../samples { buoy, design_of, meter, release, spheres, squeezed }
+import ../samples { buoy, design_of, meter, release, spheres }
 import ../sketch { Sketch }
 
 test "each break shows the remainder's fate and lift, and the instruments lost" {
@@ -49,6 +49,7 @@ test "any line's breaks are shown as the model has them" (sketch: Sketch, presse
   }
 
   lost = model.lost_instruments(design, selected).map(at => labels[at]).join(", ")
-  expect squeezed(rows.join(" "))
-    .contains(if lost.is_empty() { "No instrument stays sunk." } else { "Stays sunk: {lost} ↑↓" })
+  expect driver.says(
+    if lost.is_empty() { "No instrument stays sunk." } else { "Stays sunk: {lost} ↑↓" }
+  )
 }

@@ -1,10 +1,10 @@
 import ../design { Design }
 import ../driver { Driver, clear_field, down, end, roomy, target_keys, up }
 import ../model
-import ../parts { Part }
+import ../parts { Connector, Name, Part }
 import ../samples {
-  adapter, buoy, design_of, meter, old_rope_json, profiler_at, release, shackle, slope, spheres,
-  trap_at, wire, wire_at,
+  adapter, at_depth, buoy, design_of, meter, old_rope_json, profiler_at, release, shackle, slope,
+  spheres, trap_at, variable_wire, wire, wire_at,
 }
 import ../sketch { Sketch }
 
@@ -52,6 +52,33 @@ test "marks that don't fit beside wide figures go on below them" {
   driver = Driver(design_of([buoy, rope, Part { ..wire, length: 10_000 }], [adapter]))
   expect driver.rows()[6..8]
     == ["2 ┃ … 100000.000 -9001.000 10001.000 300.00 !WEAK !SLACK !DRY !UNUSED", "variable"]
+}
+
+// The selected part has every warning that it can have, and a fit has just been refused.
+fn crowded_screen(name: Name, choice: Size?) -> Driver {
+  unusable = Connector { ..shackle, one_end: "hook" }
+  troubled = Part { ..meter, name, strength: 1, top: "pin", target: at_depth(100, 1), choice }
+  var design =
+    design_of([buoy, Part { ..troubled, given_weight: :whole(400) }, variable_wire], [unusable])
+  design.water_depth = 10
+  var driver = Driver(design)
+  driver.app.has_doubtful_list = true
+  driver.press(down + "g")
+  driver
+}
+
+test "all of a part's marks and warnings fit at 80 by 24, beside a refusal" {
+  (choice, last_mark): (Size?, Str) = each((none, ""), (0, " !UNUSED"))
+  driver = crowded_screen("Current profiler", choice)
+  expect driver.shows("0.750 -491.000 501.000 300.00 !SUNK !WEAK !SLACK !DRY !OFF{last_mark}")
+  expect driver.app.survey.warnings_at(1).all(warning => driver.says(warning))
+}
+
+test "a long name doesn't crowd out the target, a refusal or the help" {
+  driver = crowded_screen("Acoustic Doppler current profiler, 75 kHz, serial 24601", each(none, 0))
+  expect driver.shows("Target depth 100.000 ± 1.000 m. It's 591.000 m too shallow.")
+  expect driver.says(driver.app.notice)
+  expect driver.shows("t target depth or height v variable or fixed rope g fit ropes to targets")
 }
 
 test "moving the trap above the backup floats clears its mark, and moving it back restores it" {
@@ -206,7 +233,7 @@ test "v makes a rope variable, which is saved, and another v fixes it" {
   var driver = Driver(slope())
   driver.press_on(wire_at, "v")
   expect driver.shows("Wire rope 350.000 482.338 617.662 273.15 variable")
-  expect Design.from_json(driver.app.design().to_json()).parts[2].is_variable
+  expect driver.reopened().app.design().parts[wire_at].is_variable
   driver.press("v")
   expect driver.app.design() == slope() and not driver.shows("273.15 variable")
 }
