@@ -199,6 +199,17 @@ test "removing a connector says how many choices went with it" {
   expect driver.app.design() == chosen.line.design
 }
 
+test "an unused choice goes with its connector too, and one undo brings back its warning" {
+  var driver = example_with_swivel()
+  driver.press("J2{end}x")
+  expect driver.shows("Removed Swivel 16. 1 choice went with it.")
+  expect driver.shows("1 warning") and driver.shows("Top at 129.116 m")
+
+  driver.press("u1")
+  expect driver.rows().any(row => row.starts_with("3 [≡] Current") and row.contains("!UNUSED"))
+  expect driver.shows("2 warnings") and driver.shows("Top at 129.116 m")
+}
+
 test "choosing doesn't fit the ropes, but the next fit counts the connector" {
   var driver = example()
   driver.press_on(logger_at, target_keys("500", "", "0.1"))

@@ -1,8 +1,10 @@
 import ./design { Design }
+import ./driver { Driver, target_keys }
 import ./model
 import ./parts { Connector, Part }
 import ./samples {
-  adapter, at_depth, at_height, buoy, design_of, meter, release, shackle, squeezed, wire,
+  adapter, at_depth, at_height, buoy, design_of, drop_link_entry, meter, profiler_at, release,
+  shackle, slope, squeezed, wire, wire_at,
 }
 import ./sketch { Sketch }
 
@@ -69,6 +71,23 @@ test "a line with an open joint gets no assembly steps" {
 
     WARNINGS
     ! No adapter is listed from pin to eye, above #3 Anchor.
+
+    """
+}
+
+test "nor does it get the targets or the ropes to cut, but it has every warning" {
+  var driver = Driver(slope())
+  driver.press_on(profiler_at, target_keys("100", "", "1"))
+  driver.press_on(wire_at, "v")
+  driver.remove_connector(drop_link_entry)
+  expect deck_list(driver.app.survey) == """
+    NOT READY TO ASSEMBLE
+    List an adapter for each open joint.
+
+    WARNINGS
+    ! #2 Current profiler is 32.398 m too deep for its target depth of 100.000 m.
+    ! #7 Sediment trap stays sunk after a break between #6 and #7.
+    ! No adapter is listed from hook to eye 16, above #9 Anchor chain.
 
     """
 }

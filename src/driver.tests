@@ -13,6 +13,7 @@ pub const up = "\x1b[A"
 pub const down = "\x1b[B"
 pub const escape = "\x1b"
 pub const clear_field = "\x15"
+pub const delete = "\x1b[3~"
 pub const home = "\x1b[H"
 pub const end = "\x1b[F"
 

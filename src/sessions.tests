@@ -1,16 +1,18 @@
 // Whole sessions on a simulated machine, whose files change while the program is open.
+import file_details
+import io
 import sim
 import server/scenarios {
   HostProcess, main_host, read_file, remove_file, start_command, wait, write_file,
 }
 import ./deck_list { deck_list }
 import ./design { Design }
-import ./driver { bare_anchor_keys, escape, screen_of }
+import ./driver { bare_anchor_keys, down, escape, screen_of }
 import ./main
 import ./samples { design_of, slope_json, squeezed }
 import ./survey { Survey }
 
-fn with_example(user: fn()) {
+fn with_example(user: fn() fails io.Error) {
   scenarios.run(main.main, autostart: false, () => {
     write_file("m/design.json", slope_json)
     user()
@@ -34,9 +36,11 @@ fn press(program: HostProcess, keys: Str) -> Text {
 
 fn saved_list() -> Text? { read_file("m/deck-list.txt") }
 
-fn saved_design() -> Design {
-  Design.from_json(read_file("m/design.json") else "") catch _ { panic("a design is there") }
+fn design_in(name: Str) -> Design {
+  Design.from_json(read_file("m/{name}") else "") catch _ { panic("a design is there") }
 }
+
+fn saved_design() -> Design { design_in("design.json") }
 
 fn both_files() -> List<Text?> { [read_file("m/design.json"), saved_list()] }
 
@@ -71,6 +75,58 @@ test "a yes as I quit saves and then quits" with scenarios {
     expect press(program, "cqy").contains(question)
     program.type_text("y")
     expect program.wait_for_exit(5s) == 0 and saved_design().parts.size == 11
+  })
+}
+
+// Saves, adds a note, makes an edit, and says to save before quitting.
+fn asking_as_i_quit() -> HostProcess {
+  program = open_folder()
+  expect press(program, "s").contains("Saved")
+  add_note("Serial 1234")
+  expect press(program, "cqy").contains(question)
+  program
+}
+
+fn put_link_in_place_of_list() {
+  io.rename("m/deck-list.txt", "m/notes.txt")
+  file_details.make_symlink_below(io.Folder.open_to_edit("m"), "deck-list.txt", "notes.txt")
+}
+
+test "a quit waits while I'm asked again, and then goes ahead" with scenarios {
+  with_example(() => {
+    program = asking_as_i_quit()
+    add_note("Serial 5678")
+    shown = press(program, "y")
+    expect shown.contains("Not saved: deck-list.txt has changed again.")
+      and shown.contains(question)
+    program.type_text("y")
+    expect program.wait_for_exit(5s) == 0 and saved_design().parts.size == 11
+  })
+}
+
+test "Esc calls off the quit as well as its save" with scenarios {
+  with_example(() => {
+    program = asking_as_i_quit()
+    expect press(program, escape).contains("Not saved. Both files are as they were.")
+    expect press(program, "s").contains(question) and press(program, "y").contains("Saved")
+    expect saved_design().parts.size == 11 and program.wait_for_exit(5s) is none
+  })
+}
+
+test "a yes that fails closes both dialogs, and calls off the quit" with scenarios {
+  with_example(() => {
+    program = asking_as_i_quit()
+    before = both_files()
+    put_link_in_place_of_list()
+    shown = press(program, "y")
+    expect shown.contains("Not saved") and shown.contains("symbolic link")
+    expect not shown.contains(question) and not shown.contains("Save before quitting?")
+    expect shown.ends_with("q quit unsaved")
+    expect [read_file("m/design.json"), read_file("m/notes.txt")] == before
+
+    io.remove("m/deck-list.txt")
+    expect press(program, "s").contains("Saved")
+    expect saved_design().parts.size == 11 and program.wait_for_exit(5s) is none
   })
 }
 
@@ -212,6 +268,19 @@ test "work that was set aside is named on opening, and is left alone" with scena
     }
 
     expect not screen(open_folder()).contains("set aside")
+  })
+}
+
+test "work takes the lowest free number, though a higher one is named on opening" with scenarios {
+  with_example(() => {
+    write_file("m/unsaved-2.json", "")
+    hang_up_after("c")
+    expect design_in("unsaved-1.json").parts.size == 11 and read_file("m/unsaved-2.json") == ""
+
+    program = open_folder()
+    expect screen(program)
+      .contains("Work was set aside in 2 files. The highest-numbered is unsaved-2.json.")
+    expect not press(program, down).contains("set aside")
   })
 }
 

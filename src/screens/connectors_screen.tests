@@ -1,7 +1,9 @@
-import ../driver { Driver, clear_field, down, end }
+import ../driver { Driver, clear_field, delete, down, end, escape }
 import ../model
 import ../parts { Connector, Part }
-import ../samples { adapter, buoy, design_of, drop_link_entry, release, shackle, slope }
+import ../samples {
+  adapter, buoy, design_of, drop_link_entry, profiler_at, release, shackle, slope, top_float_at,
+}
 import ../sketch { Sketch }
 
 test "each connector shows how often it's used" {
@@ -42,6 +44,31 @@ test "removing an adapter opens its joint" {
   driver.remove_connector(drop_link_entry)
   driver.press(end)
   expect driver.screen.count("!OPEN") == 1
+}
+
+test "Delete removes a part or a connector, and Enter edits a connector" {
+  var driver = Driver(slope())
+  driver.press_on(profiler_at, delete)
+  expect driver.shows("Top at 130.948 m 538.65 kg on the seabed")
+
+  driver.press("u2\r")
+  expect driver.shows("Edit a connector") and driver.shows("Name Shackle 12")
+  driver.press(escape)
+  driver.press_on(drop_link_entry, delete)
+  expect driver.shows("Top at 129.638 m") and driver.shows("2 warnings")
+  expect not driver.shows("choice")
+}
+
+test "a on the line offers the fittings of the joint above, and Esc is no step of undo" {
+  var driver = Driver(slope())
+  for (at, upper) in [(top_float_at, "│"), (profiler_at, "eye 16 │")] {
+    driver.press_on(at, "a")
+    expect driver.shows("List a connector")
+    expect driver.shows("One end fits {upper}") and driver.shows("Other end fits eye 16 │")
+    driver.press(escape)
+    driver.press("u")
+    expect driver.shows("There's nothing to undo.")
+  }
 }
 
 test "a connector can be added and edited, but can't float" {
