@@ -2,6 +2,7 @@
 import ./design { Design, Refusal, is_swapped }
 import ./fit { describe_fit, differs_only_in_cuts, fit }
 import ./form { Form }
+import ./saving { Saving }
 import ./storage { SavedList }
 import ./survey { Survey }
 
@@ -13,14 +14,7 @@ pub type App {
   pub selected_break: Size = 0,
   pub notice: Text = "",  // Shown until the next key.
   pub form: Form? = none,
-  pub is_confirming_quit: Bool = false,
-  pub has_doubtful_list: Bool = false,  // The deck list that's on the disk may be another line's.
-  // The design as it was last read or saved, and any whose save has failed since, perhaps halfway.
-  pub readonly maybe_saved: List<Design>,
-  // The deck list as it was opened or last saved, and those that a failed save may have left.
-  pub readonly known_lists: List<SavedList> = [],
-  pub changed_list: SavedList? = none,  // A save found this, and is asking whether to replace it.
-  is_new: Bool = false,                 // No design was read, and no save has succeeded yet.
+  pub saving: Saving,
   past: List<Version> = [],
   undone: List<Version> = [],
 }
@@ -34,37 +28,15 @@ pub table Screen | key: Char | title: Str {
 
 type Version { design: Frozen<Design>, selected_part: Size }
 
-pub fn App.new(saved: Design) -> App {
-  App { survey: Frozen.of(Survey(saved)), maybe_saved: [saved] }
-}
-
-pub fn App.unsaved(design: Design) -> App {
-  App { survey: Frozen.of(Survey(design)), maybe_saved: [], is_new: true }
+// `list` is the deck list that was in the folder. A new design is one that wasn't read from there.
+pub fn App.new(design: Design, list: SavedList = :missing, is_new: Bool = false) -> App {
+  survey = Survey(design)
+  App { saving: Saving(survey, list, is_new), survey: Frozen.of(survey) }
 }
 
 pub fn App.design(self) -> read Design { @survey.line.design }
 
-pub fn App.has_unsaved_work(self) -> Bool {
-  @is_new or @maybe_saved.size != 1 or @maybe_saved[0] != @design()
-}
-
-// A save may replace this list without asking, so it's pointed out unless it's the design's own.
-pub fn App.open_with_list(edit self, list: SavedList) {
-  @has_doubtful_list = list is not :missing and list != SavedList.of(@survey)
-  @known_lists = [list]
-}
-
-pub fn App.fail_save(edit self) {
-  @maybe_saved.push(@design())
-  @known_lists.push_unique(SavedList.of(@survey))
-}
-
-pub fn App.finish_save(edit self, take known_lists: List<SavedList>) {
-  @maybe_saved = [@design()]
-  @known_lists = known_lists
-  @is_new = false
-  @has_doubtful_list = false
-}
+pub fn App.has_unsaved_work(self) -> Bool { not @saving.has_saved(@design()) }
 
 fn App.version(self) -> Version {
   Version { design: Frozen.of(@design()), selected_part: @selected_part }

@@ -3,10 +3,11 @@
 import extra/term_ui as ui
 import extra/tui
 import ./app { App }
+import ./deck_list { can_assemble }
 import ./design { Design }
 import ./model
 import ./samples { squeezed }
-import ./storage { SavedList }
+import ./saving { Outcome, Request, Saving }
 import ./view
 
 pub const up = "\x1b[A"
@@ -43,9 +44,9 @@ pub fn Driver.new(saved: Design, size: (Int, Int) = (80, 24)) -> Driver {
   driver
 }
 
-fn pretend_to_save(edit app: App, _agreed: SavedList?) -> Bool {
-  app.finish_save([])
-  true
+fn pretend_to_save(edit app: App, _request: Request) -> Outcome {
+  app.saving = Saving(app.survey, :missing, is_new: false)
+  :saved(can_assemble(app.survey.line))
 }
 
 pub fn Driver.press(edit self, keys: Str) {

@@ -7,10 +7,11 @@ import screen_io { ScreenIo }
 import terminal
 import extra/term_ui as ui
 import ./app { App }
-import ./deck_list { can_assemble }
+import ./design { Design }
+import ./saving
 import ./screens/start_screen
 import ./start { Start }
-import ./storage { ChangedElsewhere, ListChanged, SavedList, deck_list_file, design_file }
+import ./storage { SavedList }
 import ./view
 
 // Designs a mooring line. FOLDER holds its design.json and its deck-list.txt.
@@ -26,46 +27,6 @@ type Stage = starting(Start) | designing(App)
 // How long the program has to finish after a signal such as SIGTERM.
 const time_to_stop = 5s
 
-// Tells the user how it went, and returns true if both files were saved. `agreed` is a changed deck
-// list that they've just said to replace.
-fn save(folder: Path, edit app: App, agreed: SavedList? = none) -> Bool {
-  var known_lists = copy app.known_lists
-  if agreed is some(list) { known_lists.push(list) }
-  expected = app.maybe_saved + [app.design()]
-  known_after = storage.save(folder, app.survey, expected, known_lists) catch e {
-    app.notice = match e {
-      ChangedElsewhere(_) => "Someone else has changed {design_file}. {set_aside(folder, app)}"
-      io.Error(problem) => "Not saved: {problem}"
-      ListChanged(changed) => {
-        app.changed_list = changed.found
-        if agreed is not none {
-          app.notice = "Not saved: {deck_list_file} has changed again."
-        }
-
-        return false
-      }
-    }
-
-    app.fail_save()
-    return false
-  }
-
-  app.finish_save(known_after)
-  app.notice = if can_assemble(app.survey.line) {
-    "Saved {design_file} and {deck_list_file}."
-  } else {
-    "Saved {design_file}. A joint is open, so {deck_list_file} says not to assemble it."
-  }
-
-  true
-}
-
-// Keeps work that mustn't replace the saved design, and returns a sentence that says where it is.
-fn set_aside(folder: Path, app: App) -> Text {
-  name = storage.set_aside(folder, app.design()) catch e { return "Your work wasn't saved: {e}" }
-  "Your work is in {name}."
-}
-
 // Returns an empty text if no work has been set aside.
 fn describe_set_aside(folder: Path) -> Text {
   names = storage.list_set_aside(folder) catch e {
@@ -79,8 +40,8 @@ fn describe_set_aside(folder: Path) -> Text {
   }
 }
 
-fn begin_designing(take app: App, opening: Opening) -> Stage {
-  app.open_with_list(opening.list)
+fn begin_designing(design: Design, opening: Opening, is_new: Bool) -> Stage {
+  var app = App(design, opening.list, is_new)
   app.notice = opening.notice
   :designing(app)
 }
@@ -88,10 +49,12 @@ fn begin_designing(take app: App, opening: Opening) -> Stage {
 fn show(folder: Path, opening: Opening, edit stage: Stage) {
   match edit stage {
     :starting(start) => if start_screen.show(edit start, opening.notice) is some(design) {
-      stage = begin_designing(App.unsaved(design), opening)
+      stage = begin_designing(design, opening, is_new: true)
     }
-    :designing(app) =>
-      view.show(edit app, (edit current, agreed) => save(folder, edit current, agreed))
+    :designing(app) => view.show(
+      edit app,
+      (edit current, request) => current.saving.save(folder, current.survey, request),
+    )
   }
 }
 
@@ -117,7 +80,7 @@ fn main() -> u8 {
 
   opening = Opening { list: storage.read_list(folder), notice: describe_set_aside(folder) }
   var stage: Stage = if saved is some(design) {
-    begin_designing(App(design), opening)
+    begin_designing(design, opening, is_new: false)
   } else {
     :starting(Start())
   }
@@ -128,7 +91,7 @@ fn main() -> u8 {
 
   if ending is :quit { return 0 }
   if stage is :designing(app) and app.has_unsaved_work() {
-    io.print_error("mooring: interrupted. {set_aside(folder, app)}")
+    io.print_error("mooring: interrupted. {saving.set_aside(folder, app.design())}")
   }
 
   130  // This is how a shell reports Ctrl-C.

@@ -1,21 +1,15 @@
 // These tests run the real main on a fake terminal. Time is simulated, so waiting takes no time.
 import file_details
 import sockets { FakeSignals }
-import system { FakeDisk, FakeEnv, FakeLog, FakeStdin, FakeStdout }
+import system { FakeEnv, FakeLog, FakeStdin, FakeStdout }
 import unix { FakeTerminal }
 import ./deck_list { deck_list }
 import ./design { Design }
 import ./driver { bare_anchor_keys, down, escape, screen_of }
 import ./parts { Length, Strength, Weight }
-import ./samples { design_of, slope, slope_json, squeezed }
+import ./samples { design_of, disk_with_example, slope, slope_json, squeezed }
 import ./sketch { Sketch }
 import ./survey { Survey }
-
-fn disk_with_example() -> FakeDisk {
-  var disk = FakeDisk.new()
-  disk.files["m/design.json"] = copy slope_json
-  disk
-}
 
 with Env = FakeEnv { vars: Map(), arguments: ["m"] },
   Fs, Disk, FileInfo, FileControl = disk_with_example(),
@@ -107,7 +101,7 @@ fn doubts_list_after(keys: Str) -> Bool {
 
 test "a deck list that's left over from the old design is pointed out" {
   var app = App(slope())
-  expect save("m", edit app)
+  expect app.saving.save("m", app.survey, saving.Request {}) is :saved(_)
   app.remove_part()
   name = storage.set_aside("m", app.design())
   io.rename("m/{name}", "m/design.json")
@@ -179,58 +173,6 @@ test "a save that fails says so, and doesn't quit" {
   Stdin.after(2s, "\x03")
   expect run_with("cqy") == 130
   expect Stdout.out.contains("Not saved") and storage.load("m") == slope()
-}
-
-test "if someone else has saved meanwhile, both designs are kept" {
-  var app = App.unsaved(design_of([]))
-  expect not save("m", edit app)
-  expect app.notice == "Someone else has changed design.json. Your work is in unsaved-1.json."
-  expect storage.load("m") == slope()
-}
-
-test "an open joint replaces the deck list with a warning" {
-  var app = App(slope())
-  expect save("m", edit app)
-
-  // Nothing joins the release's hook to the aramid rope.
-  app.selected_part = 4
-  for _ in 0..3 { app.move_part_down() }
-  expect save("m", edit app) and app.notice.contains("A joint is open")
-  expect io.read_text("m/deck-list.txt").starts_with("NOT READY")
-}
-
-test "wherever a save fails, a later save works" {
-  var app = App(slope())
-  app.copy_part()
-  simulate(() => { _ = save("m", edit app) })
-  app.copy_part()
-  expect save("m", edit app) and storage.load("m") == app.design()
-}
-
-test "a yes is for one save, so one that fails asks again" {
-  var app = App(slope())
-  io.save("m/deck-list.txt", "Serial 1234")
-  expect not save("m", edit app)
-  agreed = app.changed_list.take()
-  Fs.free_bytes = 0
-  expect not save("m", edit app, agreed) and app.changed_list is none
-  Fs.free_bytes = 1_000_000
-  expect not save("m", edit app) and app.changed_list == agreed
-}
-
-test "a deck list that can't be read is asked about, unless it's just as it was on opening" {
-  io.save("m/deck-list.txt", "Serial 1234")
-  (was_readable, is_edited) = (each(true, false), each(true, false))
-  if not was_readable { file_details.chmod("m/deck-list.txt", 0o200) }
-  var app = App(slope())
-  app.open_with_list(storage.read_list("m"))
-
-  if is_edited { io.save("m/deck-list.txt", "Serial 5678") }
-  file_details.chmod("m/deck-list.txt", 0o200)
-  must_ask = was_readable or is_edited
-  expect save("m", edit app) != must_ask and (app.changed_list is not none) == must_ask
-  agreed = app.changed_list.take()
-  expect save("m", edit app, agreed)
 }
 
 test "a design with no anchor is refused, with the reason" {
@@ -310,13 +252,4 @@ test "a new design that's interrupted is set aside, even with no edits" {
   io.remove_tree("m")
   expect run_with(bare_anchor_keys + "\x03") == 130
   expect Design.from_json(Fs.files["m/unsaved-1.json"]) == design_of([])
-}
-
-test "a new design is unsaved until a save succeeds" {
-  io.remove_tree("m")
-  var app = App.unsaved(design_of([]))
-  Fs.free_bytes = 0
-  expect not save("m", edit app) and app.has_unsaved_work()
-  Fs.free_bytes = 1_000_000
-  expect save("m", edit app) and not app.has_unsaved_work()
 }

@@ -1,4 +1,5 @@
 // Hardware that several modules' tests share.
+import system { FakeDisk }
 import ./design { Design }
 import ./parts { Connector, GivenWeight, Kind, Length, Part, Quote, Target, Weight }
 
@@ -65,6 +66,13 @@ pub const slope_json: [u8] = embed "../examples/slope/design.json"
 // The example's sediment trap hangs below its backup floats.
 pub fn slope() -> Design {
   Design.from_json(slope_json) catch _ { panic("the example is valid") }
+}
+
+// The example is in the folder m.
+pub fn disk_with_example() -> FakeDisk {
+  var disk = FakeDisk.new()
+  disk.files["m/design.json"] = copy slope_json
+  disk
 }
 
 // Where the example's parts are, from the top.

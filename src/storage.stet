@@ -19,6 +19,15 @@ pub type SavedList = missing | text(Frozen<List<u8>>) | unreadable(io.Stat?)
 // A save would replace a deck list that the user doesn't know about.
 pub data ListChanged { found: SavedList }
 
+// What a save may replace: each file as it was opened or last saved, and any version whose save has
+// failed since, perhaps halfway.
+pub data KnownFiles { designs: List<Design>, lists: List<SavedList> }
+
+pub fn KnownFiles.add_failed_save(edit self, survey: Survey) {
+  @designs.push(survey.line.design)
+  @lists.push_unique(SavedList.of(survey))
+}
+
 // Returns none if nothing has been saved there yet.
 pub fn load(folder: Path) -> Design? {
   contents = io.read("{folder}/{design_file}") catch io.Error { reason: :missing, .. } {
@@ -47,22 +56,20 @@ fn check_list(folder: Path, known_lists: [SavedList]) {
   if found is not :missing and not known_lists.has(found) { fail ListChanged { found } }
 }
 
-// Only replaces a design that's among the `expected` ones, and a deck list that's among the known
-// ones. If another save is under way, it waits for that to end, but no longer than `patience`.
-// Returns the known lists for the next save.
+// Only replaces a design and a deck list that are known. If another save is under way, it waits for
+// that to end, but no longer than `patience`. Returns what's known for the next save.
 pub fn save(
   folder: Path,
   survey: Survey,
-  expected: [Design],
-  known_lists: [SavedList],
+  known: KnownFiles,
   patience: Duration = 5s,
-) -> List<SavedList> {
-  // Nothing is changed until the lock has been taken, and what's there is found to be expected.
+) -> KnownFiles {
+  // Nothing is changed until the lock has been taken, and what's there is found to be known.
   claim before load(_) { io.lock returned _ }
-  claim before replace_files(_, _, _, lists) { lists == known_lists }
+  claim before replace_files(_, _, _, lists) { lists == known.lists }
   claim before replace_files(_, _, _, _) {
     any load(_) returned found {
-      if found is some(theirs) { expected.has(theirs) }
+      if found is some(theirs) { known.designs.has(theirs) }
     }
   }
 
@@ -72,16 +79,19 @@ pub fn save(
   io.make_folders(folder)
   _lock = io.lock("{folder}/", wait: patience)
   found = load(folder) catch json.Error(_) { fail ChangedElsewhere {} }
-  if found is some(theirs) and not expected.has(theirs) { fail ChangedElsewhere {} }
-  check_list(folder, known_lists)
+  if found is some(theirs) and not known.designs.has(theirs) { fail ChangedElsewhere {} }
+  check_list(folder, known.lists)
 
   list = deck_list(survey)
-  replace_files(folder, survey.line.design.to_json(), list, known_lists)
+  replace_files(folder, survey.line.design.to_json(), list, known.lists)
 
   // The list keeps its permissions, so it may still be unreadable.
   written = SavedList.text(Frozen.of(list.into_bytes()))
   left = read_list(folder)
-  if left is :unreadable(_) { [written, left] } else { [written] }
+  KnownFiles {
+    designs: [survey.line.design],
+    lists: if left is :unreadable(_) { [written, left] } else { [written] },
+  }
 }
 
 // Both files are written under temporary names first, so a full disk or a protected file changes

@@ -16,13 +16,8 @@ fn has_list_for(design: Design) -> Bool {
 
 // The deck list that's expected is that of a design that's expected.
 fn save_over(design: Design, expected: [Design], patience: Duration = 5s) {
-  _ = save(
-    "m",
-    Survey(design),
-    expected,
-    expected.map(known => SavedList.of(Survey(known))),
-    patience,
-  )
+  lists = expected.map(known => SavedList.of(Survey(known)))
+  _ = save("m", Survey(design), KnownFiles { designs: expected, lists }, patience)
 }
 
 test "a save makes the folder, the design and the deck list" {

@@ -1,16 +1,18 @@
 // The frame around the screens, and the keys that work on all of them.
 import extra/term_ui as ui
 import ./app { App, Screen }
+import ./saving { Outcome, Request }
 import ./screens/breaks_screen
 import ./screens/connectors_screen
 import ./screens/deck_screen
 import ./screens/form_dialog
 import ./screens/line_screen
+import ./screens/save_dialogs
 import ./screens/styles { caution, danger, good, muted, plain, reversed }
-import ./storage { SavedList, deck_list_file }
+import ./storage { deck_list_file }
 
 // This runs again after every key, so the state is only changed inside a handler.
-pub fn show(edit app: App, save: fn(edit App, SavedList?) -> Bool) {
+pub fn show(edit app: App, save: fn(edit App, Request) -> Outcome) {
   tabs(edit app)
   summary(app)
   match app.screen {
@@ -20,7 +22,7 @@ pub fn show(edit app: App, save: fn(edit App, SavedList?) -> Bool) {
     :deck_list => deck_screen.show(app.survey)
   }
 
-  if app.has_doubtful_list {
+  if app.saving.has_doubtful_list {
     ui.text(
       "The saved {deck_list_file} may be for another line. Save to replace it.",
       style: danger,
@@ -34,16 +36,13 @@ pub fn show(edit app: App, save: fn(edit App, SavedList?) -> Bool) {
     if app.has_unsaved_work() { ui.label("unsaved", style: caution) }
   })
 
-  handle_keys(edit app, save)
+  handle_keys(edit app)
+  save_dialogs.handle_keys(edit app, save)
   form_dialog.show(edit app)
-  if app.changed_list is not none {
-    replace_dialog(edit app, save)
-  } else if app.is_confirming_quit {
-    quit_dialog(edit app, save)
-  }
+  save_dialogs.show(edit app, save)
 }
 
-fn handle_keys(edit app: App, save: fn(edit App, SavedList?) -> Bool) {
+fn handle_keys(edit app: App) {
   ui.intercept_keys(_ => {
     app.notice.clear()
     false
@@ -51,48 +50,6 @@ fn handle_keys(edit app: App, save: fn(edit App, SavedList?) -> Bool) {
 
   if ui.is_pressed(:char('u')) { app.undo() }
   if ui.is_pressed(:char('U')) { app.redo() }
-  if ui.is_pressed(:char('s')) { _ = save(edit app, none) }
-  if ui.is_pressed(:char('q')) {
-    if app.has_unsaved_work() { app.is_confirming_quit = true } else { ui.quit() }
-  }
-}
-
-fn quit_dialog(edit app: App, save: fn(edit App, SavedList?) -> Bool) {
-  ui.dialog("quit", "Save before quitting?", () => {
-    if ui.is_pressed(:char('y'), help: "save") { save_from_dialog(edit app, save) }
-    if ui.is_pressed(:char('n'), help: "discard") { ui.quit() }
-    if ui.is_pressed(:escape, help: "go back") { app.is_confirming_quit = false }
-    ui.key_help()
-  })
-}
-
-fn replace_dialog(edit app: App, save: fn(edit App, SavedList?) -> Bool) {
-  ui.dialog("replace", "Replace {deck_list_file}?", () => {
-    change = if app.changed_list is some(:unreadable(_)) {
-      "can't be read, and may have"
-    } else {
-      "has"
-    }
-
-    ui.text(
-      "It {change} changed since you opened this folder or last saved. Saving replaces it, with any notes."
-    )
-    if ui.is_pressed(:char('y'), help: "replace it") { save_from_dialog(edit app, save) }
-    if ui.is_pressed(:char('n'), help: "don't save") or ui.is_pressed(:escape) {
-      app.changed_list = none
-      app.is_confirming_quit = false
-      app.notice = "Not saved. Both files are as they were."
-    }
-
-    ui.key_help()
-  })
-}
-
-// A quit goes ahead if its save worked, and waits if that has a question to ask.
-fn save_from_dialog(edit app: App, save: fn(edit App, SavedList?) -> Bool) {
-  agreed = app.changed_list.take()
-  if save(edit app, agreed) and app.is_confirming_quit { ui.quit() }
-  if app.changed_list is none { app.is_confirming_quit = false }
 }
 
 table keys_of(screen: Screen) -> Str {

@@ -1,3 +1,4 @@
+import ../app { App }
 import ../design { Design }
 import ../driver { Driver, clear_field, down, end, roomy, target_keys, up }
 import ../model
@@ -62,7 +63,7 @@ fn crowded_screen(name: Name, choice: Size?) -> Driver {
     design_of([buoy, Part { ..troubled, given_weight: :whole(400) }, variable_wire], [unusable])
   design.water_depth = 10
   var driver = Driver(design)
-  driver.app.has_doubtful_list = true
+  driver.app = App(design, list: :unreadable(none))  // The screen doubts such a deck list.
   driver.press(down + "g")
   driver
 }
