@@ -2,7 +2,7 @@
 import ./design { Design }
 import ./joints { only_one_joint_is_right }
 import ./line { Line, length_of }
-import ./parts { Length, Meters, Part, Weight }
+import ./parts { Length, Meters, Part }
 import ./survey { Hazard, Survey, part_label }
 import ./targets { describe_excess, excess_depth, is_within }
 
@@ -180,7 +180,7 @@ fn flaw_of(rope: Part, length: Meters, excess: Meters, allowance: Length) -> Fla
   :quoted(quote) = rope.given_weight else panic("a variable rope has a quote")
   if length < cutting_step { return :too_short }
   cut = Length.of(length) else return :too_long
-  if Weight.of(quote.weight_at(cut)) is none { return :too_heavy }
+  if quote.is_too_heavy_at(cut) { return :too_heavy }
   left = excess - (length - rope.length)
   if left.abs() > allowance { :still_off(left) } else { none }
 }

@@ -2,7 +2,7 @@
 import unicode
 import ./parts {
   Connector, ConnectorWeight, Kilograms, Kind, Length, Meters, Name, Part, Quote, QuotedLength,
-  Strength, Target, Weight,
+  Strength, Target, Weight, as_typed,
 }
 
 // What a form is for. A position is that of the row that was selected.
@@ -38,6 +38,31 @@ const quoted_meters_hint = "the length that weighs that much; 0.001 to 100000, t
 const height_hint = "of its lower end above the seabed; 0 to 100000, to 3 decimals"
 const fitting_hint = "a kind and size, such as eye 16"
 
+// A form's fields, in the order that they're shown.
+fn Subject.fields(self) -> List<Field> {
+  match self {
+    :new_part(kind, _) | :part(kind, _) => {
+      weight: List<Field> = if kind is :rope {
+        [:quoted_kilograms, :quoted_meters]
+      } else {
+        [:weight]
+      }
+
+      [Field.name, :length, :strength] + weight + [:top, :bottom]
+    }
+    :target(_) => [:target_depth, :target_height, :allowance]
+    :new_connector | :connector(_) => [
+      :name,
+      :length,
+      :strength,
+      :connector_weight,
+      :one_end,
+      :other_end,
+    ]
+    :water => [:water_depth]
+  }
+}
+
 pub data Form {
   subject: Subject,
   texts: Map<Field, Text>,
@@ -58,7 +83,11 @@ pub fn Invalid.message(self) -> Text {
   }
 }
 
-fn Form.new(subject: Subject, texts: Map<Field, Text>) -> Form {
+// A field starts blank unless it's filled in here, so that a made-up figure can't get into a design
+// unnoticed.
+fn Form.new(subject: Subject, filled: [(Field, Text)] = []) -> Form {
+  var texts = Map.of(subject.fields(), field => (field, Text()))
+  for (field, text) in filled { texts[field] = text }
   Form { subject, texts, offered: texts }
 }
 
@@ -73,93 +102,62 @@ pub fn Form.title(self) -> Text {
   }
 }
 
-// The figures start blank, so that a made-up one can't get into a design unnoticed.
 pub fn Form.for_new_part(kind: Kind, above: Size, fitting: Str) -> Form {
-  var texts = Map<Field, Text>()
-  for field in [Field.name, :length, :strength] { texts[field] = "" }
-  if kind is :rope {
-    for field in [Field.quoted_kilograms, :quoted_meters] { texts[field] = "" }
-  } else {
-    texts[:weight] = ""
-  }
-
-  for field in [Field.top, :bottom] { texts[field] = fitting }
-  Form(:new_part(kind, above), texts)
+  Form(:new_part(kind, above), [(:top, fitting), (:bottom, fitting)])
 }
 
 pub fn Form.for_new_anchor() -> Form {
-  var texts = Map<Field, Text>()
-  texts[:name] = "Anchor"
-  for field in [Field.length, :strength, :weight] { texts[field] = "" }
-  texts[:top] = "eye"
-  texts[:bottom] = "seabed"
-  Form(:part(:anchor, 0), texts)
+  Form(:part(:anchor, 0), [(:name, "Anchor"), (:top, "eye"), (:bottom, "seabed")])
 }
 
 pub fn Form.for_part(part: Part, at: Size) -> Form {
-  var texts = Map<Field, Text>()
-  texts[:name] = part.name
-  texts[:length] = part.length.text().without_trailing_zeros()
-  texts[:strength] = part.strength.text().without_trailing_zeros()
-  match part.given_weight {
-    :quoted(quote) => {
-      texts[:quoted_kilograms] = quote.kilograms.text().without_trailing_zeros()
-      texts[:quoted_meters] = quote.meters.text().without_trailing_zeros()
-    }
-    :whole(weight) if part.kind is :rope => {
-      texts[:quoted_kilograms] = weight.text().without_trailing_zeros()
-      texts[:quoted_meters] = ""
-    }
-    :whole(weight) => texts[:weight] = weight.text().without_trailing_zeros()
-  }
+  Form(
+    :part(part.kind, at),
+    weight_texts(part) + [
+      (:name, part.name),
+      (:length, as_typed(part.length)),
+      (:strength, as_typed(part.strength)),
+      (:top, part.top),
+      (:bottom, part.bottom),
+    ],
+  )
+}
 
-  texts[:top] = part.top
-  texts[:bottom] = part.bottom
-  Form(:part(part.kind, at), texts)
+fn weight_texts(part: Part) -> List<(Field, Text)> {
+  match part.given_weight {
+    :quoted(quote) => [
+      (:quoted_kilograms, as_typed(quote.kilograms)),
+      (:quoted_meters, as_typed(quote.meters)),
+    ]
+    :whole(weight) if part.kind is :rope => [(:quoted_kilograms, as_typed(weight))]
+    :whole(weight) => [(:weight, as_typed(weight))]
+  }
 }
 
 pub fn Form.for_target(present: Target?, at: Size) -> Form {
-  var texts = Map<Field, Text>()
-  for field in [Field.target_depth, :target_height, :allowance] { texts[field] = "" }
-  if present is some(target) {
-    field: Field = if target.measure is :depth { :target_depth } else { :target_height }
-    texts[field] = target.meters.text().without_trailing_zeros()
-    texts[:allowance] = target.allowance.text().without_trailing_zeros()
-  }
-
-  Form(:target(at), texts)
+  target = present else return Form(:target(at))
+  field: Field = if target.measure is :depth { :target_depth } else { :target_height }
+  Form(:target(at), [(field, as_typed(target.meters)), (:allowance, as_typed(target.allowance))])
 }
 
 pub fn Form.for_new_connector(one_end: Str, other_end: Str) -> Form {
-  var texts = Map<Field, Text>()
-  for field in [Field.name, :length, :strength, :connector_weight] { texts[field] = "" }
-  texts[:one_end] = one_end
-  texts[:other_end] = other_end
-  Form(:new_connector, texts)
+  Form(:new_connector, [(:one_end, one_end), (:other_end, other_end)])
 }
 
 pub fn Form.for_connector(connector: Connector, at: Size) -> Form {
-  var texts = Map<Field, Text>()
-  texts[:name] = connector.name
-  texts[:length] = connector.length.text().without_trailing_zeros()
-  texts[:strength] = connector.strength.text().without_trailing_zeros()
-  texts[:connector_weight] = connector.weight.text().without_trailing_zeros()
-  texts[:one_end] = connector.one_end
-  texts[:other_end] = connector.other_end
-  Form(:connector(at), texts)
+  Form(:connector(at), [
+    (:name, connector.name),
+    (:length, as_typed(connector.length)),
+    (:strength, as_typed(connector.strength)),
+    (:connector_weight, as_typed(connector.weight)),
+    (:one_end, connector.one_end),
+    (:other_end, connector.other_end),
+  ])
 }
 
-pub fn Form.for_new_water() -> Form {
-  var texts = Map<Field, Text>()
-  texts[:water_depth] = ""
-  Form(:water, texts)
-}
+pub fn Form.for_new_water() -> Form { Form(:water) }
 
-pub fn Form.for_water(depth: Length) -> Form {
-  var texts = Map<Field, Text>()
-  texts[:water_depth] = depth.text().without_trailing_zeros()
-  Form(:water, texts)
-}
+pub fn Form.for_water(depth: Length) -> Form { Form(:water, [(:water_depth, as_typed(depth))]) }
 
 pub fn Form.read_part(self, kind: Kind) -> Part {
   name = @read_name(:name)
@@ -254,7 +252,7 @@ fn Form.read_quote(self, length: Length) -> Quote {
       else fail Invalid { field: :quoted_meters },
   }
 
-  if Weight.of(quote.weight_at(length)) is none {
+  if quote.is_too_heavy_at(length) {
     fail Invalid { field: :quoted_kilograms, problem: :rope_too_heavy }
   }
 

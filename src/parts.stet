@@ -6,6 +6,9 @@ pub type Meters = Decimal(3)
 // Weights, lifts, tensions and strengths are all in kilograms of force.
 pub type Kilograms = Decimal(2)
 
+// A figure as someone would type it, such as 45.5 for 45.50.
+pub fn as_typed<Figure: Shown>(figure: Figure) -> Text { "{figure}".without_trailing_zeros() }
+
 // These ranges are far beyond any real mooring, and keep a whole line's sums from overflowing.
 pub type Length = Meters where 0 <= it <= 100_000
 pub type QuotedLength = Meters where 0 < it <= 100_000
@@ -47,6 +50,8 @@ pub fn Quote.weight_at(self, length: Length) -> Kilograms {
   Kilograms.units((@kilograms.units * length.units).ceil_div(@meters.units))
 }
 
+pub fn Quote.is_too_heavy_at(self, length: Length) -> Bool { Weight.of(@weight_at(length)) is none }
+
 pub type GivenWeight = whole(Weight) | quoted(Quote)
 
 // A rope's own weight isn't kept, here or in a file, so it can't fall behind its length.
@@ -72,7 +77,7 @@ pub data Part {
 fn suits(given: GivenWeight, kind: Kind, length: Length) -> Bool {
   match given {
     :whole(_) => kind is not :rope or length == 0
-    :quoted(quote) => kind is :rope and Weight.of(quote.weight_at(length)) is not none
+    :quoted(quote) => kind is :rope and not quote.is_too_heavy_at(length)
   }
 }
 

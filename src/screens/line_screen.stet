@@ -3,7 +3,7 @@ import extra/term_ui as ui
 import extra/tui { Color, Style }
 import ../app { App }
 import ../form { Form }
-import ../parts { Kind }
+import ../parts { Kind, as_typed }
 import ../recovery { remainder }
 import ../survey { Survey, part_label }
 import ../targets { describe_excess, excess_depth }
@@ -169,8 +169,7 @@ fn details(survey: Survey, at: Size) {
     "This {part.kind.name} weighs {part.weight()} kg in water, and is rated {part.strength} kg."
   )
   if part.given_weight is :quoted(quote) {
-    kilograms = quote.kilograms.text().without_trailing_zeros()
-    ui.label("It's quoted at {kilograms} kg per {quote.meters.text().without_trailing_zeros()} m.")
+    ui.label("It's quoted at {as_typed(quote.kilograms)} kg per {as_typed(quote.meters)} m.")
   }
 
   depths = "{line.top_depth(at)} to {line.depth(at)} m"
