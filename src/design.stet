@@ -1,6 +1,6 @@
 // What the technician enters: the water's depth, the parts in order, and the connectors on hand.
 import json { Json }
-import ./joints { first_fitting, fitting_choice, has_ends, is_first_fitting, is_listed }
+import ./joints { first_fitting, fits, has_ends, is_first_fitting, is_listed }
 import ./parts { Connector, Length, Part, Target }
 
 pub type Design {
@@ -42,24 +42,22 @@ pub fn Design.new(water_depth: Length, anchor: Part) -> Design {
   Design { water_depth, parts: [anchor], connectors: [] }
 }
 
-// The entry that's chosen for the joint above a part, if there's such a joint and the entry fits
-// it.
-pub fn Design.choice_in_use(self, at: Size) -> Size? {
+// A choice is used if there's a joint above its part, and its entry fits that joint.
+pub type Choice = absent | used(entry: Size) | unused
+
+pub fn Design.choice_at(self, at: Size) -> Choice {
   require at < @parts.size
   spec part = @parts[at]
-  spec fits = at > 0
-    and part.choice is some(entry)
-    and has_ends(@connectors[entry], @parts[at - 1].bottom, part.top)
-  claim result == if fits { part.choice } else { none }
+  claim result == match part.choice {
+    none => Choice.absent
+    some(chosen) if at > 0 and has_ends(@connectors[chosen], @parts[at - 1].bottom, part.top) =>
+      Choice.used(chosen)
+    some(_) => Choice.unused
+  }
 
-  if at == 0 { return none }
-  fitting_choice(@parts[at - 1].bottom, @parts[at].top, @connectors, @parts[at].choice)
-}
-
-pub fn Design.has_unused_choice(self, at: Size) -> Bool {
-  require at < @parts.size
-
-  @parts[at].choice is not none and @choice_in_use(at) is none
+  entry = @parts[at].choice else return :absent
+  is_used = at > 0 and fits(@connectors[entry], @parts[at - 1].bottom, @parts[at].top)
+  if is_used { :used(entry) } else { :unused }
 }
 
 pub fn Design.to_json(self) -> Text {
@@ -179,13 +177,16 @@ pub fn Design.choose_next_connector(edit self, at: Size) {
   claim if succeeds { differs_only_in_choice(self, old self, at) } else { self == old self }
   claim if succeeds { is_next_choice(@parts[at].choice, old self, at) }
 
-  if @has_unused_choice(at) {
-    @parts[at].choice = none
-    return
+  start = match @choice_at(at) {
+    :absent => 0
+    :used(entry) => entry + 1
+    :unused => {
+      @parts[at].choice = none
+      return
+    }
   }
 
   if at == 0 { fail Refusal.no_joint_above }
-  start = if @parts[at].choice is some(entry) { entry + 1 } else { 0 }
   next = first_fitting(@parts[at - 1].bottom, @parts[at].top, @connectors, start)
   if next is none and start == 0 { fail Refusal.nothing_fits }
   @parts[at].choice = next

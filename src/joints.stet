@@ -16,7 +16,9 @@ pub fn Joint.between(upper: Str, lower: Str, listed: [Connector], choice: Size? 
     or result is :open
     or (result is :through(adapter) and listed.has(adapter) and has_ends(adapter, upper, lower))
 
-  if fitting_choice(upper, lower, listed, choice) is some(entry) { return :through(listed[entry]) }
+  // A choice that doesn't fit counts as none. That happens once a move or an edit changes a
+  // fitting.
+  if choice is some(entry) and fits(listed[entry], upper, lower) { return :through(listed[entry]) }
 
   candidates = listed.filter(connector => fits(connector, upper, lower))
   if candidates.max_by(connector => connector.strength) is some(strongest) {
@@ -28,13 +30,6 @@ pub fn Joint.between(upper: Str, lower: Str, listed: [Connector], choice: Size? 
 
 pub fn is_listed(choice: Size?, listed: [Connector]) -> Bool {
   not (choice is some(entry) and entry >= listed.size)
-}
-
-// A choice that doesn't fit counts as none. That happens once a move or an edit changes a fitting.
-pub fn fitting_choice(upper: Str, lower: Str, listed: [Connector], choice: Size?) -> Size? {
-  require is_listed(choice, listed)
-
-  if fits(listed[try choice], upper, lower) { choice } else { none }
 }
 
 // The first entry that fits, from `start` on.
@@ -64,7 +59,7 @@ pub spec fn is_first_fitting(
     and every other in start..entry { not has_ends(listed[other], upper, lower) }
 }
 
-fn fits(connector: Connector, upper: Str, lower: Str) -> Bool {
+pub fn fits(connector: Connector, upper: Str, lower: Str) -> Bool {
   if connector.one_end == upper { return connector.other_end == lower }
   connector.one_end == lower and connector.other_end == upper
 }

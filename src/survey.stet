@@ -118,7 +118,7 @@ pub fn Hazard.applies(self, line: Line, at: Size) -> Bool {
     :no_release => part.kind is :anchor and released_joint(line) == no_cut
     :off_target => part.target is some(target)
       and excess_depth(target, line.height(at), line.design.water_depth).abs() > target.allowance
-    :unused_choice => line.design.has_unused_choice(at)
+    :unused_choice => line.design.choice_at(at) is :unused
   }
 }
 

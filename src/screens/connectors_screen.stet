@@ -42,7 +42,7 @@ pub fn show(edit app: App) {
 fn times_used(line: Line) -> List<Int> {
   var counts = List.filled(line.design.connectors.size, 0), unchosen = Map<Connector, Int>()
   for at, section in line.sections {
-    if line.design.choice_in_use(at) is some(entry) {
+    if line.design.choice_at(at) is :used(entry) {
       counts[entry] += 1
     } else if section.joint is :through(connector) {
       unchosen.increment(connector)

@@ -104,13 +104,10 @@ fn joint_row(survey: Survey, at: Size) {
   }
 
   // A joint has no depth or height, so this goes in their columns, where no name can crowd it out.
-  design = survey.line.design
-  choice: (Text, Text) = if design.parts[at].choice is none {
-    ("", "")
-  } else if design.choice_in_use(at) is none {
-    ("choice", "unused")
-  } else {
-    ("chosen", "")
+  choice: (Text, Text) = match survey.line.design.choice_at(at) {
+    :absent => ("", "")
+    :used(_) => ("chosen", "")
+    :unused => ("choice", "unused")
   }
 
   ui.row(gap: 1, () => {
@@ -180,7 +177,7 @@ fn details(survey: Survey, at: Size) {
     ui.text("Target {target.measure.name} {target.meters} ± {target.allowance} m. It's {miss}.")
   }
 
-  if line.design.choice_in_use(at) is some(entry) {
+  if line.design.choice_at(at) is :used(entry) {
     connector = line.design.connectors[entry]
     ui.label("Its choice for the joint above: {connector.name}, rated {connector.strength} kg.")
   }
