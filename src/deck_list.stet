@@ -71,7 +71,7 @@ fn assembly_rows(survey: Survey, namesakes: Set<Connector>) -> List<List<Text>> 
     invariant every done in 1..at { is_joint_row(rows[2 * done], line, done, namesakes) }
 
     match section.joint {
-      :through(connector) => {
+      :through(connector, _) => {
         fittings = "{line.sections[at - 1].part.bottom} to {section.part.top}"
         note: Text = if namesakes.has(connector) {
           "{fittings}, {full_figures(connector)}"
@@ -119,7 +119,7 @@ spec fn is_joint_row(row: [Text], line: Line, at: Size, namesakes: Set<Connector
 
   fittings = "{line.design.parts[at - 1].bottom} to {line.design.parts[at].top}"
   match line.sections[at].joint {
-    :through(connector) => row.size == 7
+    :through(connector, _) => row.size == 7
       and row[2] == "  + {connector.name}"
       and row[3] == "{connector.length}"
       and row[6]
@@ -133,14 +133,14 @@ spec fn is_joint_row(row: [Text], line: Line, at: Size, namesakes: Set<Connector
 pub fn connectors_needed(line: Line) -> Map<Connector, Int> {
   claim every connector: Connector {
     (result.get(connector) else 0)
-      == line.sections.count(section => section.joint == :through(connector))
+      == line.sections.count(section => section.joint is :through(used, _) and used == connector)
   }
 
   claim every _, count in result { count > 0 }
 
   var needed = Map<Connector, Int>()
   for section in line.sections {
-    if section.joint is :through(connector) { needed.increment(connector) }
+    if section.joint is :through(connector, _) { needed.increment(connector) }
   }
 
   needed

@@ -3,7 +3,7 @@ import ./parts { Connector, ConnectorWeight, Length }
 
 pub type Joint =
   | direct
-  | through(Connector)
+  | through(Connector, entry: Size)  // The entry is the connector's position among those listed.
   | open  // The fittings are unlike and no adapter is listed, so they aren't joined.
 
 // Uses the chosen connector if it fits, or else the strongest of the listed ones that do.
@@ -14,15 +14,16 @@ pub fn Joint.between(upper: Str, lower: Str, listed: [Connector], choice: Size? 
   // Unlike fittings are never joined, except by a listed adapter that has both of those ends.
   claim upper == lower
     or result is :open
-    or (result is :through(adapter) and listed.has(adapter) and has_ends(adapter, upper, lower))
+    or (result is :through(adapter, _) and listed.has(adapter) and has_ends(adapter, upper, lower))
 
   // A choice that doesn't fit counts as none. That happens once a move or an edit changes a
   // fitting.
-  if choice is some(entry) and fits(listed[entry], upper, lower) { return :through(listed[entry]) }
+  if choice is some(entry) and fits(listed[entry], upper, lower) {
+    return :through(listed[entry], entry)
+  }
 
-  candidates = listed.filter(connector => fits(connector, upper, lower))
-  if candidates.max_by(connector => connector.strength) is some(strongest) {
-    return :through(strongest)
+  if strongest_fitting(upper, lower, listed) is some(entry) {
+    return :through(listed[entry], entry)
   }
 
   if upper == lower { :direct } else { :open }
@@ -30,6 +31,18 @@ pub fn Joint.between(upper: Str, lower: Str, listed: [Connector], choice: Size? 
 
 pub fn is_listed(choice: Size?, listed: [Connector]) -> Bool {
   not (choice is some(entry) and entry >= listed.size)
+}
+
+// The strongest entry that fits, or the first of equals.
+fn strongest_fitting(upper: Str, lower: Str, listed: [Connector]) -> Size? {
+  var strongest: Size? = none
+  for entry, connector in listed {
+    if not fits(connector, upper, lower) { continue }
+    if strongest is some(best) and listed[best].strength >= connector.strength { continue }
+    strongest = entry
+  }
+
+  strongest
 }
 
 // The first entry that fits, from `start` on.
@@ -73,14 +86,15 @@ pub spec fn is_right_joint(
   choice: Size?,
 ) -> Bool {
   if choice is some(entry) and entry < listed.size and has_ends(listed[entry], upper, lower) {
-    return joint == :through(listed[entry])
+    return joint == :through(listed[entry], entry)
   }
 
   none_fits = every connector in listed { not has_ends(connector, upper, lower) }
   match joint {
     :direct => none_fits and upper == lower
     :open => none_fits and upper != lower
-    :through(connector) => listed.find(connector) is some(at) and is_best(listed, at, upper, lower)
+    :through(connector, entry) =>
+      entry < listed.size and listed[entry] == connector and is_best(listed, entry, upper, lower)
   }
 }
 
@@ -114,9 +128,9 @@ pub spec fn has_ends(connector: Connector, first: Str, second: Str) -> Bool {
 }
 
 pub fn Joint.length(self) -> Length {
-  if self is :through(connector) { connector.length } else { 0 }
+  if self is :through(connector, _) { connector.length } else { 0 }
 }
 
 pub fn Joint.weight(self) -> ConnectorWeight {
-  if self is :through(connector) { connector.weight } else { 0 }
+  if self is :through(connector, _) { connector.weight } else { 0 }
 }

@@ -46,13 +46,14 @@ spec fn are_lifts_of(lifts: [Kilograms], sections: [Section]) -> Bool {
 
 pub spec fn length_of(sections: [Section]) -> Meters {
   sections.sum(section => {
-    section.part.length + if section.joint is :through(connector) { connector.length } else { 0 }
+    section.part.length + if section.joint is :through(connector, _) { connector.length } else { 0 }
   })
 }
 
 pub spec fn weight_of(sections: [Section]) -> Kilograms {
   sections.sum(section => {
-    section.part.weight() + if section.joint is :through(connector) { connector.weight } else { 0 }
+    section.part.weight()
+      + if section.joint is :through(connector, _) { connector.weight } else { 0 }
   })
 }
 

@@ -24,5 +24,5 @@ test "a joint is between the bottom of one part and the top of the next" {
   pinned = Part { ..meter, top: "pin", bottom: "hook" }
   line = Line(design_of([buoy, pinned, release], [shackle, adapter]))
   expect line.sections.map(section => section.joint)
-    == [:direct, :through(adapter), :open, :through(shackle)]
+    == [:direct, :through(adapter, 1), :open, :through(shackle, 0)]
 }

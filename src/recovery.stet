@@ -39,7 +39,7 @@ pub spec fn stays_sunk(sections: [Section], at: Int, broken: Int, released: Int)
   if at >= lower { return true }
   (first, end) = if at < upper { (0, upper) } else { (upper, lower) }
   dangling: Kilograms = match sections[end].joint {
-    :through(connector) if end != released => connector.weight
+    :through(connector, _) if end != released => connector.weight
     else => 0
   }
 
@@ -85,7 +85,7 @@ spec fn is_right_piece(piece: Piece, sections: [Section], broken: Int, released:
 }
 
 spec fn connector_weight(section: Section) -> Kilograms {
-  if section.joint is :through(connector) { connector.weight } else { 0 }
+  if section.joint is :through(connector, _) { connector.weight } else { 0 }
 }
 
 // The piece that a part ends up in.

@@ -46,8 +46,8 @@ spec fn is_due(hazard: Hazard, line: Line, at: Int) -> Bool {
       and every connector in line.design.connectors {
         not has_ends(connector, sections[at - 1].part.bottom, part.top)
       }
-    :weak_connector =>
-      sections[at].joint is :through(connector) and -weight_of(sections[..at]) > connector.strength
+    :weak_connector => sections[at].joint is :through(connector, _)
+      and -weight_of(sections[..at]) > connector.strength
     :could_stay_sunk => part.kind is :instrument and not survives_every_break(line, at)
     :weak_part => bottom_tension > part.strength or bottom_tension + part.weight() > part.strength
     :slack => not is_last and bottom_tension <= sections[at + 1].joint.weight()
@@ -90,7 +90,7 @@ pub proof fn choices_are_used_or_warned_of(survey: Survey, at: Size) {
 
   spec design = survey.line.design
   claim if design.parts[at].choice is some(entry) {
-    survey.line.sections[at].joint == :through(design.connectors[entry])
+    survey.line.sections[at].joint == :through(design.connectors[entry], entry)
       or survey.hazards[at].has(:unused_choice)
   }
 }
@@ -109,7 +109,7 @@ pub fn Hazard.applies(self, line: Line, at: Size) -> Bool {
   (joint, part) = (line.sections[at].joint, line.sections[at].part)
   match self {
     :open_joint => joint is :open
-    :weak_connector => joint is :through(connector) and line.lift_above(at) > connector.strength
+    :weak_connector => joint is :through(connector, _) and line.lift_above(at) > connector.strength
     :could_stay_sunk => part.kind is :instrument and sinking_break(line, at) is not none
     :weak_part => line.peak_tension(at) > part.strength
     :slack => part.kind is not :anchor and line.top_tension(at + 1) <= 0

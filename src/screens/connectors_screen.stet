@@ -3,7 +3,6 @@ import extra/term_ui as ui
 import ../app { App }
 import ../form { Form }
 import ../line { Line }
-import ../parts { Connector }
 import ./styles { aligned_with_list, columns, heading, muted }
 
 pub const keys = "↑↓ select  a add  e edit  x remove"
@@ -38,19 +37,11 @@ pub fn show(edit app: App) {
   if ui.is_pressed(:char('x')) or ui.is_pressed(:delete) { app.remove_connector() }
 }
 
-// How many joints use each entry. Of identical ones, a joint with no choice uses the first.
+// How many joints use each entry.
 fn times_used(line: Line) -> List<Int> {
-  var counts = List.filled(line.design.connectors.size, 0), unchosen = Map<Connector, Int>()
-  for at, section in line.sections {
-    if line.design.choice_at(at) is :used(entry) {
-      counts[entry] += 1
-    } else if section.joint is :through(connector) {
-      unchosen.increment(connector)
-    }
-  }
-
-  for entry, connector in line.design.connectors {
-    counts[entry] += unchosen.swap_remove(connector) else 0
+  var counts = List.filled(line.design.connectors.size, 0)
+  for section in line.sections {
+    if section.joint is :through(_, entry) { counts[entry] += 1 }
   }
 
   counts

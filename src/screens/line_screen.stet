@@ -99,7 +99,7 @@ fn joint_row(survey: Survey, at: Size) {
   style = if tags.is_empty() { muted } else { danger }
   (link, name): (Str, Str) = match joint {
     :direct => ("│", "joined directly")
-    :through(connector) => ("o", connector.name)
+    :through(connector, _) => ("o", connector.name)
     :open => ("?", "no adapter listed")
   }
 
