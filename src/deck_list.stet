@@ -8,9 +8,9 @@ import ./survey { Survey }
 // A line with an open joint can't be assembled, so its sheet has only the warnings.
 pub fn deck_list(survey: Survey) -> Text {
   claim if any section in survey.line.sections { section.joint is :open } {
-    assembly_rows never called
+    Assembly.step_rows never called
   } else {
-    any assembly_table(_, _) returned steps { result.contains(steps) }
+    any Assembly.step_table(_) returned steps { result.contains(steps) }
   }
 
   line = survey.line
@@ -18,8 +18,7 @@ pub fn deck_list(survey: Survey) -> Text {
     return "NOT READY TO ASSEMBLE\nList an adapter for each open joint.\n\n{warning_list(survey)}"
   }
 
-  needed = connectors_needed(line)
-  namesakes = namesakes_among(line.design.connectors, needed)
+  assembly = Assembly(survey)
   """
     DECK ASSEMBLY LIST
     Water depth {line.design.water_depth} m. Depths and heights are of each part's lower end.
@@ -27,9 +26,9 @@ pub fn deck_list(survey: Survey) -> Text {
 
     {warning_list(survey)}
     ASSEMBLY, TOP TO BOTTOM
-    {assembly_table(survey, namesakes)}
+    {assembly.step_table()}
     CONNECTORS NEEDED
-    {connector_table(needed, namesakes)}{target_table(line)}{cut_table(line)}
+    {assembly.connector_table()}{target_table(line)}{cut_table(line)}
     """
 }
 
@@ -41,62 +40,73 @@ fn warning_list(survey: Survey) -> Text {
   "WARNINGS\n" + warnings.map(warning => "! {warning}\n").join("")
 }
 
-fn assembly_table(survey: Survey, namesakes: Set<Connector>) -> Text {
-  unicode.format_table(assembly_rows(survey, namesakes), [
-    :left,
-    :right,
-    :left,
-    :right,
-    :right,
-    :right,
-  ])
+// A line with no open joint, and the connectors that it takes.
+type Assembly {
+  survey: read Survey,
+  needed: Map<Connector, Int>,
+  needing_all_figures: Set<Connector>,
+}
+
+fn Assembly.new(survey: Survey) -> Assembly {
+  needed = connectors_needed(survey.line)
+  Assembly {
+    survey,
+    needing_all_figures: connectors_needing_all_figures(survey.line.design.connectors, needed),
+    needed,
+  }
+}
+
+fn Assembly.step_table(self) -> Text {
+  unicode.format_table(@step_rows(), [:left, :right, :left, :right, :right, :right])
 }
 
 // After the heading, parts and joints take turns from the top down.
-fn assembly_rows(survey: Survey, namesakes: Set<Connector>) -> List<List<Text>> {
-  claim result.size == 2 * survey.line.sections.size
-  claim every at in 0..survey.line.sections.size {
-    is_part_row(result[2 * at + 1], survey.line, at)
+fn Assembly.step_rows(self) -> List<List<Text>> {
+  spec line = @survey.line
+  claim result.size == 2 * line.sections.size
+  claim every at in 0..line.sections.size { is_part_row(result[2 * at + 1], line, at) }
+  claim every at in 1..line.sections.size {
+    is_joint_row(result[2 * at], line, at, @needing_all_figures)
   }
 
-  claim every at in 1..survey.line.sections.size {
-    is_joint_row(result[2 * at], survey.line, at, namesakes)
-  }
-
-  line = survey.line
   var rows: List<List<Text>> = [["", "#", "Item", "Length m", "Depth m", "Height m"]]
-  for at, section in line.sections {
+  for at in 0..@survey.line.sections.size {
     invariant rows.size == max(2 * at, 1)
     invariant every done in 0..at { is_part_row(rows[2 * done + 1], line, done) }
-    invariant every done in 1..at { is_joint_row(rows[2 * done], line, done, namesakes) }
-
-    match section.joint {
-      :through(connector, _) => {
-        fittings = "{line.sections[at - 1].part.bottom} to {section.part.top}"
-        note: Text = if namesakes.has(connector) {
-          "{fittings}, {full_figures(connector)}"
-        } else {
-          fittings
-        }
-
-        rows.push(["[ ]", "", "  + {connector.name}", "{connector.length}", "", "", note])
-      }
-      :direct => if at > 0 { rows.push(["[ ]", "", "  + join directly"]) }
-      :open => panic("a line with an open joint isn't assembled")
+    invariant every done in 1..at {
+      is_joint_row(rows[2 * done], line, done, @needing_all_figures)
     }
 
-    rows.push([
-      "[ ]",
-      "{at + 1}",
-      section.part.name,
-      "{section.part.length}",
-      "{line.depth(at)}",
-      "{line.height(at)}",
-      if survey.hazards[at].has(:could_stay_sunk) { "MAY STAY SUNK" } else { "" },
-    ])
+    if at > 0 { rows.push(@joint_row(at)) }
+    rows.push(@part_row(at))
   }
 
   rows
+}
+
+fn Assembly.joint_row(self, at: Size) -> List<Text> {
+  sections = @survey.line.sections
+  match sections[at].joint {
+    :through(connector, _) => {
+      fittings = "{sections[at - 1].part.bottom} to {sections[at].part.top}"
+      note: Text = if @needing_all_figures.has(connector) {
+        "{fittings}, {all_figures(connector)}"
+      } else {
+        fittings
+      }
+
+      ["[ ]", "", "  + {connector.name}", "{connector.length}", "", "", note]
+    }
+    :direct => ["[ ]", "", "  + join directly"]
+    :open => panic("a line with an open joint isn't assembled")
+  }
+}
+
+fn Assembly.part_row(self, at: Size) -> List<Text> {
+  line = @survey.line
+  part = line.sections[at].part
+  mark = if @survey.hazards[at].has(:could_stay_sunk) { "MAY STAY SUNK" } else { "" }
+  ["[ ]", "{at + 1}", part.name, "{part.length}", "{line.depth(at)}", "{line.height(at)}", mark]
 }
 
 spec fn is_part_row(row: [Text], line: Line, at: Size) -> Bool {
@@ -114,7 +124,12 @@ spec fn is_part_row(row: [Text], line: Line, at: Size) -> Bool {
 }
 
 // Connectors may share a name, so a row has the fittings, and the figures if those are shared too.
-spec fn is_joint_row(row: [Text], line: Line, at: Size, namesakes: Set<Connector>) -> Bool {
+spec fn is_joint_row(
+  row: [Text],
+  line: Line,
+  at: Size,
+  needing_all_figures: Set<Connector>,
+) -> Bool {
   require 0 < at < line.sections.size
 
   fittings = "{line.design.parts[at - 1].bottom} to {line.design.parts[at].top}"
@@ -123,7 +138,11 @@ spec fn is_joint_row(row: [Text], line: Line, at: Size, namesakes: Set<Connector
       and row[2] == "  + {connector.name}"
       and row[3] == "{connector.length}"
       and row[6]
-        == if namesakes.has(connector) { "{fittings}, {full_figures(connector)}" } else { fittings }
+        == if needing_all_figures.has(connector) {
+          "{fittings}, {all_figures(connector)}"
+        } else {
+          fittings
+        }
     :direct => row.size == 3 and row[2] == "  + join directly"
     :open => false
   }
@@ -146,34 +165,46 @@ pub fn connectors_needed(line: Line) -> Map<Connector, Int> {
   needed
 }
 
-// Those that share both their name and their fittings with another, if its figures differ or the
-// line needs both. An adapter that's listed each way round has two rows among those needed.
-fn namesakes_among(listed: [Connector], needed: Map<Connector, Int>) -> Set<Connector> {
+// Namesakes are listed connectors with the same name and fittings, either way round. They need all
+// their figures if only those tell them apart, or if they'd have two rows among those needed, as an
+// adapter does that's listed and used each way round.
+fn connectors_needing_all_figures(
+  listed: [Connector],
+  needed: Map<Connector, Int>,
+) -> Set<Connector> {
   groups = listed.group_by(connector => {
     (connector.name, [connector.one_end, connector.other_end].sorted())
   })
 
-  var namesakes = Set<Connector>()
-  for _, group in groups {
-    figures =
-      Set.of(group.map(connector => (connector.length, connector.strength, connector.weight)))
-    used = Set.of(group.filter(connector => needed.has(connector)))
-    if figures.size > 1 or used.size > 1 { namesakes.extend(group) }
+  var needing = Set<Connector>()
+  for _, namesakes in groups {
+    if differ_in_figures(namesakes) or are_several_needed(namesakes, needed) {
+      needing.extend(namesakes)
+    }
   }
 
-  namesakes
+  needing
 }
 
-fn full_figures(connector: Connector) -> Text {
+fn differ_in_figures(connectors: [Connector]) -> Bool {
+  figures = connectors.map(connector => (connector.length, connector.strength, connector.weight))
+  Set.of(figures).size > 1
+}
+
+fn are_several_needed(connectors: [Connector], needed: Map<Connector, Int>) -> Bool {
+  Set.of(connectors.filter(connector => needed.has(connector))).size > 1
+}
+
+fn all_figures(connector: Connector) -> Text {
   "rated {connector.strength} kg, {connector.length} m long, weighs {connector.weight} kg"
 }
 
-fn connector_table(needed: Map<Connector, Int>, namesakes: Set<Connector>) -> Text {
+fn Assembly.connector_table(self) -> Text {
   var rows = List<List<Text>>()
-  for connector, count in needed {
+  for connector, count in @needed {
     ends = "{connector.one_end} to {connector.other_end}"
-    figures = if namesakes.has(connector) {
-      full_figures(connector)
+    figures = if @needing_all_figures.has(connector) {
+      all_figures(connector)
     } else {
       "rated {connector.strength} kg"
     }
