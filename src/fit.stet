@@ -12,11 +12,10 @@ import ./targets { describe_excess, excess_depth, is_within }
 const cutting_step = Meters(0.1)
 
 // Why a fit was refused. Each position is a part's.
-pub type Unfit =
-  | open_joint(above: Size)
-  | no_targets
-  | no_rope(at: Size)
-  | bad_cut(at: Size, rope: Size, length: Meters, Flaw)
+pub type Unfit = open_joint(above: Size) | no_targets | out_of_reach(at: Size, Obstacle)
+
+// What keeps a part from its target.
+pub type Obstacle = no_rope | bad_cut(rope: Size, length: Meters, Flaw)
 
 pub type Flaw = too_short | too_long | too_heavy | still_off(excess: Meters)
 
@@ -62,10 +61,10 @@ pub fn fit(line: Line) -> Design {
     excess = excess_depth(target, line.height(at) + gained, design.water_depth)
     if excess.abs() <= target.allowance { continue }
 
-    rope = own_rope else fail Unfit.no_rope(at)
+    rope = own_rope else fail Unfit.out_of_reach(at, :no_rope)
     length = nearest_cut(parts[rope].length + excess)
     if flaw_of(parts[rope], length, excess, target.allowance) is some(flaw) {
-      fail Unfit.bad_cut(at, rope, length, flaw)
+      fail Unfit.out_of_reach(at, :bad_cut(rope, length, flaw))
     }
 
     spec uncut = design.parts

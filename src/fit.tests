@@ -26,7 +26,7 @@ test "a part that's within its allowance leaves its rope alone, however that's c
 test "a rope can't be under 0.1 m" {
   (height, length): (Length, Meters) = each((1.05, 0), (0.95, -0.1), (0, -1))
   line = meter_over(variable_wire, at_height(height, 1))
-  expect fit(line) fails :bad_cut(0, 1, found, :too_short) and found == length
+  expect fit(line) fails :out_of_reach(0, :bad_cut(1, found, :too_short)) and found == length
 }
 
 // No target can ask for more, since neither a height nor the water can be over 100,000 m.
@@ -41,19 +41,22 @@ test "a rope can weigh ten million kilograms either way, but no more" {
   quote = Quote { kilograms: each(10_000, -10_000), meters: 1 }
   rope = Part { ..variable_wire, given_weight: :quoted(quote) }
   expect fit(meter_over(rope, at_height(1001.05, 1))).parts[1].weight().abs() == 10_000_000
-  expect fit(meter_over(rope, at_height(1001.051, 1))) fails :bad_cut(0, 1, _, :too_heavy)
+  expect fit(meter_over(rope, at_height(1001.051, 1))) fails :out_of_reach(
+    0,
+    :bad_cut(1, _, :too_heavy),
+  )
 }
 
 test "two parts with targets can't share a rope" {
   lower = Part { ..meter, target: at_height(501, 0) }
   line = Line(design_of([Part { ..buoy, target: at_height(600, 1) }, lower, variable_wire]))
-  expect fit(line) fails :no_rope(0)
+  expect fit(line) fails :out_of_reach(0, :no_rope)
 }
 
 // A refusal blames the cuts below just if its part is within its allowance as the line stands.
 fn check_explanation(unfit: Unfit, design: Design) {
   is_within_now = match unfit {
-    :no_rope(at) | :bad_cut(at, _, _, _) => not model.is_off(design, at)
+    :out_of_reach(at, _) => not model.is_off(design, at)
     :open_joint(_) | :no_targets => false
   }
 
@@ -68,11 +71,11 @@ fn check_against_model(design: Design) {
     match unfit {
       :open_joint(_) => :open_joint
       :no_targets => :no_targets
-      :no_rope(at) => :no_rope(at)
-      :bad_cut(at, _, _, :too_short) => :too_short(at)
-      :bad_cut(at, _, _, :too_long) => :too_long(at)
-      :bad_cut(at, _, _, :too_heavy) => :too_heavy(at)
-      :bad_cut(at, _, _, :still_off(_)) => :still_off(at)
+      :out_of_reach(at, :no_rope) => :no_rope(at)
+      :out_of_reach(at, :bad_cut(_, _, :too_short)) => :too_short(at)
+      :out_of_reach(at, :bad_cut(_, _, :too_long)) => :too_long(at)
+      :out_of_reach(at, :bad_cut(_, _, :too_heavy)) => :too_heavy(at)
+      :out_of_reach(at, :bad_cut(_, _, :still_off(_))) => :still_off(at)
     }
   }
 
