@@ -23,7 +23,7 @@ const adding_keys: [(Char, Kind); 4] = [
 ]
 
 const picture_width = 8
-const notes_width = 14
+const usual_notes_width = 14
 
 table picture(kind: Kind) -> (Str, Color) {
   :float      => ("(O)", :yellow)
@@ -89,7 +89,7 @@ fn header(name: Str, figures: [Text], notes: Str, style: Style) {
     ui.label("", width: :fixed(picture_width))
     ui.label(name, width: :fill)
     ui.label(columns(figures))
-    ui.label(notes, width: :fixed(notes_width))
+    ui.label(notes, width: :fixed(usual_notes_width))
   })
 }
 
@@ -119,9 +119,9 @@ fn joint_row(survey: Survey, at: Size) {
     )
     if tags.is_empty() {
       fate = remainder(survey.line, at).fate
-      ui.label("rest {fate.text}", style: fate_style(fate), width: :fixed(notes_width))
+      ui.label("rest {fate.text}", style: fate_style(fate), width: :fixed(usual_notes_width))
     } else {
-      ui.label(tags, style: danger, width: :fixed(notes_width))
+      ui.label(tags, style: danger, width: :fixed(usual_notes_width))
     }
   })
 }
@@ -134,23 +134,41 @@ fn part_row(survey: Survey, at: Size, width: Size) {
   figures = ["{part.length}", "{line.depth(at)}", "{line.height(at)}", "{line.peak_tension(at)}"]
   notes: Text = if part.is_variable { "{tags} variable".trim() } else { tags }
   style = if tags.is_empty() { plain } else { danger }
-
-  // A long run of marks isn't cut short. It takes room from the name, then from between the
-  // figures, and then it wraps.
-  room = width - picture_width - 5  // Less three gaps, the scrollbar and one cell of the name.
-  aligned = columns(figures)
-  is_crowded = notes.size > max(notes_width, room - aligned.size)
-  spaced: Text = if is_crowded { figures.join(" ") } else { aligned }
+  layout = make_room(figures, notes, width)
   ui.row(gap: 1, () => {
     ui.label("{at + 1} {shape}".pad_start(picture_width), style: Style { color })
     ui.label(part.name, style: style, width: :fill)
-    ui.label(spaced)
-    ui.text(
-      notes,
-      style: style,
-      width: :fixed(max(notes_width, min(notes.size, room - spaced.size))),
-    )
+    ui.label(layout.figures)
+    ui.text(notes, style: style, width: :fixed(layout.notes_width))
   })
+}
+
+// The part's name gets whatever these leave.
+type RowLayout { figures: Text, notes_width: Size }
+
+// A long run of marks is never cut short, so the rest of the row gives way in three stages.
+fn make_room(figures: [Text], notes: Str, width: Size) -> RowLayout {
+  wanted = max(notes.size, usual_notes_width)
+
+  // First the notes take room from the name.
+  aligned = columns(figures)
+  if wanted <= room_beside(aligned, width) {
+    return RowLayout { figures: aligned, notes_width: wanted }
+  }
+
+  // Then the figures close up.
+  closed_up = figures.join(" ")
+  left = room_beside(closed_up, width)
+  if wanted <= left { return RowLayout { figures: closed_up, notes_width: wanted } }
+
+  // Then the notes wrap.
+  RowLayout { figures: closed_up, notes_width: left }
+}
+
+// The widest that the notes can be beside these figures. They always get their usual width.
+fn room_beside(figures: Str, width: Size) -> Size {
+  taken = picture_width + figures.size + 5  // Three gaps, the scrollbar and one cell of the name.
+  max(width - taken, usual_notes_width)
 }
 
 fn hazard_tags(survey: Survey, at: Size, is_on_joint: Bool) -> Text {
