@@ -50,7 +50,7 @@
 - Only `g` fits the ropes. It takes the targets from the bottom up, each with the lengths that are already settled below it.
 - A target's rope is the lowest variable rope below its part, and above the next part down that has a target.
 - A part that's within its allowance leaves its rope alone. Otherwise the rope gets the length that would put the part on target, rounded to the nearest 0.1 m, or the shorter of two as near. No other lengths are tried.
-- A fit is refused while a joint is open, or if there are no targets. It's also refused if a part that's off has no rope, if the rounded length is under 0.1 m, over 100,000 m or too heavy, or if the part would still be off. The message names the lowest such part, and gives the first of these reasons that applies. If that part is within its allowance now, it also says that the cuts below would take it off target. A refusal for an open joint comes before any cut is worked out, and names just the joint.
+- A fit is refused while a joint is open, or if there are no targets. It's also refused if a part that's off has no rope, if the rounded length is under 0.1 m or too heavy, or if the part would still be off. The message names the lowest such part, and gives the first of these reasons that applies. If that part is within its allowance now, it also says that the cuts below would take it off target. A refusal for an open joint comes before any cut is worked out, and names just the joint.
 - A fit is one step of undo. One that changes nothing is no step, and keeps what can be redone. Either says how many ropes changed, and how many warnings there were before and after.
 - A deck list with steps ends with a table of targets and one of variable ropes to cut, each left out if it's empty. That has every variable rope at its present length, whether or not a fit has changed it.
 - A design that was saved before there were targets opens with none, and with every rope fixed. That isn't unsaved work, and its deck list still matches.

@@ -17,7 +17,7 @@ pub type Unfit = open_joint(above: Size) | no_targets | out_of_reach(at: Size, O
 // What keeps a part from its target.
 pub type Obstacle = no_rope | bad_cut(rope: Size, length: Meters, Flaw)
 
-pub type Flaw = too_short | too_long | too_heavy | still_off(excess: Meters)
+pub type Flaw = too_short | too_heavy | still_off(excess: Meters)
 
 pub fn fit(line: Line) -> Design {
   claim if succeeds {
@@ -55,6 +55,10 @@ pub fn fit(line: Line) -> Design {
       }
     }
 
+    // The line below is at least as long as the rope in it that's to be cut next.
+    invariant length_of(line.sections[at..]) + gained
+      >= if next_rope is some(rope) { parts[rope].length } else { 0 }
+
     if part.is_variable and next_rope is none { next_rope = at }
     target = part.target else continue
     own_rope = next_rope.take()
@@ -91,10 +95,12 @@ fn nearest_cut(exact: Meters) -> Meters {
 
 // Why a rope can't be cut to this length, for a part that's now too deep by `excess`.
 fn flaw_of(rope: Part, length: Meters, excess: Meters, allowance: Length) -> Flaw? {
+  // No cut is too long. A rope is below its part, which no target puts over 100,000 m high.
+  proved require length <= 100_000
+
   :quoted(quote) = rope.given_weight else panic("a variable rope has a quote")
   if length < cutting_step { return :too_short }
-  cut = Length.of(length) else return :too_long
-  if quote.is_too_heavy_at(cut) { return :too_heavy }
+  if quote.is_too_heavy_at(length) { return :too_heavy }
   left = excess - (length - rope.length)
   if left.abs() > allowance { :still_off(left) } else { none }
 }

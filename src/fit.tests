@@ -73,7 +73,6 @@ fn check_against_model(design: Design) {
       :no_targets => :no_targets
       :out_of_reach(at, :no_rope) => :no_rope(at)
       :out_of_reach(at, :bad_cut(_, _, :too_short)) => :too_short(at)
-      :out_of_reach(at, :bad_cut(_, _, :too_long)) => :too_long(at)
       :out_of_reach(at, :bad_cut(_, _, :too_heavy)) => :too_heavy(at)
       :out_of_reach(at, :bad_cut(_, _, :still_off(_))) => :still_off(at)
     }

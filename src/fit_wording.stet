@@ -46,7 +46,6 @@ fn explain_moved_by_cuts(line: Line, at: Size, obstacle: Obstacle) -> Text {
 fn Flaw.explain(self) -> Text {
   match self {
     :too_short => "which is too short. The least is 0.1 m"
-    :too_long => "which is too long. The most is 100000 m"
     :too_heavy => "which is too heavy. The most is ±10000000 kg"
     :still_off(excess) => "to the nearest 0.1 m, and would still be {describe_excess(excess)}"
   }
