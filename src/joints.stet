@@ -35,8 +35,18 @@ pub fn is_listed(choice: Size?, listed: [Connector]) -> Bool {
 
 // The strongest entry that fits, or the first of equals.
 fn strongest_fitting(upper: Str, lower: Str, listed: [Connector]) -> Size? {
+  claim match result {
+    some(entry) => entry < listed.size and is_best(listed, entry, upper, lower)
+    none => every connector in listed { not has_ends(connector, upper, lower) }
+  }
+
   var strongest: Size? = none
   for entry, connector in listed {
+    invariant match strongest {
+      some(best) => best < entry and is_best(listed[..entry], best, upper, lower)
+      none => every done in 0..entry { not has_ends(listed[done], upper, lower) }
+    }
+
     if not fits(connector, upper, lower) { continue }
     if strongest is some(best) and listed[best].strength >= connector.strength { continue }
     strongest = entry
