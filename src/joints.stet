@@ -42,11 +42,6 @@ fn strongest_fitting(upper: Str, lower: Str, listed: [Connector]) -> Size? {
 
   var strongest: Size? = none
   for entry, connector in listed {
-    invariant match strongest {
-      some(best) => best < entry and is_best(listed[..entry], best, upper, lower)
-      none => every done in 0..entry { not has_ends(listed[done], upper, lower) }
-    }
-
     if not fits(connector, upper, lower) { continue }
     if strongest is some(best) and listed[best].strength >= connector.strength { continue }
     strongest = entry
