@@ -18,51 +18,53 @@
 15. A save never replaces changes to my deck list without my being told first.
 
 ## Other rules
-- An instrument that would drift away above a break gets no mark, and no line on the deck list. Its piece is shown as "adrift" on the breaks screen.
-- Connectors count as lengths and weights. Give one a length and a weight of 0 to leave it out of the sums.
-- Like fittings take a connector if one is listed for them, such as a shackle for two eyes. Otherwise they're joined directly.
-- No safety factor is applied. Any lift above zero floats, and a part is overloaded only above its strength, so enter working loads.
+These are the ones that neither SPEC.md nor README.md gives.
+
+### Figures and forms
+- Lengths go up to 100,000 m, with 3 decimals, and weights and strengths to 10,000,000 kg, with 2. Quotes, targets and allowances have those ranges too, and a quote's meters must be above zero. Anything else is refused, and never rounded.
+- A rope that would weigh more than 10,000,000 kg either way, once it's rounded, is refused in a form, a file or a fit.
+- A rope's quote stays as typed until it's edited. A file holds that and not the weight, so a length that's edited there changes the weight too.
+- A part is overloaded only above its strength.
+- A slack line, or one that passes the surface, is still worked out as straight and wholly under water.
+- A form drops the spaces around what's typed, and leaves a field that isn't changed exactly as it was.
+- Esc or an interrupt in either of a new folder's two forms ends the program and writes nothing. Once both are accepted, that's an unsaved design, and undo goes back no further.
+- A part keeps its target, and a rope stays variable, when it's moved or edited. A copy goes above its original, has no target or choice, and is fixed.
+- A part's row shows all of its marks, even if they take room from its name, close up its figures or go on to a second row.
+
+### Joints and choices
+- Fittings are alike only if they're spelled exactly alike, capitals and spaces included.
+- A joint takes one connector, either way up. Adapters aren't chained, and there's no limit to how often one is used.
+- Connectors count as lengths and weights, which may be 0. A connector can't float, so enter one that does as a part.
+- An edit that opens a joint is allowed, so that a part can be moved past others. The figures count that joint as having no length or weight.
+- A choice is of one entry in the list of connectors, whatever that's called, and even if another is identical.
+- Each `o` is one step of undo. Unless there's a choice to clear, it's refused on the top part, and where no connector fits.
+- The row of a joint whose choice doesn't fit says "choice unused". The `!UNUSED` warning names the part and the connector.
+
+### Breaks
 - If there are several releases, the lowest opens, at its lower end.
 - A broken joint's connector weighs on both pieces, since either may keep it. The release drops the connector below it.
-- A piece that's exactly neutral stays sunk.
+- A piece with any lift above zero floats, and one that's exactly neutral stays sunk.
 - "The rest", beside a joint, is the piece just below that break once the release has opened.
-- Fittings are alike only if they're spelled exactly alike, capitals and spaces included.
-- A form drops the spaces around what's typed, and leaves a field that isn't changed exactly as it was.
-- A joint takes one connector, either way up. Adapters aren't chained, and there's no limit to how often one is used.
-- `o` chooses the first listed connector that fits the joint above the part, then each next one, and after the last, none. Each press is one step of undo. On a part that's marked `!UNUSED`, it just clears the choice. Otherwise it's refused on the top part, and where none fits.
-- A choice belongs to the part below the joint, and stays with it when it's moved or edited. A copy has none.
-- A choice is of one entry in the list of connectors, whatever that's called, and even if another is identical. It follows that entry through edits, and as others are listed or removed. Removing the entry itself is allowed, and removes its choices, used or not. If there were any, the screen says how many.
-- A choice that doesn't fit its joint, or is the top part's, is kept but unused. The joint then counts as having none, and its row says "choice unused" in place of "chosen". The part is marked `!UNUSED`, and that warning names it and the connector.
-- The deck list gives all of a connector's figures, in its steps and among the connectors needed, if another listed one has the same name and fittings, either way round, but different figures. That one needn't be used. It also does for an adapter that's listed each way round with the same figures, if the line uses both entries.
-- A design that was saved before there were choices opens with none. That isn't unsaved work, and its deck list still matches.
-- A connector can't float. Enter one that does as a part.
-- An edit that opens a joint is allowed, so that a part can be moved past others. The figures count that joint as having no length or weight.
-- A slack line, or one that passes the surface, is still worked out as straight and wholly under water. Such warnings head the deck list, but only an open joint withholds its steps.
-- Lengths go up to 100,000 m, with 3 decimals, and weights and strengths to 10,000,000 kg, with 2. Anything else is refused, and never rounded.
-- A rope's quoted kilograms and meters have those ranges too, and the meters must be above zero. They stay as typed until they're edited.
-- A rope that would weigh more than 10,000,000 kg either way, once it's rounded, is refused in a form or a file.
-- A file holds a rope's quote and not its weight, so a length that's edited there changes the weight too. One that gives a part two weights is refused.
-- A rope that was saved with a whole weight is quoted at that weight per its own length, and that isn't unsaved work. If it has no length, it keeps its weight until it's edited, and its form then needs the meters.
-- A target is a depth or a height for the lower end of a float, an instrument or a release, with an allowance. Each has a length's range and decimals, and the target may lie beyond the water.
-- A target's form starts blank, or with the target that the part has. All three fields blank remove the target, and any other incomplete form is refused.
-- A rope is fixed until it's made variable, and only a rope with a quote can be. Its row then says "variable", and a fixed one's says nothing.
-- A part keeps its target, and a rope stays variable, when it's moved or edited. A copy goes above its original, has no target and is fixed.
-- Only `g` fits the ropes. It takes the targets from the bottom up, each with the lengths that are already settled below it.
-- A target's rope is the lowest variable rope below its part, and above the next part down that has a target.
-- A part that's within its allowance leaves its rope alone. Otherwise the rope gets the length that would put the part on target, rounded to the nearest 0.1 m, or the shorter of two as near. No other lengths are tried.
-- A fit is refused while a joint is open, or if there are no targets. It's also refused if a part that's off has no rope, if the rounded length is under 0.1 m or too heavy, or if the part would still be off. The message names the lowest such part, and gives the first of these reasons that applies. If that part is within its allowance now, it also says that the cuts below would take it off target. A refusal for an open joint comes before any cut is worked out, and names just the joint.
+- A piece that would drift away above a break is shown as "adrift" on the breaks screen. The deck list says nothing of it.
+
+### Targets and fitting
+- A target may lie beyond the water. Its form starts blank, or with the target that the part has, and is refused if it's only partly filled in.
+- A rope is fixed until it's made variable, and only a rope with a quote can be. Its row then says "variable".
+- A fit judges each part with the lengths that are already settled below it. A part that's within its allowance leaves its rope alone. Otherwise the rope gets the tenth that's nearest to the target, or the shorter of two as near. No other lengths are tried, and no target can ask for over 100,000 m.
+- A fit is refused while a joint is open, and names just that joint. It's refused next if there are no targets.
+- It's also refused if a part that's off has no rope, if the rounded length is under 0.1 m or too heavy, or if the part would still be off. The message names the lowest such part, and gives the first of these reasons that applies. If that part is within its allowance now, it also says that the cuts below would take it off target.
 - A fit is one step of undo. One that changes nothing is no step, and keeps what can be redone. Either says how many ropes changed, and how many warnings there were before and after.
-- A deck list with steps ends with a table of targets and one of variable ropes to cut, each left out if it's empty. That has every variable rope at its present length, whether or not a fit has changed it.
-- A design that was saved before there were targets opens with none, and with every rope fixed. That isn't unsaved work, and its deck list still matches.
-- Esc or an interrupt in either of a new folder's two forms ends the program and writes nothing. Once both are accepted, that's an unsaved design, and undo goes back no further.
-- A part's row shows all of its marks, even if they take room from its name, close up its figures or go on to a second row.
-- Opening a folder names the `unsaved-N.json` with the highest number, and counts them if there are several. That's shown during a new folder's forms, and beside the design until the first key. They aren't read, and names that the program wouldn't give, such as `unsaved-01.json`, don't count. If the folder can't be listed, it says so and still opens.
-- A save waits up to 5 seconds for another in the same folder, and then fails without changing anything.
-- A save keeps both files' permissions. It changes nothing if there's no room for them, or if either is write-protected or a symbolic link.
+
+### The deck list
+- The warnings head it, but only an open joint withholds its steps.
+- Its tables of targets and of ropes to cut are each left out if they're empty, or if it has no steps. The second has every variable rope at its present length, whether or not a fit has changed it.
+- It gives all of a connector's figures, in its steps and among the connectors needed, if another listed one has the same name and fittings, either way round, but different figures. That one needn't be used. It also does for an adapter that's listed each way round with the same figures, if the line uses both entries.
+
+### Files
+- A design file that's invalid, or has an unknown field, is refused and left as it is. That includes one with two weights for a part, with a target on a rope or the anchor, with a variable part that isn't a quoted rope, or with a choice of a connector that isn't listed.
+- An older design opens without what it had no place for: it has no targets, variable ropes or choices if it's from before those. A rope with a whole weight is quoted at that weight per its own length. If it has no length, it keeps its weight until it's edited, and its form then needs the meters. None of this is unsaved work, and the deck list still matches. Versions from before quotes or targets can't read a design that this one has saved, and the one from before choices can't if it has any.
+- A save keeps both files' permissions. It fails and changes nothing if there's no room for them, if either is a symbolic link or is write-protected against the user, or if it has waited 5 seconds for another save in the same folder.
 - A crash or a disk error during a save may leave no deck list. Saving again writes it.
-- A deck list that's been edited by hand, or can't be read, counts as not matching its design. If it's like that on opening, the screen says so, and a save replaces it with no question as long as it's unchanged.
-- If the deck list's text isn't what it was on opening or at the last save, a save changes nothing and asks whether to replace it. A missing list needs no question, and a design that someone else has changed comes first: the work is set aside.
-- `y` replaces the list that was asked about, in that one save, and then quits if that's what it was for. If the list has changed again, it asks again. `n` or Esc leaves the files, the work and the program as they were.
-- An editor takes no lock, so a save's last look at the deck list is just before it puts its files in place. A change in that last moment isn't seen.
-- A deck list that can't be read counts as changed, unless it couldn't be read on opening or just after the last save either, and is the same file with the same size and time.
-- A design file that's invalid, or has an unknown field, is refused and left as it is. That includes one with a target on a rope or the anchor, with a variable part that isn't a quoted rope, or with a choice of a connector that isn't listed.
+- A save asks about the deck list just if it's there, and isn't what it was on opening or at the last save. A design that someone else has changed comes first, and sets the work aside. `y` replaces the list that was asked about, in that one save, and then quits if that's what it was for. If the list has changed again, it asks again. `n` or Esc leaves the files, the work and the program as they were.
+- On opening, a deck list that's been edited by hand, or can't be read, counts as not matching its design. Later, one that can't be read counts as changed, unless it couldn't be read on opening or just after the last save either, and is the same file with the same size and time.
+- The notice of work that was set aside counts the files if there are several. It's shown during a new folder's forms, and beside the design until the first key. The files aren't read, and names that the program wouldn't give, such as `unsaved-01.json`, don't count. If the folder can't be listed, it says so and still opens.

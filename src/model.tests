@@ -1,5 +1,5 @@
-// A slow model of a mooring, for tests to compare with. It's written from NOTES.md, reads only the
-// design, and mustn't call the code that it checks.
+// A slow model of a mooring, for tests to compare with. It's written from README.md and NOTES.md,
+// reads only the design, and mustn't call the code that it checks.
 import ./design { Design }
 import ./parts { Connector, Kilograms, Meters, Part }
 import ./recovery { Fate, Piece }
