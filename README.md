@@ -85,8 +85,8 @@ The compiler proves these for every design. The proofs don't rule out a panic, w
 - **Saving.** The text of any design reads back as that design. A save takes a lock and checks the saved design before it replaces anything, and it removes the old deck list before the new design goes in.
 
 ## What's only tested
-- **The interface.** That each key asks for the right edit, and that the screens and the deck list's text show the proved answers, is only tested. So are the forms, undo and redo, and the messages. Most of this is compared with a slow, plain model on generated designs and keys.
-- **A fit's decisions.** Which rope is cut, to which tenth, and whether a line that's off target is fitted or refused are compared with that model.
+- **The interface.** That each key asks for the right edit, and that the screens and the deck list's text show the proved answers, is only tested. So are the forms, undo and redo, and the messages. The line, the breaks, the deck list and the edits are compared with slow, plain models on generated designs and keys. The rest is mostly tried on examples.
+- **A fit's decisions.** Which rope is cut, to which tenth, and whether a line that's off target is fitted or refused are compared with a slow model too.
 - **Telling connectors apart.** That the deck list tells apart two connectors of the same name is tried on generated lines.
 - **Keeping your work.** That a save never damages the design, overwrites someone else's or leaves another line's deck list is tried under simulated crashes, power cuts, disk failures and saves at the same time. Setting work aside, noticing a deck list that doesn't match, and asking before replacing a changed one are only tested too.
 - **Bad input.** Figures and files are checked whenever they're typed or read. That bad ones are refused is tried on examples.
