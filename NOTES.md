@@ -65,6 +65,6 @@ These are the ones that neither SPEC.md nor README.md gives.
 - An older design opens without what it had no place for: it has no targets, variable ropes or choices if it's from before those. A rope with a whole weight is quoted at that weight per its own length. If it has no length, it keeps its weight until it's edited, and its form then needs the meters. None of this is unsaved work, and the deck list still matches. Versions from before quotes or targets can't read a design that this one has saved, and the one from before choices can't if it has any.
 - A save keeps both files' permissions. It fails and changes nothing if there's no room for them, if either is a symbolic link or is write-protected against the user, or if it has waited 5 seconds for another save in the same folder.
 - A crash or a disk error during a save may leave no deck list. Saving again writes it.
-- A save asks about the deck list just if it's there, and isn't what it was on opening or at the last save. A design that someone else has changed comes first, and sets the work aside. `y` replaces the list that was asked about, in that one save, and then quits if that's what it was for. If the list has changed again, it asks again. `n` or Esc leaves the files, the work and the program as they were.
+- A save asks about the deck list just if it's there, and isn't what it was on opening or at the last save. A design that someone else has changed comes first, and sets the work aside unless it's now just the one that's being saved. `y` replaces the list that was asked about, in that one save, and then quits if that's what it was for. If the list has changed again, it asks again. `n` or Esc leaves the files, the work and the program as they were.
 - On opening, a deck list that's been edited by hand, or can't be read, counts as not matching its design. Later, one that can't be read counts as changed, unless it couldn't be read on opening or just after the last save either, and is the same file with the same size and time.
 - The notice of work that was set aside counts the files if there are several. It's shown during a new folder's forms, and beside the design until the first key. The files aren't read, and names that the program wouldn't give, such as `unsaved-01.json`, don't count. If the folder can't be listed, it says so and still opens.

@@ -66,6 +66,7 @@ pub fn Saving.has_saved(self, design: Design) -> Bool {
 pub fn Saving.save(edit self, folder: Path, survey: Survey, request: Request) -> Outcome {
   @question = none
   var replaceable = copy @known
+  replaceable.designs.push(survey.line.design)  // If someone else saved the same, nothing is lost.
   if request.agreed is some(list) { replaceable.lists.push(list) }
 
   @known = storage.save(folder, survey, replaceable) catch e {

@@ -152,6 +152,16 @@ test "someone else's design sets my work aside, even if it comes while I'm asked
   })
 }
 
+test "someone else's design that's just the same as mine doesn't set my work aside" with scenarios {
+  with_example(() => {
+    program = open_folder()
+    var theirs = saved_design()
+    theirs.copy_part(0) catch _ { panic("a float can be copied") }
+    write_file("m/design.json", theirs.to_json())
+    expect press(program, "cs").contains("Saved") and read_file("m/unsaved-1.json") is none
+  })
+}
+
 test "a note that's written during a new folder's forms is asked about" with scenarios {
   with_example(() => {
     remove_file("m/design.json")
